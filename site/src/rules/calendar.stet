@@ -15,7 +15,7 @@ pub table Weekday | title: Str {
 
 pub fn Weekday.short(self) -> Text { @title.first_bytes(3) }
 
-pub fn weekday(day: Day) -> Weekday { Weekday.all[(day - 1).floor_mod(7)] }
+pub fn weekday(day: Day) -> Weekday { Weekday.all[(day.floor_mod(7) + 6) % 7] }
 
 // A day as the office writes it, such as "Tue 9".
 pub fn date(day: Day) -> Text { "{weekday(day).short()} {day}" }

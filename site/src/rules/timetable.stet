@@ -41,19 +41,12 @@ pub fn Line.leaves(self, town: Town, evening: Weekday) -> Bool {
 }
 
 // One departure. There's no way to make a bag for a service that isn't in the timetable.
-pub data Bag { line: Line, from: Town, leaves: Day } where line.leaves(from, weekday(leaves))
-
-pub fn Bag.to(self) -> Town {
-  claim result != @from
-
-  @line.other_end(@from)
-}
-
-pub fn Bag.arrives(self) -> Day {
-  claim result > @leaves
-
-  @leaves + @line.nights
-}
+pub data Bag { line: Line, from: Town, to: Town, leaves: Day, arrives: Day }
+  where line.leaves(from, weekday(leaves))
+    and to == line.other_end(from)
+    and to != from
+    and leaves < arrives
+    and arrives - line.nights == leaves
 
 // The first bag on each line out of a town, from the evening of `day` on, soonest first.
 pub fn next_bags(town: Town, day: Day) -> List<Bag> {
@@ -63,7 +56,8 @@ pub fn next_bags(town: Town, day: Day) -> List<Bag> {
   for leaves in day..day + 7 {
     for line in Line.all {
       if line.leaves(town, weekday(leaves)) and not bags.any(bag => bag.line == line) {
-        bags.push(Bag { line, from: town, leaves })
+        to = line.other_end(town)
+        bags.push(Bag { line, from: town, to, leaves, arrives: leaves + line.nights })
       }
     }
   }
@@ -72,7 +66,7 @@ pub fn next_bags(town: Town, day: Day) -> List<Bag> {
 }
 
 pub fn next_bag(from: Town, to: Town, day: Day) -> Bag? {
-  next_bags(from, day).first_where(bag => bag.to() == to)
+  next_bags(from, day).first_where(bag => bag.to == to)
 }
 
 pub fn line_between(one: Town, other: Town) -> Line? {

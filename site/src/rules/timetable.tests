@@ -1,7 +1,7 @@
 import ./towns { Sight }
 
 fn summary(bags: [Bag]) -> List<(Town, Day, Day)> {
-  bags.map(bag => (bag.to(), bag.leaves, bag.arrives()))
+  bags.map(bag => (bag.to, bag.leaves, bag.arrives))
 }
 
 test "each line out of a town offers its next bag, and tonight's counts" {
@@ -23,5 +23,5 @@ test "every line runs both ways each week" {
 test "no town is next to both of a sight's towns, so a hint has one answer" {
   town = each(Town.all)
   sight = each(Sight.all)
-  expect next_bags(town, 1).count(bag => bag.to().sight == sight) <= 1
+  expect next_bags(town, 1).count(bag => bag.to.sight == sight) <= 1
 }

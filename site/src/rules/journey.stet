@@ -1,0 +1,101 @@
+// Where one card has been, and where it's booked to go.
+//
+// A journey is only a starting point and a list of bags. Where the card is on any day, and which
+// postmarks it has, are both worked out from that list, so they can't drift apart.
+import ./calendar { Day }
+import ./timetable { Bag }
+import ./towns { Town }
+
+// A town, and the morning on which someone or something is there.
+pub data Stop { town: Town, day: Day }
+
+pub fn arrival(bag: Bag) -> Stop { Stop { town: bag.to, day: bag.arrives } }
+
+// Bags that left before today are the card's past, and the rest are its routing slip.
+pub type Journey { pub readonly start: Stop, pub readonly bags: List<Bag> }
+  // Each bag leaves from the town that the card last came to, and only after it came.
+  claim if @bags.size > 0 {
+    @bags[0].from == @start.town and @bags[0].leaves >= @start.day
+  }
+  claim every i in 1..@bags.size { @bags[i].from == @bags[i - 1].to }
+  claim every later in 0..@bags.size {
+    @bags[later].leaves >= @start.day
+      and every earlier in 0..later { @bags[later].leaves >= @bags[earlier].arrives }
+  }
+
+pub fn Journey.new(start: Stop) -> Journey { Journey { start, bags: [] } }
+
+// Where the card will wait once it has been in all of its bags.
+pub fn Journey.end(self) -> Stop {
+  if @bags.last() is some(bag) { arrival(bag) } else { @start }
+}
+
+// Returns false if the card can't catch this bag.
+pub fn Journey.book(edit self, bag: Bag, today: Day) -> Bool {
+  spec end = old @end()
+  claim result == (bag.from == end.town and bag.leaves >= end.day and bag.leaves >= today)
+  claim @start == old @start
+  claim @bags == if result { old @bags + [bag] } else { old @bags }
+
+  if bag.from != @end().town or bag.leaves < max(@end().day, today) { return false }
+  @bags.push(bag)
+  true
+}
+
+// How many of the bags have already left.
+pub fn Journey.departed(self, today: Day) -> Size {
+  claim result <= @bags.size
+  claim every i in 0..@bags.size { (i < result) == (@bags[i].leaves < today) }
+
+  @bags.find_where(bag => bag.leaves >= today) else @bags.size
+}
+
+// The bags that the card is booked into, and that haven't left yet.
+pub fn Journey.slip(self, today: Day) -> [Bag] { @bags[@departed(today)..] }
+
+// Tears up the slip. A card that's under way carries on to its next port, and waits there.
+pub fn Journey.hold(edit self, today: Day) {
+  claim @start == old @start
+  claim @bags == (old @bags)[..old @departed(today)]
+
+  @bags.truncate(@departed(today))
+}
+
+// Takes the card out of the last bag on its slip.
+pub fn Journey.take_back(edit self, today: Day) {
+  if @departed(today) < @bags.size { @bags.truncate(@bags.size - 1) }
+}
+
+// The bag that the card is traveling in, on a day between two ports.
+pub fn Journey.aboard(self, day: Day) -> Bag? {
+  @bags.first_where(bag => bag.leaves < day < bag.arrives)
+}
+
+// The town that the card spends this day in. It's none at sea, and before the card was written.
+pub fn Journey.town_on(self, day: Day) -> Town? {
+  if day < @start.day { return none }
+  count = @departed(day)
+  if count == 0 { return @start.town }
+  bag = @bags[count - 1]
+  if bag.arrives <= day { bag.to } else { none }
+}
+
+// Every stop of the journey, both past and planned.
+pub fn Journey.stops(self) -> List<Stop> { [@start] + @bags.map(arrival) }
+
+pub fn Journey.postmarks(self, today: Day) -> List<Stop> {
+  // There's a postmark for just those mornings when the card is in a town that it wasn't in the
+  // day before. They're in order, and none is there twice.
+  claim every stop: Stop {
+    result.has(stop) == (stop.day <= today and comes_to(self, stop))
+  }
+
+  claim every i in 1..result.size { result[i - 1].day < result[i].day }
+
+  @stops().filter(stop => stop.day <= today)
+}
+
+spec fn comes_to(journey: Journey, stop: Stop) -> Bool {
+  journey.town_on(stop.day) == stop.town
+    and (stop.day <= journey.start.day or journey.town_on(stop.day - 1) != stop.town)
+}
