@@ -1,0 +1,75 @@
+// A postcard in the office's care.
+import ./calendar { Day }
+import ./journey { Journey, Stop }
+import ./timetable { Bag }
+import ./towns { office_town }
+import ./travelers { Traveler }
+
+// `reply` is what the traveler says on reading it.
+pub data Note { message: Text, signed: Text, reply: Text }
+
+// It reaches the office on the morning of `posted`, and is on time if it's delivered by `due`.
+pub data Postcard { to: Traveler, note: Note, posted: Day, due: Day }
+
+pub type Card {
+  pub readonly postcard: Postcard,
+  pub readonly journey: Journey,
+  pub readonly delivered: Stop? = none,
+  pub readonly is_advised: Bool = false,
+}
+  // A card is delivered in the town where it is, and never travels again.
+  claim if @delivered is some(stop) {
+    @journey.town_on(stop.day) == stop.town and @journey.departed(stop.day) == @journey.bags.size
+  }
+
+pub fn Card.new(take postcard: Postcard) -> Card {
+  journey = Journey(Stop { town: office_town, day: postcard.posted })
+  Card { postcard, journey }
+}
+
+pub fn Card.is_open(self) -> Bool { @delivered is none }
+
+pub type Order = book(Bag) | hold | take_back | ask_clerk
+
+// An order that can't be carried out changes nothing.
+pub fn Card.obey(edit self, order: Order, today: Day) {
+  // No order delivers a card, or rewrites where it has been.
+  claim @postcard == old @postcard and @delivered == old @delivered
+  claim if old @delivered is not none { identical(self, old self) }
+  claim every day: Day {
+    if day <= today { @journey.town_on(day) == old @journey.town_on(day) }
+  }
+
+  if not @is_open() { return }
+  match order {
+    :book(bag) => _ = @journey.book(bag, today)
+    :hold => @journey.hold(today)
+    :take_back => @journey.take_back(today)
+    :ask_clerk => @is_advised = true
+  }
+}
+
+// Hands the card over, if it's in the town where its traveler is.
+pub fn Card.meet(edit self, traveler: Stop) {
+  spec is_met = old @is_open() and old @journey.town_on(traveler.day) == traveler.town
+  claim if is_met { @delivered == traveler } else { identical(self, old self) }
+  claim @postcard == old @postcard
+  claim every day: Day {
+    if day <= traveler.day { @journey.town_on(day) == old @journey.town_on(day) }
+  }
+
+  if @is_open() and @journey.town_on(traveler.day) == traveler.town {
+    @journey.hold(traveler.day)
+    @delivered = traveler
+  }
+}
+
+pub fn Card.is_on_time(self) -> Bool { @delivered is some(stop) and stop.day <= @postcard.due }
+
+pub const stars_a_card = 3
+
+// A delivery earns one star, another for being on time, and a third if the clerk wasn't asked.
+pub fn Card.stars(self) -> Int {
+  if @is_open() { return 0 }
+  1 + (if @is_on_time() { 1 } else { 0 }) + (if @is_advised { 0 } else { 1 })
+}

@@ -1,0 +1,40 @@
+// What travelers tell the office. It may be vague, incomplete or out of date.
+import ./calendar { Day }
+import ./journey { Journey, Stop }
+import ./towns { Sight, Town }
+import ./travelers { Traveler }
+
+pub type Place = named(Town) | somewhere_with(Sight)
+
+pub fn Place.could_be(self, town: Town) -> Bool {
+  match self {
+    :named(named) => named == town
+    :somewhere_with(sight) => town.sight == sight
+  }
+}
+
+// From the dawn of `from` to the dusk of `to`.
+pub data Stay { place: Place, from: Day, to: Day }
+
+pub fn Stay.covers(self, day: Day) -> Bool { @from <= day <= @to }
+
+// `stays` is the sender's whole itinerary, and replaces the one before. The itinerary that someone
+// left at the counter before setting out counts as a telegram of day 0.
+pub data Telegram { day: Day, sender: Traveler, text: Text, stays: List<Stay> }
+
+pub type Forecast = meets(Stop) | may_meet(Stop, Sight) | misses
+
+// The first day, from today on, when a card on this journey would be where these plans put its
+// traveler.
+pub fn forecast(journey: Journey, stays: [Stay], today: Day, last_day: Day) -> Forecast {
+  for day in today..=last_day {
+    town = journey.town_on(day) else continue
+    stay = stays.first_where(stay => stay.covers(day) and stay.place.could_be(town)) else continue
+    return match stay.place {
+      :named(_) => :meets(Stop { town, day })
+      :somewhere_with(sight) => :may_meet(Stop { town, day }, sight)
+    }
+  }
+
+  :misses
+}
