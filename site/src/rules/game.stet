@@ -1,0 +1,91 @@
+// A season in play. This is the only file that sees both the office and the truth.
+import ./calendar { Day }
+import ./card { Card, Order }
+import ./journey { Stop }
+import ./office { Office }
+import ./season { Season }
+
+// `end_day` names its day, so that sending it twice can't end two.
+pub type Move = order(card: Int, order: Order) | end_day(Day)
+
+pub type Game { season: Season, pub readonly office: Office }
+  // The office has every telegram that has been sent so far, and no other.
+  claim @office.telegrams == @season.telegrams.filter(telegram => telegram.day <= @office.today)
+  claim every card in @office.cards { is_settled(card, @season, @office.today) }
+
+// A card is delivered only on a day when it and its traveler are in the same town, and it's never
+// left undelivered while they are.
+spec fn is_settled(card: Card, season: Season, today: Day) -> Bool {
+  match card.delivered {
+    some(stop) => stop.day <= today
+      and card.journey.town_on(stop.day) == stop.town
+      and season.town_of(card.postcard.to, stop.day) == stop.town
+    none => card.journey.town_on(today) is none
+      or card.journey.town_on(today) != season.town_of(card.postcard.to, today)
+  }
+}
+
+pub fn Game.new(take season: Season) -> Game {
+  office = open_office(season, 1, [])
+  Game { season, office }
+}
+
+// At dawn the telegrams and the new cards come in, and then the deliveries are made.
+fn open_office(season: Season, today: Day, cards: [Card]) -> Office {
+  fresh = season.postcards.filter(postcard => postcard.posted == today).map(it => Card(it))
+  Office {
+    today,
+    last_day: season.last_day,
+    cards: (cards + fresh).map(card => offered(card, season, today)),
+    telegrams: season.telegrams.filter(telegram => telegram.day <= today),
+  }
+}
+
+// The card, once its traveler has called at the post office of the town that they're in.
+fn offered(take card: Card, season: Season, today: Day) -> Card {
+  if season.town_of(card.postcard.to, today) is some(town) { card.meet(Stop { town, day: today }) }
+  card
+}
+
+// How many cards the season has, counting those that haven't come in yet.
+pub fn Game.card_count(self) -> Size { @season.postcards.size }
+
+pub fn Game.delivered_count(self) -> Size { @office.cards.count(card => not card.is_open()) }
+
+pub fn Game.is_over(self) -> Bool {
+  @office.today >= @office.last_day or @delivered_count() == @card_count()
+}
+
+// A move that doesn't apply changes nothing.
+pub fn Game.play(edit self, move: Move) {
+  // No card is ever lost, taken back from its traveler, or given a different past.
+  claim @office.cards.size >= old @office.cards.size
+  claim every number, before in old @office.cards {
+    has_same_past(before, @office.cards[number], old @office.today)
+  }
+
+  if @is_over() { return }
+  match move {
+    :order(number, order) => if 0 <= number < @office.cards.size {
+      @office.cards[number].obey(order, @office.today)
+    }
+    :end_day(day) => if day == @office.today {
+      @office = open_office(@season, day + 1, @office.cards)
+    }
+  }
+}
+
+spec fn has_same_past(before: Card, after: Card, today: Day) -> Bool {
+  after.postcard == before.postcard
+    and (before.is_open() or after.delivered == before.delivered)
+    and every day: Day {
+      day > today or after.journey.town_on(day) == before.journey.town_on(day)
+    }
+}
+
+pub fn replay(take season: Season, moves: [Move]) -> Game {
+  var game = Game(season)
+  for move in moves { game.play(move) }
+
+  game
+}

@@ -1,0 +1,58 @@
+import ../seasons/thaw { thaw }
+import ./towns { Town }
+
+fn send(edit game: Game, number: Int, towns: [Town]) {
+  for town in towns {
+    bags = game.office.bags_for(game.office.cards[number])
+    bag = bags.first_where(it => it.to == town) else panic("no bag goes there")
+    game.play(:order(number, :book(bag)))
+  }
+}
+
+fn sleep_until(edit game: Game, day: Day) {
+  for today in game.office.today..day { game.play(:end_day(today)) }
+}
+
+test "a card that's sent to where its traveler is now finds that they've gone" {
+  var game = Game(thaw())
+  send(edit game, 0, [:brine])
+  sleep_until(edit game, 12)
+  expect game.is_over() and game.delivered_count() == 0
+}
+
+test "a card that follows the old plans misses its traveler" {
+  var game = Game(thaw())
+  send(edit game, 1, [:inkle, :eider, :gannet])
+  expect game.office.forecast_for(game.office.cards[1]) == :meets(Stop { town: :gannet, day: 4 })
+  sleep_until(edit game, 2)
+  expect game.office.forecast_for(game.office.cards[1]) == :misses
+  sleep_until(edit game, 12)
+  expect game.office.cards[1].is_open()
+}
+
+test "the first season can be played for every star, and ends with its last delivery" {
+  var game = Game(thaw())
+  send(edit game, 0, [:marram, :amble])
+  send(edit game, 1, [:inkle, :eider, :gannet])
+  sleep_until(edit game, 2)
+  game.play(:order(1, :hold))
+  send(edit game, 1, [:jetsam, :kettle, :lull])
+  sleep_until(edit game, 3)
+  send(edit game, 2, [:marram, :cinder])
+  sleep_until(edit game, 4)
+  send(edit game, 3, [:inkle, :hush])
+  sleep_until(edit game, 7)
+  send(edit game, 3, [:gannet, :eider])
+  send(edit game, 4, [:marram, :cinder])
+  sleep_until(edit game, 8)
+  game.play(:order(4, :hold))
+  sleep_until(edit game, 12)
+
+  expect game.office.cards.map(card => card.delivered?.day else 0) == [3, 5, 5, 10, 9]
+  expect game.office.today == 10 and game.office.stars() == 15
+}
+
+test "ending the same day twice, or ordering a card that isn't there, does nothing" {
+  game = replay(thaw(), [:end_day(1), :end_day(1), :order(2, :ask_clerk), :order(-1, :hold)])
+  expect game == replay(thaw(), [:end_day(1)])
+}
