@@ -2,8 +2,6 @@
 import ../rules/card { Note }
 import ../rules/travelers { Traveler }
 
-pub const notes_each = 3
-
 fn note(message: Str, signed: Str, reply: Str) -> Note { Note { message, signed, reply } }
 
 pub fn notes_to(traveler: Traveler) -> List<Note> {
