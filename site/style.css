@@ -14,6 +14,8 @@
   --sea: #a3c8c8;
   --land: #f0e4bf;
   --blotter: #1f3b3c;
+  --chalk: #c5d8cf;
+  --airmail: repeating-linear-gradient(-45deg, var(--red) 0 8px, var(--paper) 0 14px, var(--blue) 0 22px, var(--paper) 0 28px);
   --shadow: 0 1px 2px rgb(0 0 0 / 0.35), 0 4px 12px rgb(0 0 0 / 0.25);
   --radius: 4px;
   --font-sans: "Iowan Old Style", "Palatino Linotype", Palatino, Georgia, "Liberation Serif", serif;
@@ -24,4 +26,53 @@
 
 body { background: var(--blotter); }
 
-.office { display: grid; grid-template-rows: auto 1fr; height: 100dvh; padding: 12px; }
+.office {
+  display: grid;
+  grid-template:
+    "masthead masthead masthead" auto
+    "pile map diary" minmax(0, 1fr)
+    "pile rack diary" 104px
+    "pile rack dispatch" 48px
+    / 268px minmax(0, 1fr) 310px;
+  gap: 10px 18px;
+  height: 100dvh;
+  min-height: 620px;
+  padding: 10px 18px 12px;
+  background: radial-gradient(circle at 50% 35%, #2e5552, var(--blotter) 80%);
+  color: var(--ink);
+}
+
+.office > section > h2 {
+  margin-block: 0 8px;
+  color: var(--chalk);
+  font-size: 15px;
+  font-weight: 400;
+  letter-spacing: 0.02em;
+}
+
+.masthead { grid-area: masthead; display: flex; gap: 22px; align-items: center; color: var(--paper); }
+
+.masthead h1 {
+  margin: 0;
+  padding: 3px 14px;
+  border: 4px double;
+  border-radius: 5px;
+  color: #f3c969;
+  font-size: 22px;
+  letter-spacing: 0.09em;
+  text-transform: uppercase;
+  white-space: nowrap;
+  rotate: -1.5deg;
+}
+
+.today { display: grid; margin: 0; line-height: 1.2; }
+.today strong { font-size: 21px; }
+.today span { color: var(--chalk); font-size: 14px; }
+
+.dispatch { grid-area: dispatch; }
+.dispatch button { width: 100%; height: 48px; font-size: 18px; box-shadow: var(--shadow); }
+
+.outlook { font-size: 14px; font-weight: 700; line-height: 1.3; }
+.outlook.good { color: var(--green); }
+.outlook.unsure { color: #7d5200; }
+.outlook.bad { color: #a52c21; }

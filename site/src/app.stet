@@ -1,9 +1,39 @@
 // Please Forward: a game of routing postcards to people who won't keep still.
+import icons { Icon }
+import ./desk/pile { Pile }
+import ./desk/rack { Rack }
 import ./map/map { IslandMap }
+import ./rules/calendar { weekday }
+import ./seasons/seasons { month_of }
+import ./session
 
 view Page() {
   <main class="office light">
-    <h1>"Please Forward"</h1>
+    <Masthead/>
+    <Pile/>
     <IslandMap/>
+    <Rack/>
+    <div class="dispatch">
+      <button class="primary" disabled={session.game.is_over()} on.click={session.end_day()}>
+        <Icon name={icons.moon}/>
+        "Send the night mail"
+      </button>
+    </div>
   </main>
+}
+
+view Masthead() {
+  live today = session.office.today
+  live days_left = session.office.last_day - @today
+
+  <header class="masthead">
+    <h1>"Please Forward"</h1>
+    <p class="today" role="status">
+      <strong>"{weekday(@today).title} {@today} {month_of(session.season_number)}"</strong>
+      <span>
+        "{session.game.delivered_count()} of {session.game.card_count()} delivered"
+        " · {@days_left.with_noun("night", "nights")} left"
+      </span>
+    </p>
+  </header>
 }

@@ -1,4 +1,5 @@
 .map {
+  grid-area: map;
   position: relative;
   min-height: 0;
   overflow: hidden;

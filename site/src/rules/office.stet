@@ -30,3 +30,8 @@ pub fn Office.bags_for(self, card: Card) -> List<Bag> {
 }
 
 pub fn Office.stars(self) -> Int { @cards.sum(card => card.stars()) }
+
+// Whether, as far as the office knows, this card won't be delivered unless something is done.
+pub fn Office.is_astray(self, card: Card) -> Bool {
+  card.is_open() and @forecast_for(card) == :misses
+}

@@ -1,0 +1,41 @@
+// The cards that are in the office's care.
+import ../art/portraits { Stamp }
+import ../rules/calendar { date }
+import ../rules/card { Card }
+import ../session
+import ../wording { outlook, whereabouts }
+
+pub view Pile() {
+  live to_come = session.game.card_count() - session.office.cards.size
+
+  <section class="pile" aria-label="Cards">
+    <h2>"Cards to forward"</h2>
+    <ul>
+      for number, card in session.office.cards key number {
+        if card.is_open() { <li><OpenCard number={number} card={card}/></li> }
+      }
+    </ul>
+    if @to_come > 0 {
+      <p class="to-come">"{@to_come.with_noun("more card", "more cards")} still to come in"</p>
+    }
+  </section>
+}
+
+view OpenCard(number: Int, card: Card) {
+  live prospects = outlook(session.office, card)
+
+  <button
+    class="plain postcard"
+    data-card={number}
+    aria-pressed={session.number_in_hand == number}
+    on.click={session.pick_up(number)}
+  >
+    <span class="address">
+      <strong>{card.postcard.to.name_in_full}</strong>
+      <span class="where">{whereabouts(card, session.office.today)}</span>
+      <span class="due">"Due by {date(card.postcard.due)}"</span>
+    </span>
+    <Stamp traveler={card.postcard.to}/>
+    <span class="outlook {@prospects.mood.name}">{@prospects.text}</span>
+  </button>
+}

@@ -1,0 +1,47 @@
+.rack { grid-area: rack; min-width: 0; outline: none; }
+h2 { margin-bottom: 2px; text-align: center; }
+.hooks { display: flex; gap: 12px; align-items: center; justify-content: center; height: 138px; }
+.hooks p { color: var(--chalk); font-style: italic; }
+
+.sack {
+  position: relative;
+  flex: 0 1 140px;
+  min-width: 0;
+  padding: 0;
+  background: none;
+  transform-origin: 50% 100%;
+  transition: scale 0.12s;
+  animation: bring-out 0.25s ease-out;
+}
+
+.sack:hover { scale: 1.05; }
+
+@keyframes bring-out {
+  from { opacity: 0; translate: 28px 0; }
+}
+
+svg { display: block; width: 100%; height: auto; filter: drop-shadow(0 3px 3px rgb(0 0 0 / 0.4)); }
+.mouth { fill: #3a2d1c; }
+.canvas { stroke: #4b3c25; stroke-width: 1.5; stroke-linejoin: round; }
+.train { fill: #c9aa73; }
+.ship { fill: #8fb0bf; }
+.folds { fill: none; stroke: rgb(0 0 0 / 0.22); stroke-width: 1.5; stroke-linecap: round; }
+.rope { fill: none; stroke: #6b3f22; stroke-width: 3.5; stroke-linecap: round; }
+
+.tag {
+  position: absolute;
+  inset: auto 13% 7%;
+  display: grid;
+  padding: 3px 0;
+  border-radius: 2px;
+  background: var(--paper);
+  color: var(--ink);
+  box-shadow: 0 1px 2px rgb(0 0 0 / 0.4);
+  font-size: 13.5px;
+  line-height: 1.2;
+  text-align: center;
+  white-space: nowrap;
+}
+
+.tag strong { font-size: 17px; }
+.tonight { color: var(--red); font-weight: 700; }

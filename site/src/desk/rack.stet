@@ -1,0 +1,60 @@
+// The bags that the card in hand could go into next.
+import ../art/sights { VehicleDrawing }
+import ../rules/calendar { date }
+import ../rules/card { Card }
+import ../rules/timetable { Bag }
+import ../session
+import ../wording { evening }
+
+pub view Rack() {
+  <section class="rack" aria-label="Bags" tabindex="-1">
+    if session.in_hand is some(card) {
+      <h2>{heading(card)}</h2>
+      <div class="hooks">
+        for bag in session.bags key (bag.from, bag.to, bag.leaves) { <Sack bag={bag}/> }
+        if session.bags.is_empty() { <p>"No bag from there arrives before the season ends."</p> }
+      </div>
+    } else {
+      <h2>"Bags"</h2>
+      <div class="hooks"><p>"There's nothing to put in a bag just now."</p></div>
+    }
+  </section>
+}
+
+fn heading(card: Card) -> Text {
+  end = card.journey.end()
+  if end.day <= session.office.today { return "Bags leaving {end.town.title}" }
+  "Onward bags from {end.town.title}, which the card reaches on {date(end.day)}"
+}
+
+view Sack(bag: Bag) {
+  live leaves = evening(bag.leaves, session.office.today)
+
+  // The next town's bags take the place of these, so a double click would book two.
+  <button
+    class="plain sack"
+    data-bag={bag.to.name}
+    aria-label="Bag to {bag.to.title}"
+    aria-description="By {bag.line.vehicle.name}. Leaves {@leaves}, arrives {date(bag.arrives)}."
+    on.click={if event.click_count <= 1 { session.give(:book(bag)) }}
+  >
+    <svg viewBox="0 0 140 136" aria-hidden="true">
+      <path class="mouth" d="M 42 10 Q 70 -2 98 10 Q 70 20 42 10 Z"/>
+      <path
+        class="canvas {bag.line.vehicle.name}"
+        d="M 42 10 Q 70 20 98 10 L 90 28 Q 132 44 133 104 Q 138 132 112 132 H 28 Q 2 132 7 104 Q 8 44 50 28 Z"
+      />
+      <path
+        class="folds"
+        d="M 56 32 Q 40 42 32 56 M 84 32 Q 100 42 108 56 M 60 16 L 62 26 M 80 16 L 78 26"
+      />
+      <path class="rope" d="M 49 27 Q 70 34 91 27 q 12 0 16 8"/>
+      <g transform="translate(70 60) scale(0.92)"><VehicleDrawing vehicle={bag.line.vehicle}/></g>
+    </svg>
+    <span class="tag">
+      <strong>{bag.to.title}</strong>
+      <span class.tonight={bag.leaves == session.office.today}>"leaves {@leaves}"</span>
+      <span>"arrives {date(bag.arrives)}"</span>
+    </span>
+  </button>
+}

@@ -1,0 +1,39 @@
+// The game that's being played, and the card that the player is working on.
+import ./rules/card { Card, Order }
+import ./rules/game { Move, replay }
+import ./rules/timetable { Bag }
+import ./seasons/seasons { SeasonNumber, season_numbered }
+
+var moves: List<Move> = []
+var chosen: Int? = none
+
+pub live season_number: SeasonNumber = 1
+live season = season_numbered(@season_number)
+pub live game = replay(@season, @moves)
+pub live office = @game.office
+
+// The number of the card that the bags and the diary are shown for.
+pub live number_in_hand: Int? = if @game.is_over() { none } else { card_to_work_on() }
+pub live in_hand: Card? = @office.cards.get(try @number_in_hand)
+pub live bags: List<Bag> = if @in_hand is some(card) { @office.bags_for(card) } else { [] }
+
+fn card_to_work_on() -> Int? {
+  if @chosen is some(number) and @office.cards.get(number)?.is_open() == true { return number }
+  first_astray() else try @office.cards.find_where(card => card.is_open())
+}
+
+fn first_astray() -> Int? { @office.cards.find_where(card => @office.is_astray(card)) }
+
+pub fn pick_up(number: Int) { @chosen = number }
+
+// Gives an order for the card in hand, which then stays in hand.
+pub fn give(order: Order) {
+  number = @number_in_hand else return
+  @chosen = number
+  @moves.push(:order(number, order))
+}
+
+pub fn end_day() {
+  @moves.push(:end_day(@office.today))
+  if first_astray() is some(number) { @chosen = number }
+}

@@ -1,0 +1,39 @@
+// How the page describes a card.
+import ./rules/calendar { Day, date }
+import ./rules/card { Card }
+import ./rules/office { Office }
+import ./rules/towns { office_town }
+
+pub fn whereabouts(card: Card, today: Day) -> Text {
+  if card.journey.aboard(today) is some(bag) { return "At sea, bound for {bag.to.title}" }
+  town = card.journey.town_on(today) else office_town
+  if town == office_town { "At the office" } else { "In {town.title}" }
+}
+
+pub type Mood = good | unsure | bad
+
+// How a card's prospects look, going by the plans that the office has been told.
+pub data Outlook { mood: Mood, text: Text }
+
+pub fn outlook(office: Office, card: Card) -> Outlook {
+  name = card.postcard.to.short
+  match office.forecast_for(card) {
+    :meets(stop) => if stop.day <= card.postcard.due {
+      Outlook { mood: :good, text: "Meets {name} in {stop.town.title}, {date(stop.day)}" }
+    } else {
+      Outlook { mood: :unsure, text: "Meets {name} late in {stop.town.title}, {date(stop.day)}" }
+    }
+    :may_meet(stop, _) => Outlook {
+      mood: :unsure,
+      text: "May meet {name} in {stop.town.title}, {date(stop.day)}",
+    }
+    :misses => Outlook {
+      mood: :bad,
+      text: if card.journey.bags.is_empty() { "Needs a bag" } else { "Not yet set to meet {name}" },
+    }
+  }
+}
+
+pub fn evening(day: Day, today: Day) -> Text {
+  if day == today { "tonight" } else { date(day) }
+}
