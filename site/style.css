@@ -30,8 +30,8 @@ body { background: var(--blotter); }
   display: grid;
   grid-template:
     "masthead masthead masthead" auto
-    "pile map diary" minmax(0, 1fr)
-    "pile rack diary" 104px
+    "pile map docket" minmax(0, 1fr)
+    "pile rack docket" 104px
     "pile rack dispatch" 48px
     / 268px minmax(0, 1fr) 310px;
   gap: 10px 18px;

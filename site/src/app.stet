@@ -1,5 +1,6 @@
 // Please Forward: a game of routing postcards to people who won't keep still.
 import icons { Icon }
+import ./desk/docket { Docket }
 import ./desk/pile { Pile }
 import ./desk/rack { Rack }
 import ./map/map { IslandMap }
@@ -13,6 +14,7 @@ view Page() {
     <Pile/>
     <IslandMap/>
     <Rack/>
+    <Docket/>
     <div class="dispatch">
       <button class="primary" disabled={session.game.is_over()} on.click={session.end_day()}>
         <Icon name={icons.moon}/>

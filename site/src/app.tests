@@ -5,5 +5,5 @@ with test_tabs
 test "the map has every town, railway and sea lane" {
   tab = open_tab("/")
   expect tab.count(css(".town")) == 13
-  expect tab.count(css(".rails")) == 11 and tab.count(css(".lane")) == 8
+  expect tab.count(css(".rails")) == 11 and tab.count(css(".sea-lane")) == 8
 }

@@ -2,6 +2,7 @@
 import ./rules/calendar { Day, date }
 import ./rules/card { Card }
 import ./rules/office { Office }
+import ./rules/plans { Place, Stay }
 import ./rules/towns { office_town }
 
 pub fn whereabouts(card: Card, today: Day) -> Text {
@@ -36,4 +37,15 @@ pub fn outlook(office: Office, card: Card) -> Outlook {
 
 pub fn evening(day: Day, today: Day) -> Text {
   if day == today { "tonight" } else { date(day) }
+}
+
+pub fn place_name(place: Place) -> Text {
+  match place {
+    :named(town) => town.title
+    :somewhere_with(sight) => "by {sight.title}"
+  }
+}
+
+pub fn dates(stay: Stay) -> Text {
+  if stay.from == stay.to { date(stay.from) } else { "{date(stay.from)} to {date(stay.to)}" }
 }

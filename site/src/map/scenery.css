@@ -11,6 +11,6 @@
 .compass { fill: var(--paper); stroke: #54868c; stroke-linejoin: round; }
 .compass circle { fill: none; }
 .compass .shade { fill: #54868c; }
-.lane { fill: none; stroke: #2f6478; stroke-width: 2.6; stroke-dasharray: 0.1 7; stroke-linecap: round; }
+.sea-lane { fill: none; stroke: #2f6478; stroke-width: 2.6; stroke-dasharray: 0.1 7; stroke-linecap: round; }
 .rails { fill: none; stroke: #5c5346; stroke-width: 4.4; }
 .sleepers { fill: none; stroke: var(--paper); stroke-width: 2.2; stroke-dasharray: 8 8; }

@@ -53,7 +53,7 @@ pub view Lines() {
   for line in Line.all {
     path = course(line, line.a).path()
     match line.vehicle {
-      :ship => <path class="lane" d={path}/>
+      :ship => <path class="sea-lane" d={path}/>
       :train => {
         <path class="rails" d={path}/>
         <path class="sleepers" d={path}/>

@@ -61,6 +61,11 @@ pub fn Journey.hold(edit self, today: Day) {
   @bags.truncate(@departed(today))
 }
 
+// The town that the card is in, or else the one that it's bound for.
+pub fn Journey.next_port(self, today: Day) -> Town {
+  @bags[..@departed(today)].last()?.to else @start.town
+}
+
 // Takes the card out of the last bag on its slip.
 pub fn Journey.take_back(edit self, today: Day) {
   if @departed(today) < @bags.size { @bags.truncate(@bags.size - 1) }

@@ -38,3 +38,26 @@ pub fn forecast(journey: Journey, stays: [Stay], today: Day, last_day: Day) -> F
 
   :misses
 }
+
+// A card's own itinerary. It waits in its last town until the season ends.
+pub fn layovers(journey: Journey, last_day: Day) -> List<Stay> {
+  var stays = List<Stay>()
+  for i, stop in journey.stops() {
+    to = journey.bags.get(i)?.leaves else last_day
+    stays.push(Stay { place: :named(stop.town), from: stop.day, to })
+  }
+
+  stays
+}
+
+// What's left of these stays, from today on.
+pub fn remaining(stays: [Stay], today: Day) -> List<Stay> {
+  stays.filter(stay => stay.to >= today).map(stay => Stay { ..stay, from: max(stay.from, today) })
+}
+
+pub fn Forecast.stop(self) -> Stop? {
+  match self {
+    :meets(stop) | :may_meet(stop, _) => stop
+    :misses => none
+  }
+}

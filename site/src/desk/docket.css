@@ -1,0 +1,22 @@
+.docket {
+  grid-area: docket;
+  display: flex;
+  flex-direction: column;
+  gap: 8px;
+  min-height: 0;
+  padding: 12px;
+  border-radius: 3px;
+  outline: none;
+  background: var(--paper);
+  box-shadow: var(--shadow);
+}
+
+header { display: flex; gap: 10px; align-items: center; }
+header svg { flex: none; width: 46px; }
+h3 { margin: 0; font-size: 18px; line-height: 1.15; }
+p { margin: 0; }
+header p, .idle { color: var(--faded); font-size: 14px; font-style: italic; }
+.idle { margin: auto; font-size: 16px; text-align: center; }
+.outlook { margin-top: auto; padding-top: 8px; border-top: 3px double #cfc4a5; font-size: 16px; }
+.orders { display: grid; grid-template-columns: auto auto; gap: 6px; }
+.orders button { padding-inline: 6px; font-size: 15px; }

@@ -1,0 +1,45 @@
+// All about the card in hand: who it's for, how its route compares with their plans, and the orders
+// that can be given for it.
+import icons { Icon }
+import ../art/portraits { Medallion }
+import ../rules/card { Card }
+import ../session
+import ../wording { outlook }
+import ./diary { Diary }
+
+pub view Docket() {
+  <section class="docket" aria-label="The card in hand" tabindex="-1">
+    if session.in_hand is some(card) {
+      traveler = card.postcard.to
+      prospects = outlook(session.office, card)
+      <header>
+        <svg viewBox="-22 -22 44 44" aria-hidden="true"><Medallion traveler={traveler}/></svg>
+        <div>
+          <h3>{traveler.name_in_full}</h3>
+          <p>{traveler.calling}</p>
+        </div>
+      </header>
+      <Diary office={session.office} card={card}/>
+      <p class="outlook {prospects.mood.name}" role="status">{prospects.text}</p>
+      <Orders card={card}/>
+    } else {
+      <p class="idle">"The desk is clear."</p>
+    }
+  </section>
+}
+
+view Orders(card: Card) {
+  live today = session.office.today
+  live has_slip = not card.journey.slip(@today).is_empty()
+
+  <div class="orders">
+    <button disabled={not @has_slip} on.click={session.give(:hold)}>
+      <Icon name={icons.hand}/>
+      "Hold in {card.journey.next_port(@today).title}"
+    </button>
+    <button disabled={not @has_slip} on.click={session.give(:take_back)}>
+      <Icon name={icons.undo_2}/>
+      "Undo a bag"
+    </button>
+  </div>
+}

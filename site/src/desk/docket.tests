@@ -1,0 +1,61 @@
+import test_tabs { BrowserTab, css, open_tab }
+import ../helpers { card, send, sleep_nights }
+
+with test_tabs
+
+fn lane(tab: BrowserTab, name: Str) -> List<Text> { tab.texts(css(".lane.{name} p")) }
+
+test "the diary sets the traveler's plans beside the card's, and marks where they meet" {
+  tab = open_tab("/")
+  expect lane(tab, "traveler")
+    == ["Brine (Mon 1)", "Amble (Tue 2 to Thu 4)", "Cinder (Fri 5 to Tue 9)", "no word yet"]
+  expect lane(tab, "mail") == ["Farthing (Mon 1 to Fri 12)"]
+  expect tab.count(css(".day.meeting")) == 0
+
+  send(tab, 0, ["Dimity", "Cinder"])
+  expect lane(tab, "mail")
+    == ["Farthing (Mon 1 to Tue 2)", "Dimity (Wed 3 to Thu 4)", "Cinder (Fri 5 to Fri 12)"]
+  expect tab.texts(css(".day.meeting")) == ["Fri 5"]
+  expect tab.texts(css(".day:has(.due) span")) == ["Thu 4", "due"]
+  expect tab.texts(css(".docket .outlook")) == ["Meets Odile late in Cinder, Fri 5"]
+}
+
+test "a stay is drawn against its own days" {
+  tab = open_tab("/")
+  sleep_nights(tab, 1)
+  tab.click(card(0))
+  bar = tab.bounding_box(css(".traveler .bar", text: "Cinder (Fri 5 to Tue 9)"))
+  covered = tab.bounding_boxes(css(".day")).map(day => day.overlaps(bar))
+  expect covered == [false, false, false, true, true, true, true, true, false, false, false]
+}
+
+test "a hint is shown as a hint, and a route to either of its towns only may meet" {
+  tab = open_tab("/")
+  sleep_nights(tab, 2)
+  send(tab, 2, ["Marram", "Cinder"])
+  expect tab.texts(css(".bar.hint")) == ["by a volcano (Fri 5 to Sat 6)"]
+  expect tab.texts(css(".docket .outlook")) == ["May meet Bruno in Cinder, Fri 5"]
+}
+
+test "bags can be undone one at a time, but not once they've left" {
+  tab = open_tab("/")
+  send(tab, 1, ["Inkle", "Eider", "Gannet"])
+  sleep_nights(tab, 1)
+  tab.click(card(1))
+  tab.click("Undo a bag")
+  expect lane(tab, "mail") == ["Inkle (Tue 2)", "Eider (Wed 3 to Fri 12)"]
+  tab.click("Undo a bag")
+  expect lane(tab, "mail") == ["Inkle (Tue 2 to Fri 12)"]
+  expect tab.is_disabled("Undo a bag") and tab.is_disabled("Hold in Inkle")
+}
+
+test "a card at sea is held at its next port, and can be redirected from there" {
+  tab = open_tab("/")
+  send(tab, 1, ["Brine", "Eider", "Gannet", "Hush"])
+  sleep_nights(tab, 2)
+  tab.click(card(1))
+  tab.click("Hold in Eider")
+  expect lane(tab, "mail") == ["Eider (Thu 4 to Fri 12)"]
+  tab.click("Bag to Inkle")
+  expect lane(tab, "mail") == ["Eider (Thu 4 to Sat 6)", "Inkle (Sun 7 to Fri 12)"]
+}
