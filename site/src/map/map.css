@@ -20,7 +20,33 @@ svg { display: block; width: 100%; height: 100%; overflow: visible; }
   stroke-width: 4;
   stroke-linejoin: round;
   paint-order: stroke;
-  font-size: 19px;
+  font-size: 21px;
   font-weight: 700;
   text-anchor: middle;
 }
+
+.target, .halo { fill: transparent; }
+.reachable { cursor: pointer; }
+.reachable .halo { fill: rgb(255 255 255 / 0.55); stroke: var(--red); stroke-width: 2; stroke-dasharray: 4 3.85; }
+
+.tour { fill: none; stroke-width: 17; stroke-linecap: round; opacity: 0.33; }
+
+.route {
+  fill: none;
+  stroke: var(--red);
+  stroke-width: 6;
+  stroke-dasharray: 1;
+  animation: draw-route 0.35s ease-out;
+}
+
+.route.past { stroke: #d08d7c; }
+
+@keyframes draw-route {
+  from { stroke-dashoffset: 1; }
+}
+
+.dates { pointer-events: none; }
+.dates text { fill: #fff; font-size: 19px; font-weight: 700; text-anchor: middle; }
+.dates rect, .arrival { stroke: var(--paper); stroke-width: 2; }
+.arrival { fill: var(--red); }
+.meeting { fill: none; stroke: #e5a50f; stroke-width: 5; }

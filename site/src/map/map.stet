@@ -1,25 +1,105 @@
-// The map of the islands.
+// The map of the islands, marked with the plans of the card in hand and of its traveler.
 import extra/zoomable { Zoomable }
+import ../art/portraits { color_of }
+import ../rules/card { Card }
+import ../rules/plans { layovers, remaining }
 import ../rules/towns { Town }
+import ../session
 import ./geography { spot }
 import ./scenery { Islands, Landmarks, Lines }
+import ./tokens { Tokens }
+import ./tracks { days_in, rides }
 
 pub view IslandMap() {
   <section class="map">
     <Zoomable label="Map of the Lesser Perhaps" fills most={3.0}>
-      <svg viewBox="0 0 1000 600" role="img" aria-label="The islands and their mail services">
+      <svg viewBox="20 0 970 600" role="img" aria-label="The islands and their mail services">
         <Islands/>
+        if session.in_hand is some(card) { <TravelerTrail card={card}/> }
         <Lines/>
+        if session.in_hand is some(card) { <CardTrail card={card}/> }
         <Landmarks/>
         for town in Town.all { <TownMarker town={town}/> }
+        if session.in_hand is some(card) { <Dates card={card}/> }
+        <Tokens
+          office={session.office}
+          time={F64(session.office.today)}
+          in_hand={session.number_in_hand}
+        />
       </svg>
     </Zoomable>
   </section>
 }
 
+// Clicking a town is the same as clicking the bag that goes there.
 view TownMarker(town: Town) {
-  <g class="town" data-town={town.name} transform="translate({spot(town).text()})">
+  live bag = session.bags.first_where(it => it.to == town)
+
+  <g
+    class="town"
+    class.reachable={@bag is not none}
+    data-town={town.name}
+    transform="translate({spot(town).text()})"
+    on.click={if @bag is some(bag) { session.give(:book(bag)) }}
+  >
+    <circle class="target" cy="4" r="38"/>
+    <circle class="halo" r="15"/>
     <circle class="dot" r="7"/>
-    <text y="28">{town.title}</text>
+    <text y="33">{town.title}</text>
   </g>
+}
+
+view TravelerTrail(card: Card) {
+  for ride in rides(session.office.plans_of(card.postcard.to)) key ride.leaves {
+    if ride.arrives > session.office.today {
+      <path
+        class="tour"
+        data-to={ride.to.name}
+        stroke={color_of(card.postcard.to)}
+        d={ride.course.path()}
+      />
+    }
+  }
+}
+
+view CardTrail(card: Card) {
+  for ride in rides(layovers(card.journey, session.office.last_day)) key (ride.leaves, ride.to) {
+    <path
+      class="route"
+      class.past={ride.arrives <= session.office.today}
+      data-to={ride.to.name}
+      pathLength="1"
+      d={ride.course.path()}
+    />
+  }
+}
+
+// A town's tag has the traveler's days there, and its dot has the day when the card comes.
+view Dates(card: Card) {
+  live today = session.office.today
+  live plans = remaining(session.office.plans_of(card.postcard.to), @today)
+  live meeting = session.office.forecast_for(card).stop()
+
+  for town in Town.all {
+    days = days_in(town, @plans)
+    width = 18 + days.char_count() * 10
+    <g class="dates" data-dates={town.name} transform="translate({spot(town).text()})">
+      if @meeting?.town == town { <circle class="meeting" r="16.5"/> }
+      if card.journey.stops().first_where(it => it.town == town and it.day > @today) is some(stop) {
+        <circle class="arrival" r="14"/>
+        <text class="card-day" y="6">"{stop.day}"</text>
+      }
+      if not days.is_empty() {
+        <rect
+          x={-width / 2}
+          y="39"
+          width={width}
+          height="25"
+          rx="12.5"
+          fill={color_of(card.postcard.to)}
+        />
+        <text class="traveler-days" y="58">{days}</text>
+      }
+    </g>
+  }
 }

@@ -1,0 +1,58 @@
+import test_tabs { BrowserTab, css, open_tab }
+import ../helpers { card, send, sleep_nights }
+
+with test_tabs
+
+fn place_of(tab: BrowserTab, selector: Str) -> Text? { tab.attribute(css(selector), "transform") }
+
+fn traveler_days(tab: BrowserTab, town: Str) -> List<Text> {
+  tab.texts(css("[data-dates={town}] .traveler-days"))
+}
+
+test "the map has every town, railway and sea lane" {
+  tab = open_tab("/")
+  expect tab.count(css(".town")) == 13
+  expect tab.count(css(".rails")) == 11 and tab.count(css(".sea-lane")) == 8
+}
+
+test "towns are tagged with the traveler's days, and with the day when the card comes" {
+  tab = open_tab("/")
+  send(tab, 0, ["Marram", "Amble"])
+  expect ["brine", "amble", "cinder"].flat_map(town => traveler_days(tab, town))
+    == ["1", "2–4", "5–9"]
+  expect tab.count(css(".traveler-days")) == 3
+  expect tab.texts(css("[data-dates=marram] .card-day")) == ["2"]
+  expect tab.texts(css("[data-dates=amble]:has(.meeting) .card-day")) == ["3"]
+  expect tab.count(css(".route")) == 2 and tab.count(css(".tour")) == 2
+  path = tab.attribute(css(".route[data-to=amble]"), "d") else ""
+  expect path.starts_with("M 236.0 290.0") and path.ends_with("108.0 178.0")
+}
+
+test "the map doesn't give away which town a hint means" {
+  tab = open_tab("/")
+  sleep_nights(tab, 2)
+  tab.click(card(2))
+  expect traveler_days(tab, "cinder") == ["5–6?"] and traveler_days(tab, "lull") == ["5–6?"]
+  expect tab.count(css(".tour[data-to=cinder]")) == 0
+  expect tab.count(css("[data-traveler=bruno]")) == 1
+  sleep_nights(tab, 2)
+  expect tab.count(css("[data-traveler=bruno]")) == 0
+}
+
+test "pieces stand in their towns, and a card at sea is halfway across on a ship" {
+  tab = open_tab("/")
+  send(tab, 1, ["Brine", "Eider"])
+  expect place_of(tab, "[data-piece='1']") == place_of(tab, "[data-town=farthing]")
+  expect place_of(tab, "[data-traveler=odile]") == place_of(tab, "[data-town=brine]")
+  sleep_nights(tab, 2)
+  expect place_of(tab, "[data-traveler=odile]") == place_of(tab, "[data-town=amble]")
+  expect place_of(tab, "[data-piece='1']:has(.drawing)") == "translate(470.4 106.8)"
+}
+
+test "clicking a town books the bag that goes there, if there is one" {
+  tab = open_tab("/")
+  tab.click(css("[data-town=lull]"))
+  expect tab.is_visible("Bags leaving Farthing")
+  tab.click(css("[data-town=inkle]"))
+  expect tab.is_visible("Onward bags from Inkle, which the card reaches on Tue 2")
+}
