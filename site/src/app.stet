@@ -1,5 +1,6 @@
 // Please Forward: a game of routing postcards to people who won't keep still.
 import icons { Icon }
+import ./desk/carrying { CarriedCard }
 import ./desk/docket { Docket }
 import ./desk/pile { Pile }
 import ./desk/rack { Rack }
@@ -9,7 +10,7 @@ import ./seasons/seasons { month_of }
 import ./session
 
 view Page() {
-  <main class="office light">
+  <main class="office light" on.keydown.escape={carrying.put_back()}>
     <Masthead/>
     <Pile/>
     <IslandMap/>
@@ -21,6 +22,7 @@ view Page() {
         "Send the night mail"
       </button>
     </div>
+    <CarriedCard/>
   </main>
 }
 

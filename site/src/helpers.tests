@@ -3,8 +3,11 @@ import test_tabs { BrowserTab, css, wait }
 
 pub fn card(number: Int) -> Text { css("[data-card='{number}']") }
 
+// This uses the keyboard, since a pointer on a card needs the slower, real browser.
+pub fn pick(tab: BrowserTab, number: Int) { tab.press_in(card(number), "enter") }
+
 pub fn send(tab: BrowserTab, number: Int, towns: [Str]) {
-  tab.click(card(number))
+  pick(tab, number)
   for town in towns { tab.click("Bag to {town}") }
 }
 

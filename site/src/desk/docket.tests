@@ -1,5 +1,5 @@
 import test_tabs { BrowserTab, css, open_tab }
-import ../helpers { card, send, sleep_nights }
+import ../helpers { pick, send, sleep_nights }
 
 with test_tabs
 
@@ -23,7 +23,7 @@ test "the diary sets the traveler's plans beside the card's, and marks where the
 test "a stay is drawn against its own days" {
   tab = open_tab("/")
   sleep_nights(tab, 1)
-  tab.click(card(0))
+  pick(tab, 0)
   bar = tab.bounding_box(css(".traveler .bar", text: "Cinder (Fri 5 to Tue 9)"))
   covered = tab.bounding_boxes(css(".day")).map(day => day.overlaps(bar))
   expect covered == [false, false, false, true, true, true, true, true, false, false, false]
@@ -41,7 +41,7 @@ test "bags can be undone one at a time, but not once they've left" {
   tab = open_tab("/")
   send(tab, 1, ["Inkle", "Eider", "Gannet"])
   sleep_nights(tab, 1)
-  tab.click(card(1))
+  pick(tab, 1)
   tab.click("Undo a bag")
   expect lane(tab, "mail") == ["Inkle (Tue 2)", "Eider (Wed 3 to Fri 12)"]
   tab.click("Undo a bag")
@@ -53,7 +53,7 @@ test "a card at sea is held at its next port, and can be redirected from there" 
   tab = open_tab("/")
   send(tab, 1, ["Brine", "Eider", "Gannet", "Hush"])
   sleep_nights(tab, 2)
-  tab.click(card(1))
+  pick(tab, 1)
   tab.click("Hold in Eider")
   expect lane(tab, "mail") == ["Eider (Thu 4 to Fri 12)"]
   tab.click("Bag to Inkle")

@@ -15,6 +15,7 @@ ul { display: grid; gap: 10px; margin: 0; padding: 0; list-style: none; }
   box-shadow: var(--shadow);
   text-align: start;
   white-space: normal;
+  cursor: grab;
   user-select: none;
   transition: rotate 0.15s, background 0.15s;
 }
@@ -29,6 +30,7 @@ li .postcard[aria-pressed="true"] {
   background: var(--paper);
 }
 
+.lifted { opacity: 0.4; }
 .address { display: grid; font-size: 14px; line-height: 1.35; }
 .address strong { font-size: 16px; font-style: italic; line-height: 1.2; }
 .where, .due { color: #575142; }

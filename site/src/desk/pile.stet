@@ -3,6 +3,7 @@ import ../art/portraits { Stamp }
 import ../rules/calendar { date }
 import ../rules/card { Card }
 import ../session
+import ./carrying
 import ../wording { outlook, whereabouts }
 
 pub view Pile() {
@@ -10,7 +11,7 @@ pub view Pile() {
 
   <section class="pile" aria-label="Cards">
     <h2>"Cards to forward"</h2>
-    <ul>
+    <ul on.touchmove={if carrying.is_carrying { event.prevent_default() }}>
       for number, card in session.office.cards key number {
         if card.is_open() { <li><OpenCard number={number} card={card}/></li> }
       }
@@ -28,7 +29,9 @@ view OpenCard(number: Int, card: Card) {
     class="plain postcard"
     data-card={number}
     aria-pressed={session.number_in_hand == number}
+    class.lifted={carrying.is_carrying and session.number_in_hand == number}
     on.click={session.pick_up(number)}
+    on.pointerdown={carrying.press(number, event)}
   >
     <span class="address">
       <strong>{card.postcard.to.name_in_full}</strong>

@@ -14,7 +14,8 @@ h2 { margin-bottom: 2px; text-align: center; }
   animation: bring-out 0.25s ease-out;
 }
 
-.sack:hover { scale: 1.05; }
+.aimed { scale: 1.07; }
+.aimed svg { filter: drop-shadow(0 0 6px var(--gold)); }
 
 @keyframes bring-out {
   from { opacity: 0; translate: 28px 0; }

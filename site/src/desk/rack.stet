@@ -4,6 +4,7 @@ import ../rules/calendar { date }
 import ../rules/card { Card }
 import ../rules/timetable { Bag }
 import ../session
+import ./carrying
 import ../wording { evening }
 
 pub view Rack() {
@@ -33,10 +34,13 @@ view Sack(bag: Bag) {
   // The next town's bags take the place of these, so a double click would book two.
   <button
     class="plain sack"
+    class.aimed={carrying.aimed == bag}
     data-bag={bag.to.name}
     aria-label="Bag to {bag.to.title}"
     aria-description="By {bag.line.vehicle.name}. Leaves {@leaves}, arrives {date(bag.arrives)}."
     on.click={if event.click_count <= 1 { session.give(:book(bag)) }}
+    on.pointerenter={if not event.touch { carrying.hover(bag) }}
+    on.pointerleave={carrying.hover(none)}
   >
     <svg viewBox="0 0 140 136" aria-hidden="true">
       <path class="mouth" d="M 42 10 Q 70 -2 98 10 Q 70 20 42 10 Z"/>

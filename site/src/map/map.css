@@ -39,6 +39,7 @@ svg { display: block; width: 100%; height: 100%; overflow: visible; }
   animation: draw-route 0.35s ease-out;
 }
 
+.aim { fill: none; stroke: var(--gold); stroke-width: 9; stroke-linecap: round; }
 .route.past { stroke: #d08d7c; }
 
 @keyframes draw-route {

@@ -1,11 +1,12 @@
 // The map of the islands, marked with the plans of the card in hand and of its traveler.
 import extra/zoomable { Zoomable }
 import ../art/portraits { color_of }
+import ../desk/carrying
 import ../rules/card { Card }
 import ../rules/plans { layovers, remaining }
 import ../rules/towns { Town }
 import ../session
-import ./geography { spot }
+import ./geography { course, spot }
 import ./scenery { Islands, Landmarks, Lines }
 import ./tokens { Tokens }
 import ./tracks { days_in, rides }
@@ -18,6 +19,7 @@ pub view IslandMap() {
         if session.in_hand is some(card) { <TravelerTrail card={card}/> }
         <Lines/>
         if session.in_hand is some(card) { <CardTrail card={card}/> }
+        if carrying.aimed is some(bag) { <path class="aim" d={course(bag.line, bag.from).path()}/> }
         <Landmarks/>
         for town in Town.all { <TownMarker town={town}/> }
         if session.in_hand is some(card) { <Dates card={card}/> }

@@ -1,5 +1,5 @@
 import test_tabs { BrowserTab, css, open_tab }
-import ../helpers { card, send, sleep_nights }
+import ../helpers { pick, send, sleep_nights }
 
 with test_tabs
 
@@ -31,7 +31,7 @@ test "towns are tagged with the traveler's days, and with the day when the card 
 test "the map doesn't give away which town a hint means" {
   tab = open_tab("/")
   sleep_nights(tab, 2)
-  tab.click(card(2))
+  pick(tab, 2)
   expect traveler_days(tab, "cinder") == ["5–6?"] and traveler_days(tab, "lull") == ["5–6?"]
   expect tab.count(css(".tour[data-to=cinder]")) == 0
   expect tab.count(css("[data-traveler=bruno]")) == 1

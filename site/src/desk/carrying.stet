@@ -1,0 +1,64 @@
+// Dragging a card to a bag, or to the town on the map that the bag goes to.
+import page
+import extra/sortable/dragging
+import ../art/portraits { Stamp }
+import ../rules/timetable { Bag }
+import ../session
+
+var hovered: Bag? = none
+var under_card: Bag? = none
+
+live drag = dragging.drag<Int>(
+  on.lift: session.pick_up(value),
+  on.follow: follow(),
+  on.drop: drop(),
+  on.cancel: @under_card = none,
+)
+
+pub live is_carrying = @drag.is_lifted
+
+// The bag that the player is about to choose, if it's still on the rack.
+pub live aimed: Bag? =
+  session.bags.first_where(bag => bag == if @is_carrying { @under_card } else { @hovered })
+
+pub fn press(number: Int, event: PointerEvent) { @drag.begin(number, event.handle) }
+
+pub fn put_back() {
+  @drag.stop()
+  @under_card = none
+}
+
+pub fn hover(bag: Bag?) { @hovered = bag }
+
+fn follow() {
+  @under_card = session.bags.first_where(
+    bag => is_over("[data-bag={bag.to.name}]")
+      or (is_over(".map") and is_over("[data-town={bag.to.name}]"))
+  )
+}
+
+fn drop() {
+  follow()
+  if @under_card.take() is some(bag) { session.give(:book(bag)) }
+}
+
+fn is_over(selector: Str) -> Bool {
+  box = page.rect(selector) else return false
+  box.x <= @drag.pointer.x <= box.x + box.width and box.y <= @drag.pointer.y <= box.y + box.height
+}
+
+// The card as it follows the pointer.
+pub view CarriedCard() {
+  if @is_carrying and session.in_hand is some(card) {
+    <div
+      class="carried"
+      class.over-bag={@aimed is not none}
+      aria-hidden="true"
+      style.left="{@drag.pointer.x}px"
+      style.top="{@drag.pointer.y}px"
+    >
+      <em>{card.postcard.to.name_in_full}</em>
+      <Stamp traveler={card.postcard.to}/>
+    </div>
+  }
+}

@@ -1,0 +1,57 @@
+import test_tabs { BrowserTab, css, open_blank_tab, open_tab, wait }
+import ../helpers { card }
+
+with test_tabs
+
+fn open_wide() -> BrowserTab {
+  tab = open_tab("/")
+  tab.resize(1366, 768)
+  tab
+}
+
+fn route(tab: BrowserTab) -> List<Text> { tab.texts(css(".mail .bar span:first-child")) }
+
+fn carry(tab: BrowserTab, number: Int, target: Str) {
+  tab.point_at(card(number), 40.0, 40.0)
+  tab.pointer_down()
+  tab.point_at(card(number), 80.0, 60.0)
+  tab.point_at(target, 40.0, 40.0)
+}
+
+test "the card that's dragged is the one that's booked, to a bag or to a town" {
+  tab = open_wide()
+  tab.drag(card(1), "Bag to Inkle")
+  tab.drag(card(1), css("[data-town=eider]"))
+  expect route(tab) == ["Farthing", "Inkle", "Eider"]
+  tab.click(card(0))
+  expect route(tab) == ["Farthing"]
+}
+
+test "a card that's dropped anywhere else stays as it was" {
+  tab = open_wide()
+  tab.drag(card(0), css("[data-town=lull]"))
+  tab.drag(card(0), css(".docket"))
+  expect route(tab) == ["Farthing"] and tab.count(css(".carried")) == 0
+}
+
+test "a bag lights up under a card, and Escape puts the card back" {
+  tab = open_wide()
+  carry(tab, 0, "Bag to Marram")
+  expect tab.count(css(".carried")) == 1 and tab.count(css(".aim")) == 1
+  expect tab.texts(css(".sack.aimed strong")) == ["Marram"]
+  tab.press("escape")
+  tab.pointer_up()
+  expect route(tab) == ["Farthing"] and tab.count(css(".carried")) == 0
+}
+
+test "a finger rests on a card to lift it" {
+  tab = open_blank_tab()
+  tab.add_touch_screen()
+  tab.resize(1180, 800)
+  tab.visit("/")
+  tab.finger_down(card(1), 40.0, 40.0)
+  wait(1s)
+  tab.finger_move("Bag to Brine", 50.0, 50.0)
+  tab.finger_up()
+  expect route(tab) == ["Farthing", "Brine"]
+}
