@@ -76,3 +76,22 @@ body { background: var(--blotter); }
 .outlook.good { color: var(--green); }
 .outlook.unsure { color: #7d5200; }
 .outlook.bad { color: #a52c21; }
+
+/* A dialog that shows pieces of paper, which lie on the same cloth as the desk's. */
+dialog.baize {
+  display: grid;
+  gap: 14px;
+  width: min(680px, 100vw - 16px);
+  max-width: none;
+  max-height: calc(100dvh - 16px);
+  padding: 20px clamp(12px, 4vw, 36px);
+  border: 1px solid #51736f;
+  background: #264745;
+  color: var(--paper);
+}
+
+dialog.baize > * { margin-block: 0; }
+dialog.baize::backdrop { background: rgb(8 20 22 / 0.62); backdrop-filter: none; }
+dialog.baize h2 { font-size: 24px; text-align: center; }
+dialog.baize footer { display: flex; flex-wrap: wrap; gap: 10px; justify-content: center; }
+dialog.baize footer button { min-width: 150px; height: 42px; font-size: 17px; }

@@ -5,6 +5,8 @@ import ./desk/docket { Docket }
 import ./desk/pile { Pile }
 import ./desk/rack { Rack }
 import ./map/map { IslandMap }
+import ./news/news { NewsDialog }
+import ./news/stamped_card { WornInk }
 import ./rules/calendar { weekday }
 import ./seasons/seasons { month_of }
 import ./session
@@ -23,6 +25,8 @@ view Page() {
       </button>
     </div>
     <CarriedCard/>
+    <NewsDialog/>
+    <WornInk/>
   </main>
 }
 

@@ -11,9 +11,15 @@ pub fn send(tab: BrowserTab, number: Int, towns: [Str]) {
   for town in towns { tab.click("Bag to {town}") }
 }
 
+// Ends the day, and leaves the morning's news open.
+pub fn sleep_once(tab: BrowserTab) {
+  tab.click("Send the night mail")
+  wait(3s)
+}
+
 pub fn sleep_nights(tab: BrowserTab, nights: Int) {
   for _ in 0..nights {
-    tab.click("Send the night mail")
-    wait(3s)
+    sleep_once(tab)
+    while tab.is_visible("Carry on") { tab.click("Carry on") }
   }
 }

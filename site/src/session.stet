@@ -4,8 +4,13 @@ import ./rules/game { Move, replay }
 import ./rules/timetable { Bag }
 import ./seasons/seasons { SeasonNumber, season_numbered }
 
+pub type News = delivery(card: Int)
+
 var moves: List<Move> = []
 var chosen: Int? = none
+
+// What's waiting to be shown, in order.
+pub var news: List<News> = []
 
 pub live season_number: SeasonNumber = 1
 live season = season_numbered(@season_number)
@@ -36,4 +41,11 @@ pub fn give(order: Order) {
 pub fn end_day() {
   @moves.push(:end_day(@office.today))
   if first_astray() is some(number) { @chosen = number }
+  for number, card in @office.cards {
+    if card.delivered?.day == @office.today { @news.push(:delivery(number)) }
+  }
+}
+
+pub fn dismiss_news() {
+  if not @news.is_empty() { _ = @news.remove(0) }
 }

@@ -1,0 +1,40 @@
+import test_tabs { BrowserTab, css, open_tab }
+import ../helpers { send, sleep_nights, sleep_once }
+
+with test_tabs
+
+// The letters of a round postmark are drawn one by one.
+fn inked(tab: BrowserTab, part: Str) -> List<Text> {
+  tab.texts(css(".postmark .{part}")).map(text => text.replace(" ", ""))
+}
+
+test "a delivered card has a postmark for each stop, and none for a stop that it never made" {
+  tab = open_tab("/")
+  send(tab, 0, ["Marram", "Amble", "Cinder"])
+  sleep_nights(tab, 1)
+  sleep_once(tab)
+  expect tab.is_visible("Delivered in Amble, Wed 3")
+  expect inked(tab, "name") == ["FARTHING", "MARRAM", "AMBLE"]
+  expect inked(tab, "date") == ["MON1THAW", "TUE2THAW", "WED3THAW"]
+  expect tab.texts(css(".stamped del")) == ["Farthing", "Marram"]
+  expect tab.texts(css(".awards li")) == ["★ Delivered", "★ On time", "★ All your own work"]
+}
+
+test "a town that a card visits twice marks it twice, and a late card loses a star" {
+  tab = open_tab("/")
+  send(tab, 0, ["Brine", "Farthing", "Marram", "Cinder"])
+  sleep_nights(tab, 3)
+  sleep_once(tab)
+  expect inked(tab, "name") == ["FARTHING", "BRINE", "FARTHING", "MARRAM", "CINDER"]
+  expect tab.texts(css(".awards li")) == ["★ Delivered", "☆ Due Thu 4", "★ All your own work"]
+}
+
+test "a card that's early waits for its traveler" {
+  tab = open_tab("/")
+  send(tab, 0, ["Marram", "Cinder"])
+  sleep_nights(tab, 3)
+  expect tab.texts(css(".where")).first() == "In Cinder"
+  sleep_once(tab)
+  expect tab.is_visible("Delivered in Cinder, Fri 5")
+  expect inked(tab, "date") == ["MON1THAW", "TUE2THAW", "WED3THAW"]
+}
