@@ -95,3 +95,6 @@ dialog.baize::backdrop { background: rgb(8 20 22 / 0.62); backdrop-filter: none;
 dialog.baize h2 { font-size: 24px; text-align: center; }
 dialog.baize footer { display: flex; flex-wrap: wrap; gap: 10px; justify-content: center; }
 dialog.baize footer button { min-width: 150px; height: 42px; font-size: 17px; }
+
+button:not(.primary, .plain, .ghost, .icon) { border: 1px solid #b7a679; background: var(--manila); color: var(--ink); }
+button:not(.primary, .plain, .ghost, .icon):enabled:hover { background: #f5e6bd; }

@@ -2,9 +2,10 @@
 import ./rules/card { Card, Order }
 import ./rules/game { Move, replay }
 import ./rules/timetable { Bag }
+import ./rules/travelers { Traveler }
 import ./seasons/seasons { SeasonNumber, season_numbered }
 
-pub type News = delivery(card: Int)
+pub type News = delivery(card: Int) | telegram(sender: Traveler)
 
 var moves: List<Move> = []
 var chosen: Int? = none
@@ -43,6 +44,12 @@ pub fn end_day() {
   if first_astray() is some(number) { @chosen = number }
   for number, card in @office.cards {
     if card.delivered?.day == @office.today { @news.push(:delivery(number)) }
+  }
+
+  // The office has no reason to read about someone for whom it has no card.
+  for telegram in @office.telegrams {
+    has_mail = @office.cards.any(card => card.is_open() and card.postcard.to == telegram.sender)
+    if telegram.day == @office.today and has_mail { @news.push(:telegram(telegram.sender)) }
   }
 }
 

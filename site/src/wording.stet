@@ -49,3 +49,7 @@ pub fn place_name(place: Place) -> Text {
 pub fn dates(stay: Stay) -> Text {
   if stay.from == stay.to { date(stay.from) } else { "{date(stay.from)} to {date(stay.to)}" }
 }
+
+pub fn telegraphese(text: Str) -> Text { text.replace(",", "").replace(".", " stop").upper_ascii() }
+
+expect telegraphese("Well, no. Going.") == "WELL NO STOP GOING STOP"

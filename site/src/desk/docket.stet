@@ -2,9 +2,10 @@
 // that can be given for it.
 import icons { Icon }
 import ../art/portraits { Medallion }
+import ../rules/calendar { date }
 import ../rules/card { Card }
 import ../session
-import ../wording { outlook }
+import ../wording { outlook, telegraphese }
 import ./diary { Diary }
 
 pub view Docket() {
@@ -19,6 +20,9 @@ pub view Docket() {
           <p>{traveler.calling}</p>
         </div>
       </header>
+      if session.office.telegrams_from(traveler) is [_, .., latest] {
+        <p class="wired">"{date(latest.day)}: {telegraphese(latest.text)}"</p>
+      }
       <Diary office={session.office} card={card}/>
       <p class="outlook {prospects.mood.name}" role="status">{prospects.text}</p>
       <Orders card={card}/>

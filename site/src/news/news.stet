@@ -3,6 +3,7 @@ import widgets/dialog { Dialog }
 import ../seasons/seasons { month_of }
 import ../session
 import ./delivery { Delivery }
+import ./telegram { TelegramForm }
 
 pub view NewsDialog() {
   if session.news.first() is some(item) {
@@ -11,6 +12,9 @@ pub view NewsDialog() {
         :delivery(number) => if session.office.cards.get(number) is some(card)
             and card.delivered is some(stop) {
           <Delivery card={card} stop={stop} month={month_of(session.season_number)}/>
+        }
+        :telegram(sender) => if session.office.telegrams_from(sender) is [.., earlier, latest] {
+          <TelegramForm telegram={latest} earlier={earlier.stays}/>
         }
       }
       <footer>
