@@ -1,5 +1,6 @@
 // The game that's being played, and the card that the player is working on.
 import ./rules/card { Card, Order }
+import ./rules/clerk { Route, suggest }
 import ./rules/game { Move, replay }
 import ./rules/timetable { Bag }
 import ./rules/travelers { Traveler }
@@ -23,6 +24,12 @@ pub live number_in_hand: Int? = if @game.is_over() { none } else { card_to_work_
 pub live in_hand: Card? = @office.cards.get(try @number_in_hand)
 pub live bags: List<Bag> = if @in_hand is some(card) { @office.bags_for(card) } else { [] }
 
+pub live advice: Route? = if @in_hand is some(card) and card.is_advised {
+  suggest(@office, card)
+} else {
+  none
+}
+
 fn card_to_work_on() -> Int? {
   if @chosen is some(number) and @office.cards.get(number)?.is_open() == true { return number }
   first_astray() else try @office.cards.find_where(card => card.is_open())
@@ -37,6 +44,10 @@ pub fn give(order: Order) {
   number = @number_in_hand else return
   @chosen = number
   @moves.push(:order(number, order))
+}
+
+pub fn take_advice() {
+  for order in @advice?.orders(@office.today) else [] { give(order) }
 }
 
 pub fn end_day() {

@@ -6,6 +6,7 @@ import ../rules/calendar { date }
 import ../rules/card { Card }
 import ../session
 import ../wording { outlook, telegraphese }
+import ./advice { Advice }
 import ./diary { Diary }
 
 pub view Docket() {
@@ -26,6 +27,7 @@ pub view Docket() {
       <Diary office={session.office} card={card}/>
       <p class="outlook {prospects.mood.name}" role="status">{prospects.text}</p>
       <Orders card={card}/>
+      <Advice card={card}/>
     } else {
       <p class="idle">"The desk is clear."</p>
     }

@@ -40,6 +40,7 @@ svg { display: block; width: 100%; height: 100%; overflow: visible; }
 }
 
 .aim { fill: none; stroke: var(--gold); stroke-width: 9; stroke-linecap: round; }
+.advised { fill: none; stroke: #1c5fd0; stroke-width: 8; stroke-dasharray: 10 12; }
 .route.past { stroke: #d08d7c; }
 
 @keyframes draw-route {

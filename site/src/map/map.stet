@@ -19,6 +19,9 @@ pub view IslandMap() {
         if session.in_hand is some(card) { <TravelerTrail card={card}/> }
         <Lines/>
         if session.in_hand is some(card) { <CardTrail card={card}/> }
+        for bag in session.advice?.journey.slip(session.office.today) else [] key bag {
+          <path class="advised" d={course(bag.line, bag.from).path()}/>
+        }
         if carrying.aimed is some(bag) { <path class="aim" d={course(bag.line, bag.from).path()}/> }
         <Landmarks/>
         for town in Town.all { <TownMarker town={town}/> }

@@ -1,0 +1,30 @@
+// The clerk's advice on the card in hand. Once he has been asked, he keeps it up to date.
+import icons { Icon }
+import ../rules/calendar { Day, date }
+import ../rules/card { Card }
+import ../rules/clerk { Route }
+import ../session
+
+pub view Advice(card: Card) {
+  <div class="advice">
+    if not card.is_advised {
+      <button on.click={session.give(:ask_clerk)}>
+        <Icon name={icons.glasses}/>"Ask the clerk"
+      </button>
+      <small>"It costs this card a star."</small>
+    } else if session.advice is some(route) {
+      <p>{in_words(route, session.office.today)}</p>
+      <button disabled={route.journey == card.journey} on.click={session.take_advice()}>
+        "Do that"
+      </button>
+    } else {
+      <p>"The clerk finds no way to meet the plans that we've been told. He doesn't guess."</p>
+    }
+  </div>
+}
+
+fn in_words(route: Route, today: Day) -> Text {
+  towns = route.journey.slip(today).map(bag => bag.to.title)
+  plan = if towns.is_empty() { "hold it in {route.meeting.town.title}" } else { towns.join(" → ") }
+  "The clerk says: {plan}, to meet on {date(route.meeting.day)}."
+}
