@@ -69,8 +69,6 @@ body { background: var(--blotter); }
 .today strong { font-size: 21px; }
 .today span { color: var(--chalk); font-size: 14px; }
 
-.dispatch { grid-area: dispatch; }
-.dispatch button { width: 100%; height: 48px; font-size: 18px; box-shadow: var(--shadow); }
 
 .outlook { font-size: 14px; font-weight: 700; line-height: 1.3; }
 .outlook.good { color: var(--green); }

@@ -1,6 +1,6 @@
 // Please Forward: a game of routing postcards to people who won't keep still.
-import icons { Icon }
 import ./desk/carrying { CarriedCard }
+import ./desk/dispatch { Dispatch }
 import ./desk/docket { Docket }
 import ./desk/pile { Pile }
 import ./desk/rack { Rack }
@@ -18,12 +18,7 @@ view Page() {
     <IslandMap/>
     <Rack/>
     <Docket/>
-    <div class="dispatch">
-      <button class="primary" disabled={session.game.is_over()} on.click={session.end_day()}>
-        <Icon name={icons.moon}/>
-        "Send the night mail"
-      </button>
-    </div>
+    <Dispatch/>
     <CarriedCard/>
     <NewsDialog/>
     <WornInk/>

@@ -13,6 +13,7 @@ pub fn send(tab: BrowserTab, number: Int, towns: [Str]) {
 
 // Ends the day, and leaves the morning's news open.
 pub fn sleep_once(tab: BrowserTab) {
+  tab.set_frame_rate(2)
   tab.click("Send the night mail")
   wait(3s)
 }

@@ -6,10 +6,15 @@ import ./rules/timetable { Bag }
 import ./rules/travelers { Traveler }
 import ./seasons/seasons { SeasonNumber, season_numbered }
 
+const night_length = 1500.0  // In milliseconds.
+
 pub type News = delivery(card: Int) | telegram(sender: Traveler)
 
 var moves: List<Move> = []
 var chosen: Int? = none
+
+// How much of the night has passed, from 0 to 1. It's 0 in the daytime.
+pub var night = 0.0
 
 // What's waiting to be shown, in order.
 pub var news: List<News> = []
@@ -30,6 +35,18 @@ pub live advice: Route? = if @in_hand is some(card) and card.is_advised {
   none
 }
 
+// The next card after the one in hand that needs attention, going round to the start.
+pub live next_astray: Int? = astray_after(try @number_in_hand)
+
+fn astray_after(number: Int) -> Int? {
+  for step in 1..@office.cards.size {
+    other = (number + step) % @office.cards.size
+    if @office.is_astray(@office.cards[other]) { return other }
+  }
+
+  none
+}
+
 fn card_to_work_on() -> Int? {
   if @chosen is some(number) and @office.cards.get(number)?.is_open() == true { return number }
   first_astray() else try @office.cards.find_where(card => card.is_open())
@@ -39,8 +56,10 @@ fn first_astray() -> Int? { @office.cards.find_where(card => @office.is_astray(c
 
 pub fn pick_up(number: Int) { @chosen = number }
 
-// Gives an order for the card in hand, which then stays in hand.
+// Gives an order for the card in hand, which then stays in hand. Once the night mail has gone,
+// it's too late.
 pub fn give(order: Order) {
+  if send_night_mail.running { return }
   number = @number_in_hand else return
   @chosen = number
   @moves.push(:order(number, order))
@@ -50,8 +69,24 @@ pub fn take_advice() {
   for order in @advice?.orders(@office.today) else [] { give(order) }
 }
 
-pub fn end_day() {
-  @moves.push(:end_day(@office.today))
+// The day only ends once the night has been shown, so that the map can't give away the morning.
+pub action send_night_mail() {
+  skip if running
+
+  day = @office.today
+  if not Window.matches_media("(prefers-reduced-motion: reduce)") {
+    dusk = await Window.next_frame()
+    while @night < 1.0 {
+      @night = min((await Window.next_frame() - dusk) / night_length, 1.0)
+    }
+  }
+
+  @night = 0.0
+  @moves.push(:end_day(day))
+  open_morning_post()
+}
+
+fn open_morning_post() {
   if first_astray() is some(number) { @chosen = number }
   for number, card in @office.cards {
     if card.delivered?.day == @office.today { @news.push(:delivery(number)) }

@@ -1,6 +1,7 @@
 .rack { grid-area: rack; min-width: 0; outline: none; }
 h2 { margin-bottom: 2px; text-align: center; }
 .hooks { display: flex; gap: 12px; align-items: center; justify-content: center; height: 138px; }
+.gone { opacity: 0.35; pointer-events: none; transition: opacity 0.3s; }
 .hooks p { color: var(--chalk); font-style: italic; }
 
 .sack {

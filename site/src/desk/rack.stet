@@ -11,7 +11,7 @@ pub view Rack() {
   <section class="rack" aria-label="Bags" tabindex="-1">
     if session.in_hand is some(card) {
       <h2>{heading(card)}</h2>
-      <div class="hooks">
+      <div class="hooks" class.gone={session.night > 0.0}>
         for bag in session.bags key (bag.from, bag.to, bag.leaves) { <Sack bag={bag}/> }
         if session.bags.is_empty() { <p>"No bag from there arrives before the season ends."</p> }
       </div>

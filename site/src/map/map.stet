@@ -7,6 +7,7 @@ import ../rules/plans { layovers, remaining }
 import ../rules/towns { Town }
 import ../session
 import ./geography { course, spot }
+import ./night { Night }
 import ./scenery { Islands, Landmarks, Lines }
 import ./tokens { Tokens }
 import ./tracks { days_in, rides }
@@ -26,9 +27,12 @@ pub view IslandMap() {
         <Landmarks/>
         for town in Town.all { <TownMarker town={town}/> }
         if session.in_hand is some(card) { <Dates card={card}/> }
+        if session.night > 0.0 {
+          <Night day={session.office.today} progress={session.night}/>
+        }
         <Tokens
           office={session.office}
-          time={F64(session.office.today)}
+          time={F64(session.office.today) + session.night}
           in_hand={session.number_in_hand}
         />
       </svg>

@@ -1,0 +1,42 @@
+import test_tabs { css, open_tab, wait }
+import ../helpers { card, send }
+
+with test_tabs
+
+test "the night can't be sent twice, and no bag can be filled once it has gone" {
+  tab = open_tab("/")
+  tab.click("Send the night mail")
+  wait(500ms)
+  tab.click("Send the night mail")
+  tab.press_in("Bag to Brine", "enter")
+  wait(5s)
+  expect tab.is_visible("Tuesday 2 Thaw")
+  expect tab.texts(css(".where")) == ["At the office", "At the office"]
+}
+
+test "Monday night shows Monday's 23 services, Sunday's 2 slow ships, and a card on its train" {
+  tab = open_tab("/")
+  send(tab, 0, ["Marram"])
+  tab.click("Send the night mail")
+  wait(750ms)
+  expect tab.count(css(".service")) == 25
+  expect tab.count(css("[data-piece='0'] .drawing")) == 1
+  expect tab.count(css("[data-piece='1'] .drawing")) == 0
+  wait(1s)
+  expect tab.count(css(".night")) == 0
+}
+
+test "with reduced motion, the morning comes at once" {
+  tab = open_tab("/")
+  tab.set_reduced_motion(true)
+  tab.click("Send the night mail")
+  expect tab.is_visible("Tuesday 2 Thaw")
+}
+
+test "Next card is offered while another card needs attention" {
+  tab = open_tab("/")
+  send(tab, 0, ["Marram", "Amble"])
+  tab.click("Next card")
+  expect tab.attribute(card(1), "aria-pressed") == "true"
+  expect tab.is_disabled("Next card")
+}
