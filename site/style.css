@@ -50,26 +50,6 @@ body { background: var(--blotter); }
   letter-spacing: 0.02em;
 }
 
-.masthead { grid-area: masthead; display: flex; gap: 22px; align-items: center; color: var(--paper); }
-
-.masthead h1 {
-  margin: 0;
-  padding: 3px 14px;
-  border: 4px double;
-  border-radius: 5px;
-  color: #f3c969;
-  font-size: 22px;
-  letter-spacing: 0.09em;
-  text-transform: uppercase;
-  white-space: nowrap;
-  rotate: -1.5deg;
-}
-
-.today { display: grid; margin: 0; line-height: 1.2; }
-.today strong { font-size: 21px; }
-.today span { color: var(--chalk); font-size: 14px; }
-
-
 .outlook { font-size: 14px; font-weight: 700; line-height: 1.3; }
 .outlook.good { color: var(--green); }
 .outlook.unsure { color: #7d5200; }

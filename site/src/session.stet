@@ -1,4 +1,6 @@
 // The game that's being played, and the card that the player is working on.
+import storage
+import ./progress { Progress }
 import ./rules/card { Card, Order }
 import ./rules/clerk { Route, suggest }
 import ./rules/game { Move, replay }
@@ -10,7 +12,7 @@ const night_length = 1500.0  // In milliseconds.
 
 pub type News = delivery(card: Int) | telegram(sender: Traveler)
 
-var moves: List<Move> = []
+live saved = storage.slot("please-forward", Progress {}, on.outside_change: clear_desk())
 var chosen: Int? = none
 
 // How much of the night has passed, from 0 to 1. It's 0 in the daytime.
@@ -19,9 +21,10 @@ pub var night = 0.0
 // What's waiting to be shown, in order.
 pub var news: List<News> = []
 
-pub live season_number: SeasonNumber = 1
+pub live progress = @saved.value
+pub live season_number: SeasonNumber = @progress.season
 live season = season_numbered(@season_number)
-pub live game = replay(@season, @moves)
+pub live game = replay(@season, @progress.sitting(@season_number).moves)
 pub live office = @game.office
 
 // The number of the card that the bags and the diary are shown for.
@@ -54,6 +57,31 @@ fn card_to_work_on() -> Int? {
 
 fn first_astray() -> Int? { @office.cards.find_where(card => @office.is_astray(card)) }
 
+fn play(move: Move) {
+  if @game.is_over() { return }
+  @saved.change(it => it.add_move(move))
+  stars = @office.stars()
+  if @game.is_over() { @saved.change(it => it.record_stars(stars)) }
+}
+
+pub fn open_season(number: SeasonNumber) {
+  clear_desk()
+  @saved.change(it => it.season = number)
+}
+
+pub fn start_again() {
+  clear_desk()
+  @saved.change(it => it.start_again())
+}
+
+// Forgets whatever was going on, since it's about a game that's no longer the one on the desk.
+fn clear_desk() {
+  send_night_mail.stop()
+  @night = 0.0
+  @news = []
+  @chosen = none
+}
+
 pub fn pick_up(number: Int) { @chosen = number }
 
 // Gives an order for the card in hand, which then stays in hand. Once the night mail has gone,
@@ -62,7 +90,7 @@ pub fn give(order: Order) {
   if send_night_mail.running { return }
   number = @number_in_hand else return
   @chosen = number
-  @moves.push(:order(number, order))
+  play(:order(number, order))
 }
 
 pub fn take_advice() {
@@ -82,7 +110,7 @@ pub action send_night_mail() {
   }
 
   @night = 0.0
-  @moves.push(:end_day(day))
+  play(:end_day(day))
   open_morning_post()
 }
 

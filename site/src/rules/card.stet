@@ -1,4 +1,5 @@
 // A postcard in the office's care.
+import json { Json }
 import ./calendar { Day }
 import ./journey { Journey, Stop }
 import ./timetable { Bag }
@@ -30,6 +31,7 @@ pub fn Card.new(take postcard: Postcard) -> Card {
 pub fn Card.is_open(self) -> Bool { @delivered is none }
 
 pub type Order = book(Bag) | hold | take_back | ask_clerk
+pub Order is Json
 
 // An order that can't be carried out changes nothing.
 pub fn Card.obey(edit self, order: Order, today: Day) {

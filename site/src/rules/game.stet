@@ -1,4 +1,5 @@
 // A season in play. This is the only file that sees both the office and the truth.
+import json { Json }
 import ./calendar { Day }
 import ./card { Card, Order }
 import ./journey { Stop }
@@ -7,6 +8,7 @@ import ./season { Season }
 
 // `end_day` names its day, so that sending it twice can't end two.
 pub type Move = order(card: Int, order: Order) | end_day(Day)
+pub Move is Json
 
 pub type Game { season: Season, pub readonly office: Office }
   // The office has every telegram that has been sent so far, and no other.

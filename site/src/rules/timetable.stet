@@ -1,4 +1,5 @@
 // The scheduled mail services, and the bags that they carry.
+import json { Json }
 import ./calendar { Day, Weekday, weekday }
 import ./towns { Town }
 
@@ -47,6 +48,8 @@ pub data Bag { line: Line, from: Town, to: Town, leaves: Day, arrives: Day }
     and to != from
     and leaves < arrives
     and arrives - line.nights == leaves
+
+pub Bag is Json
 
 // The first bag on each line out of a town, from the evening of `day` on, soonest first.
 pub fn next_bags(town: Town, day: Day) -> List<Bag> {

@@ -16,7 +16,14 @@ const months: List<Text> = ["Thaw", "Blossom", "Haze", "Harvest", "Gale", "Frost
 
 pub fn month_of(number: SeasonNumber) -> Text { months[(number - 1) % months.size] }
 
-pub fn year_of(number: SeasonNumber) -> Int { 1903 + (number - 1) / months.size }
+pub fn title_of(number: SeasonNumber) -> Text {
+  "{month_of(number)} {1903 + (number - 1) / months.size}"
+}
+
+// This is much quicker than making the season.
+pub fn card_count_of(number: SeasonNumber) -> Int {
+  if number == 1 { thaw().postcards.size } else { scale_of(number).posting_days.sum(it => it.size) }
+}
 
 // `posting_days` has a list for each traveler, of the days on which their cards come in.
 data Scale { last_day: Day, posting_days: List<List<Day>> }

@@ -34,7 +34,5 @@ test "the clerk can deliver each of a season's cards, and no two say the same" {
 
 expect [1, 2, 3, 4, 9999].map(number => season_numbered(number).postcards.size) == [5, 7, 9, 12, 12]
 
-expect month_of(1) == "Thaw"
-  and year_of(6) == 1903
-  and month_of(8) == "Blossom"
-  and year_of(7) == 1904
+expect [1, 2, 3, 4, 9999].map(number => card_count_of(number)) == [5, 7, 9, 12, 12]
+expect title_of(1) == "Thaw 1903" and title_of(6) == "Frost 1903" and title_of(8) == "Blossom 1904"

@@ -1,0 +1,35 @@
+// The top of the page: the date, the score, and the buttons that open the other screens.
+import icons { Icon }
+import ./rules/calendar { weekday }
+import ./screens/season_list { SeasonList }
+import ./seasons/seasons { month_of }
+import ./session
+
+type Screen = seasons
+
+pub view Masthead() {
+  var screen: Screen? = none
+  live today = session.office.today
+  live days_left = session.office.last_day - @today
+
+  <header class="masthead">
+    <h1>"Please Forward"</h1>
+    <p class="today" role="status">
+      <strong>"{weekday(@today).title} {@today} {month_of(session.season_number)}"</strong>
+      <span>
+        "{session.game.delivered_count()} of {session.game.card_count()} delivered"
+        " · {@days_left.with_noun("night", "nights")} left"
+      </span>
+    </p>
+    <p class="score">"★ {session.office.stars()}"</p>
+    <nav aria-label="Screens">
+      <button class="ghost" on.click={@screen = :seasons}>
+        <Icon name={icons.calendar_days}/>"Seasons"
+      </button>
+    </nav>
+  </header>
+  match @screen {
+    some(:seasons) => <SeasonList on.close={@screen = none}/>
+    none => {}
+  }
+}

@@ -1,0 +1,48 @@
+// What the browser keeps. A game is saved as its moves, and played back through the rules, so no
+// saved text can put a card somewhere that it couldn't have gone.
+import json { Json }
+import ./rules/game { Move }
+import ./seasons/seasons { SeasonNumber }
+
+// `best` is the most stars with which this season has been finished.
+pub data Sitting is Json { moves: List<Move> = [], best: Int? = none }
+
+pub data Progress is Json { season: SeasonNumber = 1, sittings: Map<Int, Sitting> = Map() }
+
+pub fn Progress.sitting(self, season: Int) -> Sitting { @sittings.get(season) else Sitting {} }
+
+pub fn Progress.add_move(edit self, move: Move) {
+  @sittings.get_or_insert(@season, Sitting {}).moves.push(move)
+}
+
+pub fn Progress.record_stars(edit self, stars: Int) {
+  edit sitting = @sittings.get_or_insert(@season, Sitting {})
+  sitting.best = max(sitting.best else 0, stars)
+}
+
+pub fn Progress.start_again(edit self) {
+  @sittings.get_or_insert(@season, Sitting {}).moves.clear()
+}
+
+const seasons_at_first = 6
+
+// The list always goes one further than the player has.
+pub fn Progress.seasons_on_offer(self) -> List<SeasonNumber> {
+  furthest: Int = max(@sittings.keys().filter_map(it => SeasonNumber.of(it)).max() else 1, @season)
+  var numbers = List<SeasonNumber>()
+  for number in 1..=max(furthest + 1, seasons_at_first) {
+    numbers.push(SeasonNumber.of(number) else break)
+  }
+
+  numbers
+}
+
+test "a worse game doesn't replace the best score" {
+  var progress = Progress {}
+  progress.record_stars(9)
+  progress.start_again()
+  progress.record_stars(4)
+  expect progress.sitting(1).best == 9
+}
+
+expect Progress { season: 6 }.seasons_on_offer() == [1, 2, 3, 4, 5, 6, 7]

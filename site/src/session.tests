@@ -1,0 +1,92 @@
+import test_tabs { BrowserTab, css, open_blank_tab, open_tab, wait }
+import ./helpers { send, sleep_nights }
+
+with test_tabs
+
+fn date_and_tally(tab: BrowserTab) -> List<Text> { tab.texts(css(".today > *, .score")) }
+
+fn go_to_season(tab: BrowserTab, title: Str) {
+  tab.click("Seasons")
+  tab.click(title)
+}
+
+test "a game carries on after a reload, and in a second tab" {
+  tab = open_tab("/")
+  other = open_tab("/")
+  send(tab, 0, ["Marram", "Amble"])
+  sleep_nights(tab, 1)
+  tab.reload()
+  sleep_nights(tab, 1)
+  expected: List<Text> = ["Wednesday 3 Thaw", "1 of 5 delivered · 9 nights left", "★ 3"]
+  expect date_and_tally(tab) == expected and date_and_tally(other) == expected
+}
+
+test "two tabs that send the same night's mail end one day" {
+  (tab, other) = (open_tab("/"), open_tab("/"))
+  tab.click("Send the night mail")
+  other.click("Send the night mail")
+  wait(5s)
+  expect tab.is_visible("Tuesday 2 Thaw") and other.is_visible("Tuesday 2 Thaw")
+}
+
+test "each season keeps its own game" {
+  tab = open_tab("/")
+  sleep_nights(tab, 2)
+  go_to_season(tab, "Blossom 1903")
+  expect date_and_tally(tab) == ["Monday 1 Blossom", "0 of 7 delivered · 14 nights left", "★ 0"]
+  tab.click("Seasons")
+  expect tab.texts(css(".seasons span"))[..3] == ["5 cards, begun", "7 cards", "9 cards"]
+  tab.click("Thaw 1903")
+  expect tab.is_visible("Wednesday 3 Thaw")
+}
+
+test "changing season in the middle of the night ends no day in either" {
+  tab = open_tab("/")
+  tab.click("Send the night mail")
+  wait(500ms)
+  go_to_season(tab, "Blossom 1903")
+  wait(3s)
+  expect tab.is_visible("Monday 1 Blossom") and tab.count(css(".night")) == 0
+  go_to_season(tab, "Thaw 1903")
+  expect tab.is_visible("Monday 1 Thaw")
+}
+
+test "starting again asks first" {
+  tab = open_tab("/")
+  sleep_nights(tab, 1)
+  go_to_season(tab, "Start this season again")
+  tab.click("Cancel")
+  tab.click("Back to the desk")
+  expect tab.is_visible("Tuesday 2 Thaw")
+  go_to_season(tab, "Start this season again")
+  tab.click("Start again")
+  expect tab.is_visible("Monday 1 Thaw") and not tab.is_visible("Back to the desk")
+}
+
+fn open_with_saved(text: Str) -> BrowserTab {
+  tab = open_blank_tab()
+  tab.store(:local, "please-forward", text)
+  tab.visit("/")
+  tab
+}
+
+test "damaged saved text starts a new game" {
+  expect open_with_saved("[oops").is_visible("Monday 1 Thaw")
+}
+
+test "a saved move can't put a card in a bag that leaves from another town" {
+  bag = `{"line":"puffin","from":"eider","to":"gannet","leaves":1,"arrives":2}`
+  tab = open_with_saved(
+    `{"sittings":[[1,{"moves":[{"order":[0,{"book":` + bag + `}]},{"end_day":1}]}]]}`
+  )
+  expect tab.is_visible("Tuesday 2 Thaw")
+  expect tab.texts(css(".where")) == ["At the office", "At the office"]
+}
+
+test "the game can be played when nothing can be saved" {
+  tab = open_tab("/")
+  tab.set_storage_full(true)
+  send(tab, 0, ["Marram", "Amble"])
+  sleep_nights(tab, 2)
+  expect tab.texts(css(".score")) == ["★ 3"]
+}
