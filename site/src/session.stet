@@ -10,7 +10,7 @@ import ./seasons/seasons { SeasonNumber, season_numbered }
 
 const night_length = 1500.0  // In milliseconds.
 
-pub type News = delivery(card: Int) | telegram(sender: Traveler)
+pub type News = delivery(card: Int) | telegram(sender: Traveler) | album
 
 live saved = storage.slot("please-forward", Progress {}, on.outside_change: clear_desk())
 var chosen: Int? = none
@@ -125,7 +125,11 @@ fn open_morning_post() {
     has_mail = @office.cards.any(card => card.is_open() and card.postcard.to == telegram.sender)
     if telegram.day == @office.today and has_mail { @news.push(:telegram(telegram.sender)) }
   }
+
+  if @game.is_over() { @news.push(:album) }
 }
+
+pub fn show(item: News) { @news.insert(0, item) }
 
 pub fn dismiss_news() {
   if not @news.is_empty() { _ = @news.remove(0) }

@@ -18,6 +18,7 @@ pub data Outlook { mood: Mood, text: Text }
 
 pub fn outlook(office: Office, card: Card) -> Outlook {
   name = card.postcard.to.short
+  if office.today >= office.last_day { return Outlook { mood: :bad, text: "Never met {name}" } }
   match office.forecast_for(card) {
     :meets(stop) => if stop.day <= card.postcard.due {
       Outlook { mood: :good, text: "Meets {name} in {stop.town.title}, {date(stop.day)}" }

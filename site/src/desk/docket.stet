@@ -2,6 +2,7 @@
 // that can be given for it.
 import icons { Icon }
 import ../art/portraits { Medallion }
+import ../news/album { NextSeasonButton }
 import ../rules/calendar { date }
 import ../rules/card { Card }
 import ../session
@@ -28,8 +29,14 @@ pub view Docket() {
       <p class="outlook {prospects.mood.name}" role="status">{prospects.text}</p>
       <Orders card={card}/>
       <Advice card={card}/>
+    } else if session.game.is_over() {
+      <div class="idle">
+        <p>"The season is over, and the travelers have gone home."</p>
+        <button on.click={session.show(:album)}>"Open the album"</button>
+        <NextSeasonButton/>
+      </div>
     } else {
-      <p class="idle">"The desk is clear."</p>
+      <div class="idle"><p>"The desk is clear. More cards will come in the morning post."</p></div>
     }
   </section>
 }

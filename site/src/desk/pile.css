@@ -35,4 +35,5 @@ li .postcard[aria-pressed="true"] {
 .address strong { font-size: 16px; font-style: italic; line-height: 1.2; }
 .where, .due { color: #575142; }
 .outlook { grid-column: 1 / -1; }
+.pile > h2.done { margin-top: 14px; }
 .to-come { margin: 12px 0; color: var(--chalk); font-size: 14px; font-style: italic; }

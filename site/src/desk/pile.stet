@@ -1,5 +1,6 @@
 // The cards that are in the office's care.
 import ../art/portraits { Stamp }
+import ../news/album { DeliveredCards }
 import ../rules/calendar { date }
 import ../rules/card { Card }
 import ../session
@@ -7,10 +8,15 @@ import ./carrying
 import ../wording { outlook, whereabouts }
 
 pub view Pile() {
+  live has_open_cards = session.office.cards.any(card => card.is_open())
   live to_come = session.game.card_count() - session.office.cards.size
 
   <section class="pile" aria-label="Cards">
-    <h2>"Cards to forward"</h2>
+    if @has_open_cards {
+      <h2>
+        if session.game.is_over() { "Dead letters" } else { "Cards to forward" }
+      </h2>
+    }
     <ul on.touchmove={if carrying.is_carrying { event.prevent_default() }}>
       for number, card in session.office.cards key number {
         if card.is_open() { <li><OpenCard number={number} card={card}/></li> }
@@ -18,6 +24,10 @@ pub view Pile() {
     </ul>
     if @to_come > 0 {
       <p class="to-come">"{@to_come.with_noun("more card", "more cards")} still to come in"</p>
+    }
+    if session.game.delivered_count() > 0 {
+      <h2 class="done">"Delivered"</h2>
+      <div class="keepsakes"><DeliveredCards/></div>
     }
   </section>
 }
@@ -28,6 +38,7 @@ view OpenCard(number: Int, card: Card) {
   <button
     class="plain postcard"
     data-card={number}
+    disabled={session.game.is_over()}
     aria-pressed={session.number_in_hand == number}
     class.lifted={carrying.is_carrying and session.number_in_hand == number}
     on.click={session.pick_up(number)}

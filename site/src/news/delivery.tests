@@ -5,7 +5,7 @@ with test_tabs
 
 // The letters of a round postmark are drawn one by one.
 fn inked(tab: BrowserTab, part: Str) -> List<Text> {
-  tab.texts(css(".postmark .{part}")).map(text => text.replace(" ", ""))
+  tab.texts(css("dialog .postmark .{part}")).map(text => text.replace(" ", ""))
 }
 
 test "a delivered card has a postmark for each stop, and none for a stop that it never made" {
@@ -16,7 +16,7 @@ test "a delivered card has a postmark for each stop, and none for a stop that it
   expect tab.is_visible("Delivered in Amble, Wed 3")
   expect inked(tab, "name") == ["FARTHING", "MARRAM", "AMBLE"]
   expect inked(tab, "date") == ["MON1THAW", "TUE2THAW", "WED3THAW"]
-  expect tab.texts(css(".stamped del")) == ["Farthing", "Marram"]
+  expect tab.texts(css("dialog del")) == ["Farthing", "Marram"]
   expect tab.texts(css(".awards li")) == ["★ Delivered", "★ On time", "★ All your own work"]
 }
 

@@ -1,31 +1,42 @@
 // The dialog that brings the morning's news, one piece at a time.
 import widgets/dialog { Dialog }
 import ../seasons/seasons { month_of }
-import ../session
+import ../session { News }
+import ./album { Album, NextSeasonButton }
 import ./delivery { Delivery }
 import ./telegram { TelegramForm }
 
 pub view NewsDialog() {
+  // The next piece of news takes this one's place, so a double click would skip it.
+  fn dismiss(event: PointerEvent) {
+    if event.click_count <= 1 { session.dismiss_news() }
+  }
+
   if session.news.first() is some(item) {
     <Dialog key={item} class="baize" aria-label="News" on.close={session.dismiss_news()}>
-      match item {
-        :delivery(number) => if session.office.cards.get(number) is some(card)
-            and card.delivered is some(stop) {
-          <Delivery card={card} stop={stop} month={month_of(session.season_number)}/>
-        }
-        :telegram(sender) => if session.office.telegrams_from(sender) is [.., earlier, latest] {
-          <TelegramForm telegram={latest} earlier={earlier.stays}/>
-        }
-      }
+      <Story item={item}/>
       <footer>
-        <button
-          class="primary"
-          autofocus
-          on.click={if event.click_count <= 1 { session.dismiss_news() }}
-        >
-          "Carry on"
-        </button>
+        if item == :album {
+          <button autofocus on.click={dismiss(event)}>"Back to the desk"</button>
+          <NextSeasonButton/>
+        } else {
+          <button class="primary" autofocus on.click={dismiss(event)}>"Carry on"</button>
+        }
       </footer>
     </Dialog>
+  }
+}
+
+view Story(item: News) {
+  match item {
+    :delivery(number) => {
+      card = session.office.cards.get(number) else return
+      stop = card.delivered else return
+      <Delivery card={card} stop={stop} month={month_of(session.season_number)}/>
+    }
+    :telegram(sender) => if session.office.telegrams_from(sender) is [.., earlier, latest] {
+      <TelegramForm telegram={latest} earlier={earlier.stays}/>
+    }
+    :album => <Album/>
   }
 }

@@ -1,0 +1,61 @@
+// The delivered cards in small, and the reckoning at the end of a season.
+import ../rules/card { Card, stars_a_card }
+import ../seasons/seasons { SeasonNumber, month_of, title_of }
+import ../session
+import ./stamped_card { StampedCard }
+
+// Each one opens at full size.
+pub view DeliveredCards() {
+  <ul class="delivered">
+    for number, card in session.office.cards key number {
+      stop = card.delivered else continue
+      <li>
+        <button
+          class="plain"
+          aria-label="Card from {card.postcard.note.signed} to {card.postcard.to.short}"
+          on.click={session.show(:delivery(number))}
+        >
+          <StampedCard card={card} today={stop.day} month={month_of(session.season_number)}/>
+        </button>
+        <span class="stars" role="img" aria-label={card.stars().with_noun("star", "stars")}>
+          "{"★".repeat(card.stars())}{"☆".repeat(stars_a_card - card.stars())}"
+        </span>
+      </li>
+    }
+  </ul>
+}
+
+table rank(percent: Int) -> Str {
+  100     => "Postmaster General"
+  80..=99 => "Inspector of Mails"
+  55..=79 => "Senior Sorter"
+  25..=54 => "Junior Sorter"
+  else    => "Licker of Stamps"
+}
+
+pub view Album() {
+  live stars = session.office.stars()
+  live most = session.game.card_count() * stars_a_card
+  live lost = session.office.cards.filter(card => card.is_open())
+
+  <h2>"The end of {title_of(session.season_number)}"</h2>
+  <p class="verdict">
+    "★ {@stars} of {@most}. You are appointed " <strong>{rank(@stars * 100 / @most)}</strong> "."
+  </p>
+  <div class="album"><DeliveredCards/></div>
+  if not @lost.is_empty() {
+    <p class="lost">"To the Dead Letter Office: {lost_cards(@lost)}."</p>
+  }
+}
+
+fn lost_cards(cards: [Card]) -> Text {
+  cards.map(card => "{card.postcard.to.short}'s card in {card.journey.end().town.title}").join(", ")
+}
+
+pub view NextSeasonButton() {
+  if SeasonNumber.of(session.season_number + 1) is some(next) {
+    <button class="primary" on.click={if event.click_count <= 1 { session.open_season(next) }}>
+      "On to {month_of(next)}"
+    </button>
+  }
+}

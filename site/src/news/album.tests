@@ -1,0 +1,71 @@
+import test_tabs { BrowserTab, css, open_tab }
+import ../helpers { pick, send, sleep_nights }
+
+with test_tabs
+
+fn play_thaw_perfectly(tab: BrowserTab) {
+  send(tab, 0, ["Marram", "Amble"])
+  send(tab, 1, ["Inkle"])
+  sleep_nights(tab, 1)
+  send(tab, 1, ["Jetsam", "Kettle", "Lull"])
+  sleep_nights(tab, 1)
+  send(tab, 2, ["Marram", "Cinder"])
+  sleep_nights(tab, 1)
+  send(tab, 3, ["Inkle", "Hush"])
+  sleep_nights(tab, 3)
+  send(tab, 3, ["Gannet", "Eider"])
+  send(tab, 4, ["Marram"])
+  sleep_nights(tab, 3)
+}
+
+test "a perfect season ends with its last delivery, and leads on to the next" {
+  tab = open_tab("/")
+  play_thaw_perfectly(tab)
+  expect tab.texts(css(".verdict")) == ["★ 15 of 15. You are appointed Postmaster General."]
+  expect tab.count(css(".album li")) == 5 and tab.count(css(".lost")) == 0
+  tab.click(css("dialog button", text: "On to Blossom"))
+  expect tab.is_visible("Monday 1 Blossom")
+  tab.click("Seasons")
+  expect tab.texts(css(".seasons span"))[0] == "★ 15 of 15"
+}
+
+test "cards that are left when time runs out are dead letters" {
+  tab = open_tab("/")
+  send(tab, 0, ["Marram", "Cinder"])
+  send(tab, 1, ["Inkle"])
+  sleep_nights(tab, 11)
+  expect tab.texts(css(".verdict")) == ["★ 2 of 15. You are appointed Licker of Stamps."]
+  expect tab.texts(css(".album .stars")) == ["★★☆"]
+  expect tab.texts(css(".lost")) == [
+    "To the Dead Letter Office: Pim's card in Inkle, Bruno's card in Farthing, Wren's card in Farthing, Odile's card in Farthing.",
+  ]
+
+  // A card opens from the album, and closing it goes back there.
+  tab.click(css(".album button"))
+  expect tab.is_visible("Delivered in Cinder, Fri 5")
+  tab.click("Carry on")
+  tab.click("Back to the desk")
+  expect tab.is_disabled("Send the night mail") and tab.count(css(".sack")) == 0
+  tab.reload()
+  tab.click("Open the album")
+  expect tab.is_visible("The end of Thaw 1903")
+}
+
+test "taking the clerk's advice each day delivers every card of a made-up season" {
+  set_time_limit(120s)
+  tab = open_tab("/")
+  tab.click("Seasons")
+  tab.click("Blossom 1903")
+  while not tab.is_visible("The end of Blossom 1903") {
+    for number in 0..7 {
+      if tab.count(helpers.card(number)) == 0 { continue }
+      pick(tab, number)
+      if tab.is_visible("Ask the clerk") { tab.click("Ask the clerk") }
+      if tab.is_visible("Do that") and tab.is_enabled("Do that") { tab.click("Do that") }
+    }
+
+    sleep_nights(tab, 1)
+  }
+
+  expect tab.count(css(".album li")) == 7
+}
