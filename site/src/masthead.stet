@@ -1,11 +1,13 @@
 // The top of the page: the date, the score, and the buttons that open the other screens.
 import icons { Icon }
 import ./rules/calendar { weekday }
+import ./screens/help { Help }
 import ./screens/season_list { SeasonList }
+import ./screens/services { TimetableScreen }
 import ./seasons/seasons { month_of }
 import ./session
 
-type Screen = seasons
+type Screen = timetable | seasons | help
 
 pub view Masthead() {
   var screen: Screen? = none
@@ -23,13 +25,21 @@ pub view Masthead() {
     </p>
     <p class="score">"★ {session.office.stars()}"</p>
     <nav aria-label="Screens">
+      <button class="ghost" on.click={@screen = :timetable}>
+        <Icon name={icons.ship}/>"Timetable"
+      </button>
       <button class="ghost" on.click={@screen = :seasons}>
         <Icon name={icons.calendar_days}/>"Seasons"
+      </button>
+      <button class="ghost" on.click={@screen = :help}>
+        <Icon name={icons.book_open}/>"How to play"
       </button>
     </nav>
   </header>
   match @screen {
     some(:seasons) => <SeasonList on.close={@screen = none}/>
+    some(:timetable) => <TimetableScreen on.close={@screen = none}/>
+    some(:help) => <Help on.close={@screen = none}/>
     none => {}
   }
 }

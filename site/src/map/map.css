@@ -1,6 +1,8 @@
 .map {
   grid-area: map;
   position: relative;
+  display: flex;
+  flex-direction: column;
   min-height: 0;
   overflow: hidden;
   border: 5px solid var(--paper);
@@ -10,6 +12,7 @@
   user-select: none;
 }
 
+.chart { flex: 1; min-height: 0; }
 svg { display: block; width: 100%; height: 100%; overflow: visible; }
 
 .dot { fill: var(--paper); stroke: var(--ink); stroke-width: 3; }

@@ -2,6 +2,7 @@
 import extra/zoomable { Zoomable }
 import ../art/portraits { color_of }
 import ../desk/carrying
+import ../desk/coach { Coach }
 import ../rules/card { Card }
 import ../rules/plans { layovers, remaining }
 import ../rules/towns { Town }
@@ -14,7 +15,8 @@ import ./tracks { days_in, rides }
 
 pub view IslandMap() {
   <section class="map">
-    <Zoomable label="Map of the Lesser Perhaps" fills most={3.0}>
+    <Coach/>
+    <Zoomable class="chart" label="Map of the Lesser Perhaps" fills most={3.0}>
       <svg viewBox="20 0 970 600" role="img" aria-label="The islands and their mail services">
         <Islands/>
         if session.in_hand is some(card) { <TravelerTrail card={card}/> }

@@ -1,0 +1,29 @@
+import test_tabs { BrowserTab, css, open_tab }
+import ../helpers { sleep_nights }
+
+with test_tabs
+
+fn says(tab: BrowserTab, words: Str) -> Bool { tab.has_text(css(".coach"), words) }
+
+test "doing as the coach says gets the first days' cards on their way" {
+  tab = open_tab("/")
+  expect says(tab, "into the bag for Marram")
+  tab.click("Bag to Marram")
+  expect says(tab, "reaches Marram on day 2")
+  tab.click("Bag to Amble")
+  expect says(tab, "press Next card")
+  tab.click("Next card")
+  expect says(tab, "Pim's dates")
+  for town in ["Inkle", "Eider", "Gannet"] { tab.click("Bag to {town}") }
+
+  expect says(tab, "Send the night mail")
+  sleep_nights(tab, 1)
+  expect says(tab, "Pim's plans have changed")
+}
+
+test "there's no coach after the first season" {
+  tab = open_tab("/")
+  tab.click("Seasons")
+  tab.click("Haze 1903")
+  expect tab.count(css(".coach")) == 0
+}

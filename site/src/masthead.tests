@@ -1,0 +1,24 @@
+import test_tabs { css, open_tab }
+
+with test_tabs
+
+test "the timetable lists both directions of each line that serves a town" {
+  tab = open_tab("/")
+  tab.click("Timetable")
+  tab.type("Find a town", "Lull")
+  test_tabs.wait(1s)
+  expect tab.texts(css("tbody td")).chunks(5).map(row => row.join(", ")) == [
+    "Hush, Lull, ship, Mon Wed Fri Sun, 1",
+    "Kettle, Lull, train, Tue Thu Sat Sun, 1",
+    "Lull, Kettle, train, Mon Wed Fri, 1",
+    "Lull, Hush, ship, Tue Thu Sat, 1",
+  ]
+}
+
+test "the instructions open and close" {
+  tab = open_tab("/")
+  tab.click("How to play")
+  expect tab.is_visible("Aim ahead.")
+  tab.press("escape")
+  expect not tab.is_visible("Aim ahead.")
+}
