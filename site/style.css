@@ -17,6 +17,7 @@
   --chalk: #c5d8cf;
   --airmail: repeating-linear-gradient(-45deg, var(--red) 0 8px, var(--paper) 0 14px, var(--blue) 0 22px, var(--paper) 0 28px);
   --shadow: 0 1px 2px rgb(0 0 0 / 0.35), 0 4px 12px rgb(0 0 0 / 0.25);
+  --background: var(--paper);
   --radius: 4px;
   --font-sans: "Iowan Old Style", "Palatino Linotype", Palatino, Georgia, "Liberation Serif", serif;
   --font-heading: var(--font-sans);
@@ -74,5 +75,5 @@ dialog.baize h2 { font-size: 24px; text-align: center; }
 dialog.baize footer { display: flex; flex-wrap: wrap; gap: 10px; justify-content: center; }
 dialog.baize footer button { min-width: 150px; height: 42px; font-size: 17px; }
 
-button:not(.primary, .plain, .ghost, .icon) { border: 1px solid #b7a679; background: var(--manila); color: var(--ink); }
-button:not(.primary, .plain, .ghost, .icon):enabled:hover { background: #f5e6bd; }
+button:not(.primary, .danger, .plain, .ghost, th *) { border: 1px solid #b7a679; background: var(--manila); color: var(--ink); }
+button:not(.primary, .danger, .plain, .ghost, th *):enabled:hover { background: #f5e6bd; }

@@ -4,6 +4,7 @@ import ./rules/card { Card }
 import ./rules/office { Office }
 import ./rules/plans { Place, Stay }
 import ./rules/towns { office_town }
+import ./rules/travelers { Traveler }
 
 pub fn whereabouts(card: Card, today: Day) -> Text {
   if card.journey.aboard(today) is some(bag) { return "At sea, bound for {bag.to.title}" }
@@ -19,20 +20,28 @@ pub data Outlook { mood: Mood, text: Text }
 pub fn outlook(office: Office, card: Card) -> Outlook {
   name = card.postcard.to.short
   if office.today >= office.last_day { return Outlook { mood: :bad, text: "Never met {name}" } }
-  match office.forecast_for(card) {
-    :meets(stop) => if stop.day <= card.postcard.due {
-      Outlook { mood: :good, text: "Meets {name} in {stop.town.title}, {date(stop.day)}" }
-    } else {
-      Outlook { mood: :unsure, text: "Meets {name} late in {stop.town.title}, {date(stop.day)}" }
-    }
-    :may_meet(stop, _) => Outlook {
-      mood: :unsure,
-      text: "May meet {name} in {stop.town.title}, {date(stop.day)}",
-    }
-    :misses => Outlook {
-      mood: :bad,
-      text: if card.journey.bags.is_empty() { "Needs a bag" } else { "Not yet set to meet {name}" },
-    }
+  forecast = office.forecast_for(card)
+  stop = forecast.stop() else {
+    text = if card.journey.bags.is_empty() { "Needs a bag" } else { "Not yet set to meet {name}" }
+    return Outlook { mood: :bad, text }
+  }
+
+  (is_sure, is_late) = (forecast is :meets(_), stop.day > card.postcard.due)
+  verb = if is_sure { "Meets" } else { "May meet" }
+  Outlook {
+    mood: if is_sure and not is_late { :good } else { :unsure },
+    text: "{verb} {name}{if is_late { " late" } else { "" }} in {stop.town.title}, {date(stop.day)}",
+  }
+}
+
+// Who a traveler is. While their plans name no town, it adds the last one that they did, since a
+// hint is worked out from there.
+pub fn introduction(office: Office, traveler: Traveler) -> Text {
+  named =
+    office.plans_of(traveler).filter(stay => stay.place is :named(_) and stay.from <= office.today)
+  match named.last() {
+    some(stay) if stay.to < office.today => "{traveler.calling}, last in {place_name(stay.place)}"
+    else => traveler.calling
   }
 }
 

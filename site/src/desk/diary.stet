@@ -26,6 +26,9 @@ pub view Diary(office: Office, card: Card) {
     <section class="lane traveler" aria-label="{@traveler.short}'s plans">
       <h3>{@traveler.short}</h3>
       for stay in @plans key stay.from { <Bar stay={stay} rows={rows(stay.from, stay.to)}/> }
+      for day in office.today..@told_until {
+        if not @plans.any(stay => stay.covers(day)) { <AtSea row={rows(day, day).0}/> }
+      }
       if @told_until < office.last_day {
         (top, bottom) = rows(@told_until + 1, office.last_day)
         <p class="untold" style.grid-row-start={top} style.grid-row-end={bottom}>"no word yet"</p>
@@ -33,9 +36,17 @@ pub view Diary(office: Office, card: Card) {
     </section>
     <section class="lane mail" aria-label="The card's route">
       <h3>"The card"</h3>
+      for day in office.today..office.last_day {
+        if card.journey.aboard(day) is not none { <AtSea row={rows(day, day).0}/> }
+      }
       for stay in @route key stay.from { <Bar stay={stay} rows={rows(stay.from, stay.to)}/> }
     </section>
   </div>
+}
+
+// A screen reader hears each stay's dates, and has no need of this.
+view AtSea(row: Int) {
+  <span class="at-sea" aria-hidden="true" style.grid-row-start={row}>"at sea"</span>
 }
 
 view Bar(stay: Stay, rows: (Int, Int)) {

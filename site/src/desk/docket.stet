@@ -6,7 +6,7 @@ import ../news/album { NextSeasonButton }
 import ../rules/calendar { date }
 import ../rules/card { Card }
 import ../session
-import ../wording { outlook, telegraphese }
+import ../wording { introduction, outlook, telegraphese }
 import ./advice { Advice }
 import ./diary { Diary }
 
@@ -19,7 +19,7 @@ pub view Docket() {
         <svg viewBox="-22 -22 44 44" aria-hidden="true"><Medallion traveler={traveler}/></svg>
         <div>
           <h3>{traveler.name_in_full}</h3>
-          <p>{traveler.calling}</p>
+          <p>{introduction(session.office, traveler)}</p>
         </div>
       </header>
       if session.office.telegrams_from(traveler) is [_, .., latest] {

@@ -35,6 +35,16 @@ test "a hint is shown as a hint, and a route to either of its towns only may mee
   send(tab, 2, ["Marram", "Cinder"])
   expect tab.texts(css(".bar.hint")) == ["by a volcano (Fri 5 to Sat 6)"]
   expect tab.texts(css(".docket .outlook")) == ["May meet Bruno in Cinder, Fri 5"]
+  sleep_nights(tab, 1)
+  pick(tab, 2)
+  expect tab.texts(css(".docket header p")) == ["retired, he insists"]
+}
+
+test "while a traveler is only hinted at, the docket says where they last were" {
+  tab = open_tab("/")
+  sleep_nights(tab, 4)
+  pick(tab, 2)
+  expect tab.texts(css(".docket header p")) == ["retired, he insists, last in Dimity"]
 }
 
 test "bags can be undone one at a time, but not once they've left" {
@@ -56,6 +66,7 @@ test "a card at sea is held at its next port, and can be redirected from there" 
   pick(tab, 1)
   tab.click("Hold in Eider")
   expect lane(tab, "mail") == ["Eider (Thu 4 to Fri 12)"]
+  expect tab.count(css(".mail .at-sea")) == 1
   tab.click("Bag to Inkle")
   expect lane(tab, "mail") == ["Eider (Thu 4 to Sat 6)", "Inkle (Sun 7 to Fri 12)"]
 }

@@ -11,6 +11,13 @@ pub view Pile() {
   live has_open_cards = session.office.cards.any(card => card.is_open())
   live to_come = session.game.card_count() - session.office.cards.size
 
+  task reveal_card_in_hand {
+    restart on session.number_in_hand
+
+    await next_draw()
+    Window.scroll_into_view("in-hand")
+  }
+
   <section class="pile" aria-label="Cards">
     if @has_open_cards {
       <h2>
@@ -37,6 +44,7 @@ view OpenCard(number: Int, card: Card) {
 
   <button
     class="plain postcard"
+    id={if session.number_in_hand == number { "in-hand" } else { none }}
     data-card={number}
     disabled={session.game.is_over()}
     aria-pressed={session.number_in_hand == number}

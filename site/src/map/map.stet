@@ -4,6 +4,7 @@ import ../art/portraits { color_of }
 import ../desk/carrying
 import ../desk/coach { Coach }
 import ../rules/card { Card }
+import ../rules/clerk { Route }
 import ../rules/plans { layovers, remaining }
 import ../rules/towns { Town }
 import ../session
@@ -22,8 +23,8 @@ pub view IslandMap() {
         if session.in_hand is some(card) { <TravelerTrail card={card}/> }
         <Lines/>
         if session.in_hand is some(card) { <CardTrail card={card}/> }
-        for bag in session.advice?.journey.slip(session.office.today) else [] key bag {
-          <path class="advised" d={course(bag.line, bag.from).path()}/>
+        if session.advice is some(route) and route.journey != session.in_hand?.journey {
+          <AdvisedTrail route={route}/>
         }
         if carrying.aimed is some(bag) { <path class="aim" d={course(bag.line, bag.from).path()}/> }
         <Landmarks/>
@@ -82,6 +83,12 @@ view CardTrail(card: Card) {
       pathLength="1"
       d={ride.course.path()}
     />
+  }
+}
+
+view AdvisedTrail(route: Route) {
+  for bag in route.journey.slip(session.office.today) key bag {
+    <path class="advised" d={course(bag.line, bag.from).path()}/>
   }
 }
 

@@ -43,7 +43,7 @@ test "a forecast gives the first day on which the card and the plans agree" {
   expect forecast(journey, [Stay { place: :named(:eider), from: 6, to: 8 }], 1, 9)
     == :meets(Stop { town: :eider, day: 6 })
   expect forecast(journey, [Stay { place: :somewhere_with(:castle), from: 2, to: 4 }], 1, 9)
-    == :may_meet(Stop { town: :eider, day: 4 }, :castle)
+    == :may_meet(Stop { town: :eider, day: 4 })
   expect forecast(journey, [Stay { place: :named(:eider), from: 1, to: 3 }], 1, 9) == :misses
   expect forecast(journey, [Stay { place: :named(:brine), from: 1, to: 5 }], 3, 9) == :misses
 }

@@ -22,7 +22,7 @@ pub fn Stay.covers(self, day: Day) -> Bool { @from <= day <= @to }
 // left at the counter before setting out counts as a telegram of day 0.
 pub data Telegram { day: Day, sender: Traveler, text: Text, stays: List<Stay> }
 
-pub type Forecast = meets(Stop) | may_meet(Stop, Sight) | misses
+pub type Forecast = meets(Stop) | may_meet(Stop) | misses
 
 // The first day, from today on, when a card on this journey would be where these plans put its
 // traveler.
@@ -32,7 +32,7 @@ pub fn forecast(journey: Journey, stays: [Stay], today: Day, last_day: Day) -> F
     stay = stays.first_where(stay => stay.covers(day) and stay.place.could_be(town)) else continue
     return match stay.place {
       :named(_) => :meets(Stop { town, day })
-      :somewhere_with(sight) => :may_meet(Stop { town, day }, sight)
+      :somewhere_with(_) => :may_meet(Stop { town, day })
     }
   }
 
@@ -57,7 +57,7 @@ pub fn remaining(stays: [Stay], today: Day) -> List<Stay> {
 
 pub fn Forecast.stop(self) -> Stop? {
   match self {
-    :meets(stop) | :may_meet(stop, _) => stop
+    :meets(stop) | :may_meet(stop) => stop
     :misses => none
   }
 }

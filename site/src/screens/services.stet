@@ -25,11 +25,11 @@ fn service(line: Line, from: Town) -> Service {
 
 pub view TimetableScreen(on.close) {
   live columns = [
-    data_table.column("from", "From"),
-    data_table.column("to", "To"),
-    data_table.column("by", "By"),
-    data_table.column("evenings", "Leaves at dusk on", sortable: false),
-    data_table.column("nights", "Nights", numeric: true, searchable: false),
+    data_table.column("from", "From", width: 100),
+    data_table.column("to", "To", width: 100),
+    data_table.column("by", "By", width: 70),
+    data_table.column("evenings", "Leaves at dusk on", sortable: false, width: 225),
+    data_table.column("nights", "Nights", width: 85, numeric: true, searchable: false),
   ]
   live table = data_table.table(
     services,
