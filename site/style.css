@@ -17,7 +17,6 @@
   --chalk: #c5d8cf;
   --airmail: repeating-linear-gradient(-45deg, var(--red) 0 8px, var(--paper) 0 14px, var(--blue) 0 22px, var(--paper) 0 28px);
   --shadow: 0 1px 2px rgb(0 0 0 / 0.35), 0 4px 12px rgb(0 0 0 / 0.25);
-  --background: var(--paper);
   --radius: 4px;
   --font-sans: "Iowan Old Style", "Palatino Linotype", Palatino, Georgia, "Liberation Serif", serif;
   --font-heading: var(--font-sans);
@@ -77,3 +76,27 @@ dialog.baize footer button { min-width: 150px; height: 42px; font-size: 17px; }
 
 button:not(.primary, .danger, .plain, .ghost, th *) { border: 1px solid #b7a679; background: var(--manila); color: var(--ink); }
 button:not(.primary, .danger, .plain, .ghost, th *):enabled:hover { background: #f5e6bd; }
+
+/* On a tablet, the cards lie in a row along the top. */
+@media (max-width: 1100px) {
+  .office {
+    grid-template:
+      "masthead masthead" auto
+      "pile pile" auto
+      "map docket" minmax(300px, 1fr)
+      "rack docket" 104px
+      "rack dispatch" 48px
+      / minmax(0, 1fr) 300px;
+    min-height: 720px;
+  }
+}
+
+/* On a phone, everything is in one column that scrolls. */
+@media (max-width: 760px) {
+  .office {
+    grid-template: "masthead" "pile" "map" "rack" "docket" "dispatch" / minmax(0, 1fr);
+    height: auto;
+    min-height: 100dvh;
+    padding: 10px 10px 0;
+  }
+}

@@ -20,3 +20,16 @@
 nav { display: flex; gap: 2px; margin-inline-start: auto; }
 nav button { color: var(--paper); }
 nav button:hover { background: rgb(255 255 255 / 0.12); }
+
+@media (max-width: 980px) {
+  .masthead { flex-wrap: wrap; gap: 6px 16px; }
+}
+
+@media (max-width: 760px) {
+  .masthead { justify-content: space-between; column-gap: 8px; }
+  .masthead h1 { padding: 2px 6px; font-size: 14px; white-space: normal; width: min-content; text-align: center; line-height: 1.15; }
+  .today strong { font-size: 18px; }
+  .today span { font-size: 13px; }
+  nav { width: 100%; justify-content: space-between; }
+  nav button { padding-inline: 6px; }
+}

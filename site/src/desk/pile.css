@@ -16,6 +16,7 @@ ul { display: grid; gap: 10px; margin: 0; padding: 0; list-style: none; }
   text-align: start;
   white-space: normal;
   cursor: grab;
+  scroll-margin: 34px;
   user-select: none;
   transition: rotate 0.15s, background 0.15s;
 }
@@ -37,3 +38,11 @@ li .postcard[aria-pressed="true"] {
 .outlook { grid-column: 1 / -1; }
 .pile > h2.done { margin-top: 14px; }
 .to-come { margin: 12px 0; color: var(--chalk); font-size: 14px; font-style: italic; }
+
+@media (max-width: 1100px) {
+  .pile { display: flex; gap: 12px; align-items: center; padding-block: 4px 8px; overflow: auto hidden; }
+  .pile > h2 { display: none; }
+  ul { grid-auto-columns: 250px; grid-auto-flow: column; }
+  .to-come { flex: 0 0 90px; }
+  .keepsakes :global(ul) { grid-template-columns: none; grid-auto-columns: 120px; grid-auto-flow: column; }
+}

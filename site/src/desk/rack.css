@@ -47,3 +47,15 @@ svg { display: block; width: 100%; height: auto; filter: drop-shadow(0 3px 3px r
 
 .tag strong { font-size: 17px; }
 .tonight { color: var(--red); font-weight: 700; }
+
+@media (max-width: 900px) {
+  .hooks { gap: 3px; }
+  .tag { inset-inline: 4%; font-size: 12px; }
+  .tag strong { font-size: 15px; }
+  .sack { padding-bottom: 26px; max-width: 110px; }
+}
+
+@media (max-width: 760px) {
+  .hooks { height: 118px; }
+  .sack { max-width: 94px; }
+}

@@ -55,3 +55,11 @@ svg { display: block; width: 100%; height: 100%; overflow: visible; }
 .dates rect, .arrival { stroke: var(--paper); stroke-width: 2; }
 .arrival { fill: var(--red); }
 .meeting { fill: none; stroke: #e5a50f; stroke-width: 5; }
+
+@media (max-width: 760px) {
+  .map { border-width: 3px; }
+  .chart { flex: none; height: 78vw; }
+  .town text { font-size: 29px; translate: 0 4px; }
+  .dates rect, .dates .traveler-days { scale: 1.35; translate: 0 -9px; }
+  .arrival, .meeting, .card-day { scale: 1.3; }
+}

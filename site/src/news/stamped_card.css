@@ -28,8 +28,7 @@ p { margin: 0; }
 
 .signed { text-align: end; }
 .address { inset: 41% 4% auto 54%; font-size: 3.3cqw; line-height: 5.4cqw; }
-.address { background: repeating-linear-gradient(transparent 0 5.2cqw, #c5b78f 0 5.4cqw); }
-.address strong { font-size: 3.8cqw; line-height: 1; white-space: nowrap; }
+.address strong { display: block; border-bottom: 1px solid #c5b78f; font-size: 3.8cqw; white-space: nowrap; }
 del { margin-right: 1cqw; color: #6f7590; text-decoration: line-through 0.35cqw var(--red); }
 .address span { font-weight: 700; }
 .strike { opacity: 0.88; animation: strike 0.16s ease-in backwards; }

@@ -7,7 +7,7 @@ import ../rules/card { Card }
 // Where each postmark lands, and how crooked it is. The first cancels the stamp, and the message is
 // spared for as long as there's room elsewhere.
 const landings: List<(Int, Int, Int)> = [
-  (472, 84, -12), (264, 308, 9), (160, 64, -14), (512, 310, -16), (104, 312, -8), (306, 70, 14),
+  (472, 84, -12), (276, 306, 9), (160, 68, -14), (504, 304, -16), (104, 310, -8), (306, 70, 14),
   (392, 316, 20), (62, 66, 11), (296, 196, -24), (548, 196, 28), (150, 262, 32), (408, 120, -30),
   (448, 268, 6), (280, 110, 22), (48, 220, -20), (300, 290, -10), (140, 120, 15), (430, 190, -5),
 ]
@@ -15,6 +15,7 @@ const landings: List<(Int, Int, Int)> = [
 pub view StampedCard(card: Card, today: Day, month: Str) {
   live note = card.postcard.note
   live stops = card.journey.postmarks(today)
+  live size = if @stops.size <= 5 { 1.18 } else { 1.0 }
 
   <div class="stamped">
     <div class="message">
@@ -45,7 +46,7 @@ pub view StampedCard(card: Card, today: Day, month: Str) {
       for i, stop in @stops key i {
         (x, y, turn) = landings[i % landings.size]
         nudge = (stop.day * 7 + Int(stop.town) * 5) % 17 - 8
-        <g transform="translate({x + nudge} {y}) rotate({turn + nudge})">
+        <g transform="translate({x + nudge} {y}) rotate({turn + nudge}) scale({@size})">
           <g class="strike" style.animation-delay="{250 + i * 280}ms">
             <g filter="url(#worn-ink)"><Postmark stop={stop} month={month}/></g>
           </g>
