@@ -32,11 +32,10 @@ pub live number_in_hand: Int? = if @game.is_over() { none } else { card_to_work_
 pub live in_hand: Card? = @office.cards.get(try @number_in_hand)
 pub live bags: List<Bag> = if @in_hand is some(card) { @office.bags_for(card) } else { [] }
 
-pub live advice: Route? = if @in_hand is some(card) and card.is_advised {
-  suggest(@office, card)
-} else {
-  none
-}
+// The clerk's route is only shown once he has been asked, but it's free to learn that he has none.
+live suggestion: Route? = suggest(@office, try @in_hand)
+pub live is_clerk_stumped = @suggestion is none
+pub live advice: Route? = if @in_hand?.is_advised == true { @suggestion } else { none }
 
 // The next card after the one in hand that needs attention, going round to the start.
 pub live next_astray: Int? = astray_after(try @number_in_hand)

@@ -7,18 +7,18 @@ import ../session
 
 pub view Advice(card: Card) {
   <div class="advice">
-    if not card.is_advised {
-      <button on.click={session.give(:ask_clerk)}>
-        <Icon name={icons.glasses}/>"Ask the clerk"
-      </button>
-      <small>"It costs this card a star."</small>
+    if session.is_clerk_stumped {
+      <p>"The clerk finds no way to meet the plans that we've been told. He doesn't guess."</p>
     } else if session.advice is some(route) {
       <p>{in_words(route, session.office.today)}</p>
       <button disabled={route.journey == card.journey} on.click={session.take_advice()}>
         "Do that"
       </button>
     } else {
-      <p>"The clerk finds no way to meet the plans that we've been told. He doesn't guess."</p>
+      <button on.click={session.give(:ask_clerk)}>
+        <Icon name={icons.glasses}/>"Ask the clerk"
+      </button>
+      <small>"It costs this card a star."</small>
     }
   </div>
 }

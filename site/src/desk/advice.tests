@@ -38,6 +38,6 @@ test "the clerk says when a card should stay put, and when he's stumped" {
   expect tab.is_visible("The clerk says: hold it in Cinder, to meet on Fri 5.")
   sleep_nights(tab, 7)
   pick(tab, 1)
-  tab.click("Ask the clerk")
   expect tab.has_text(css(".advice"), "The clerk finds no way")
+  expect not tab.is_visible("Ask the clerk")
 }
