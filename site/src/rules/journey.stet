@@ -78,6 +78,20 @@ pub fn Journey.aboard(self, day: Day) -> Bag? {
 
 // The town that the card spends this day in. It's none at sea, and before the card was written.
 pub fn Journey.town_on(self, day: Day) -> Town? {
+  // A card is at each stop from the day that it comes until its next bag leaves, and it's in no
+  // town while a bag is carrying it.
+  claim if @start.day <= day and (@bags.is_empty() or day <= @bags[0].leaves) {
+    result == @start.town
+  }
+
+  claim every i, bag in @bags {
+    if bag.arrives <= day and (i + 1 == @bags.size or day <= @bags[i + 1].leaves) {
+      result == bag.to
+    }
+  }
+
+  claim if day < @start.day or @bags.any(bag => bag.leaves < day < bag.arrives) { result is none }
+
   if day < @start.day { return none }
   count = @departed(day)
   if count == 0 { return @start.town }

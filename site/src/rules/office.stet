@@ -15,7 +15,19 @@ pub fn Office.telegrams_from(self, traveler: Traveler) -> List<Telegram> {
 
 // The latest plans that the office has been told.
 pub fn Office.plans_of(self, traveler: Traveler) -> List<Stay> {
+  claim every i, telegram in @telegrams {
+    if is_latest(@telegrams, i, traveler) { result == telegram.stays }
+  }
+
+  claim if @telegrams.all(telegram => telegram.sender != traveler) { result.is_empty() }
+
   @telegrams.last_where(telegram => telegram.sender == traveler)?.stays else []
+}
+
+spec fn is_latest(telegrams: [Telegram], i: Int, sender: Traveler) -> Bool {
+  0 <= i < telegrams.size
+    and telegrams[i].sender == sender
+    and every later in i + 1..telegrams.size { telegrams[later].sender != sender }
 }
 
 pub fn Office.forecast_for(self, card: Card) -> Forecast {

@@ -18,5 +18,17 @@ pub data Season {
 
 // It's none while they're at sea.
 pub fn Season.town_of(self, traveler: Traveler, day: Day) -> Town? {
+  claim if result is some(town) {
+    any visit in @visits {
+      visit.traveler == traveler and visit.town == town and visit.from <= day <= visit.to
+    }
+  }
+
+  claim if result is none {
+    every visit in @visits {
+      visit.traveler != traveler or day < visit.from or day > visit.to
+    }
+  }
+
   @visits.first_where(visit => visit.traveler == traveler and visit.from <= day <= visit.to)?.town
 }
