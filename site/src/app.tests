@@ -10,3 +10,10 @@ test "the page fits a phone, a tablet and a laptop" {
   expect not tab.overflows_horizontally(css(".docket"))
   expect not tab.bounding_box(css(".map")).overlaps(tab.bounding_box("Bag to Brine"))
 }
+
+test "clicking about at random breaks nothing" {
+  set_time_limit(120s)
+  tab = open_tab("/")
+  tab.set_reduced_motion(true)
+  tab.run_random_steps(60)
+}

@@ -43,16 +43,17 @@ pub view IslandMap() {
   </section>
 }
 
-// Clicking a town is the same as clicking the bag that goes there.
+// Clicking a town is the same as clicking the bag that goes there, which the keyboard can reach.
 view TownMarker(town: Town) {
   live bag = session.bags.first_where(it => it.to == town)
 
   <g
     class="town"
+    role="presentation"
     class.reachable={@bag is not none}
     data-town={town.name}
     transform="translate({spot(town).text()})"
-    on.click={if @bag is some(bag) { session.give(:book(bag)) }}
+    on.click={if @bag is some(bag) and event.click_count <= 1 { session.give(:book(bag)) }}
   >
     <circle class="target" cy="4" r="38"/>
     <circle class="halo" r="15"/>

@@ -56,3 +56,12 @@ test "clicking a town books the bag that goes there, if there is one" {
   tab.click(css("[data-town=inkle]"))
   expect tab.is_visible("Onward bags from Inkle, which the card reaches on Tue 2")
 }
+
+test "panning the map from a town doesn't book its bag" {
+  tab = open_tab("/")
+  tab.resize(1366, 768)
+  tab.click("Zoom in")
+  test_tabs.wait(1s)
+  tab.drag(css("[data-town=inkle]"), css("[data-town=farthing]"))
+  expect tab.is_visible("Bags leaving Farthing")
+}
