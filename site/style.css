@@ -74,7 +74,12 @@ dialog.baize h2 { font-size: 24px; text-align: center; }
 dialog.baize footer { display: flex; flex-wrap: wrap; gap: 10px; justify-content: center; }
 dialog.baize footer button { min-width: 150px; height: 42px; font-size: 17px; }
 
-button:not(.primary, .danger, .plain, .ghost, th *) { border: 1px solid #b7a679; background: var(--manila); color: var(--ink); }
+button:not(.primary, .danger, .plain, .ghost, th *) {
+  border: 1px solid #b7a679;
+  background: var(--manila);
+  color: var(--ink);
+}
+
 button:not(.primary, .danger, .plain, .ghost, th *):enabled:hover { background: #f5e6bd; }
 
 /* On a tablet, the cards lie in a row along the top. */
@@ -99,4 +104,8 @@ button:not(.primary, .danger, .plain, .ghost, th *):enabled:hover { background: 
     min-height: 100dvh;
     padding: 10px 10px 0;
   }
+}
+
+@media (prefers-reduced-motion: reduce) {
+  .office * { animation: none !important; transition: none !important; }
 }

@@ -1,4 +1,10 @@
-.masthead { grid-area: masthead; display: flex; gap: 22px; align-items: center; color: var(--paper); }
+.masthead {
+  grid-area: masthead;
+  display: flex;
+  gap: 22px;
+  align-items: center;
+  color: var(--paper);
+}
 
 .masthead h1 {
   margin: 0;
@@ -27,7 +33,16 @@ nav button:hover { background: rgb(255 255 255 / 0.12); }
 
 @media (max-width: 760px) {
   .masthead { justify-content: space-between; column-gap: 8px; }
-  .masthead h1 { padding: 2px 6px; font-size: 14px; white-space: normal; width: min-content; text-align: center; line-height: 1.15; }
+
+  .masthead h1 {
+    padding: 2px 6px;
+    font-size: 14px;
+    white-space: normal;
+    width: min-content;
+    text-align: center;
+    line-height: 1.15;
+  }
+
   .today strong { font-size: 18px; }
   .today span { font-size: 13px; }
   nav { width: 100%; justify-content: space-between; }

@@ -22,7 +22,16 @@
 }
 
 .due { color: var(--red); font-size: 11px; font-weight: 700; }
-.meeting { z-index: 1; border: 0; border-radius: 4px; box-shadow: inset 0 0 0 2.5px #d99e12; color: var(--ink); font-weight: 700; }
+
+.meeting {
+  z-index: 1;
+  border: 0;
+  border-radius: 4px;
+  box-shadow: inset 0 0 0 2.5px #d99e12;
+  color: var(--ink);
+  font-weight: 700;
+}
+
 .meeting::after { content: "★"; margin-inline: auto 4px; color: #b57d00; }
 
 .lane { display: contents; }
@@ -30,11 +39,30 @@
 .mail > * { grid-column: 3; }
 h3 { grid-row: 1; margin: 0 8px; color: var(--ink); font-size: 14px; }
 
-.bar, .untold, .at-sea { margin: 2px 2px 1px; padding: 2px 6px; border-radius: 3px; line-height: 18px; white-space: nowrap; }
-.traveler .bar { border-left: 3px solid; background: color-mix(in srgb, currentColor 20%, var(--paper)); }
+.bar, .untold, .at-sea {
+  margin: 2px 2px 1px;
+  padding: 2px 6px;
+  border-radius: 3px;
+  line-height: 18px;
+  white-space: nowrap;
+}
+
+.traveler .bar {
+  border-left: 3px solid;
+  background: color-mix(in srgb, currentColor 20%, var(--paper));
+}
+
 .mail .bar { border-left: 3px solid var(--red); background: var(--manila); }
 .mail .bar:last-child { background: linear-gradient(var(--manila) 24px, rgb(236 217 168 / 0.3)); }
 .bar span { color: var(--ink); }
-.traveler .hint { outline: 1.5px dashed; outline-offset: -1.5px; border: 0; background: var(--paper); font-style: italic; }
+
+.traveler .hint {
+  outline: 1.5px dashed;
+  outline-offset: -1.5px;
+  border: 0;
+  background: var(--paper);
+  font-style: italic;
+}
+
 .at-sea { color: var(--blue); font-style: italic; }
 .untold { color: var(--faded); font-style: italic; }

@@ -16,7 +16,15 @@ header svg { flex: none; width: 46px; }
 h3 { margin: 0; font-size: 18px; line-height: 1.15; }
 p { margin: 0; }
 header p, .idle p { color: var(--faded); font-size: 14px; font-style: italic; }
-.wired { padding: 4px 8px; background: #efd98f; font-family: var(--font-typed); font-size: 12px; line-height: 1.3; }
+
+.wired {
+  padding: 4px 8px;
+  background: #efd98f;
+  font-family: var(--font-typed);
+  font-size: 12px;
+  line-height: 1.3;
+}
+
 .idle { display: grid; gap: 10px; margin: auto; padding: 16px; text-align: center; }
 .idle p { font-size: 17px; }
 .outlook { margin-top: auto; padding-top: 8px; border-top: 3px double #cfc4a5; font-size: 16px; }

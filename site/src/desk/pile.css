@@ -40,9 +40,21 @@ li .postcard[aria-pressed="true"] {
 .to-come { margin: 12px 0; color: var(--chalk); font-size: 14px; font-style: italic; }
 
 @media (max-width: 1100px) {
-  .pile { display: flex; gap: 12px; align-items: center; padding-block: 4px 8px; overflow: auto hidden; }
+  .pile {
+    display: flex;
+    gap: 12px;
+    align-items: center;
+    padding-block: 4px 8px;
+    overflow: auto hidden;
+  }
+
   .pile > h2 { display: none; }
   ul { grid-auto-columns: 250px; grid-auto-flow: column; }
   .to-come { flex: 0 0 90px; }
-  .keepsakes :global(ul) { grid-template-columns: none; grid-auto-columns: 120px; grid-auto-flow: column; }
+
+  .keepsakes :global(ul) {
+    grid-template-columns: none;
+    grid-auto-columns: 120px;
+    grid-auto-flow: column;
+  }
 }

@@ -30,7 +30,13 @@ svg { display: block; width: 100%; height: 100%; overflow: visible; }
 
 .target, .halo { fill: transparent; }
 .reachable { cursor: pointer; }
-.reachable .halo { fill: rgb(255 255 255 / 0.55); stroke: var(--red); stroke-width: 2; stroke-dasharray: 4 3.85; }
+
+.reachable .halo {
+  fill: rgb(255 255 255 / 0.55);
+  stroke: var(--red);
+  stroke-width: 2;
+  stroke-dasharray: 4 3.85;
+}
 
 .tour { fill: none; stroke-width: 17; stroke-linecap: round; opacity: 0.33; }
 

@@ -1,5 +1,10 @@
 .token { pointer-events: none; }
-.person, .letter { transition: translate 0.3s, scale 0.3s; filter: drop-shadow(0 2px 1.5px rgb(0 0 0 / 0.4)); }
+
+.person, .letter {
+  transition: translate 0.3s, scale 0.3s;
+  filter: drop-shadow(0 2px 1.5px rgb(0 0 0 / 0.4));
+}
+
 .person { scale: 0.68; }
 .chosen .person { scale: 1.05; }
 .letter { rotate: -8deg; scale: 0.85; }

@@ -1,5 +1,17 @@
-.delivered { display: grid; grid-template-columns: repeat(auto-fill, minmax(120px, 1fr)); gap: 8px 12px; margin: 0; padding: 0; list-style: none; }
-.album .delivered { grid-template-columns: repeat(auto-fit, minmax(138px, 180px)); justify-content: center; }
+.delivered {
+  display: grid;
+  grid-template-columns: repeat(auto-fill, minmax(120px, 1fr));
+  gap: 8px 12px;
+  margin: 0;
+  padding: 0;
+  list-style: none;
+}
+
+.album .delivered {
+  grid-template-columns: repeat(auto-fit, minmax(138px, 180px));
+  justify-content: center;
+}
+
 li { margin: 0; text-align: center; }
 li button { display: block; width: 100%; padding: 0; rotate: -1.5deg; transition: scale 0.15s; }
 li:nth-child(even) button { rotate: 1.5deg; }

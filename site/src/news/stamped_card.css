@@ -28,7 +28,14 @@ p { margin: 0; }
 
 .signed { text-align: end; }
 .address { inset: 41% 4% auto 54%; font-size: 3.3cqw; line-height: 5.4cqw; }
-.address strong { display: block; border-bottom: 1px solid #c5b78f; font-size: 3.8cqw; white-space: nowrap; }
+
+.address strong {
+  display: block;
+  border-bottom: 1px solid #c5b78f;
+  font-size: 3.8cqw;
+  white-space: nowrap;
+}
+
 del { margin-right: 1cqw; color: #6f7590; text-decoration: line-through 0.35cqw var(--red); }
 .address span { font-weight: 700; }
 .strike { opacity: 0.88; animation: strike 0.16s ease-in backwards; }
@@ -36,8 +43,4 @@ del { margin-right: 1cqw; color: #6f7590; text-decoration: line-through 0.35cqw 
 
 @keyframes strike {
   from { opacity: 0; scale: 2.2; }
-}
-
-@media (prefers-reduced-motion: reduce) {
-  .strike { animation: none; }
 }

@@ -1,4 +1,14 @@
-dl { display: grid; grid-template-columns: auto 1fr; gap: 10px 16px; padding: 20px; background: var(--paper); color: var(--ink); box-shadow: var(--shadow); line-height: 1.35; }
+dl {
+  display: grid;
+  grid-template-columns: auto 1fr;
+  gap: 10px 16px;
+  padding: 20px;
+  background: var(--paper);
+  color: var(--ink);
+  box-shadow: var(--shadow);
+  line-height: 1.35;
+}
+
 dt { margin: 0; color: var(--red); font-weight: 700; }
 dd { margin: 0; }
 
