@@ -47,3 +47,10 @@ test "a forecast gives the first day on which the card and the plans agree" {
   expect forecast(journey, [Stay { place: :named(:eider), from: 1, to: 3 }], 1, 9) == :misses
   expect forecast(journey, [Stay { place: :named(:brine), from: 1, to: 5 }], 3, 9) == :misses
 }
+
+test "a card that waits in the wrong one of a hint's towns is no longer said to have a chance" {
+  journey = card_to_eider().journey
+  castle = Stay { place: :somewhere_with(:castle), from: 4, to: 6 }
+  expect forecast(journey, [castle], 3, 9) == :may_meet(Stop { town: :eider, day: 4 })
+  expect forecast(journey, [castle], 4, 9) == :misses
+}

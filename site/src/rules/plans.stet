@@ -30,6 +30,9 @@ pub fn forecast(journey: Journey, stays: [Stay], today: Day, last_day: Day) -> F
   for day in today..=last_day {
     town = journey.town_on(day) else continue
     stay = stays.first_where(stay => stay.covers(day) and stay.place.could_be(town)) else continue
+
+    // If the traveler were here, the card would have been handed over this morning.
+    if stay.covers(today) and journey.town_on(today) == town { continue }
     return match stay.place {
       :named(_) => :meets(Stop { town, day })
       :somewhere_with(_) => :may_meet(Stop { town, day })
