@@ -65,3 +65,13 @@ test "panning the map from a town doesn't book its bag" {
   tab.drag(css("[data-town=inkle]"), css("[data-town=farthing]"))
   expect tab.is_visible("Bags leaving Farthing")
 }
+
+test "rides that are over fade, and only arrivals that are still to come have dates" {
+  tab = open_tab("/")
+  send(tab, 0, ["Marram", "Amble"])
+  sleep_nights(tab, 1)
+  pick(tab, 0)
+  expect tab.attribute(css(".route.past"), "data-to") == "marram"
+  expect tab.texts(css(".card-day")) == ["3"]
+  expect tab.attribute(css(".tour"), "data-to") == "cinder"
+}

@@ -49,3 +49,32 @@ test "holding a card from the telegram lets its traveler come to it" {
   sleep_once(tab)
   expect tab.is_visible("Delivered in Marram, Tue 9")
 }
+
+fn open_blossom() -> BrowserTab {
+  tab = open_tab("/")
+  tab.click("Seasons")
+  tab.click("Blossom 1903")
+  tab
+}
+
+// Odile and Bruno both wire on day 5, which is when her only card so far reaches her.
+test "a telegram isn't shown if there's no card left for its sender" {
+  tab = open_blossom()
+  tab.click("Ask the clerk")
+  tab.click("Do that")
+  sleep_nights(tab, 3)
+  sleep_once(tab)
+  expect tab.count(css("dialog .stamped")) == 1
+  tab.click("Carry on")
+  expect tab.is_visible("from Captain Bruno Salt")
+  tab.click("Carry on")
+  expect not tab.is_visible("Carry on")
+}
+
+// Odile wires on days 5 and 7.
+test "the docket has the latest of a traveler's telegrams" {
+  tab = open_blossom()
+  sleep_nights(tab, 6)
+  pick(tab, 0)
+  expect tab.texts(css(".wired"))[0].starts_with("Sun 7: ")
+}
