@@ -18,6 +18,7 @@ pub type Card {
   pub readonly delivered: Stop? = none,
   pub readonly is_advised: Bool = false,
 }
+  claim @journey.start == Stop { town: office_town, day: @postcard.posted }
   // A card is delivered in the town where it is, and never travels again.
   claim if @delivered is some(stop) {
     @journey.town_on(stop.day) == stop.town and @journey.departed(stop.day) == @journey.bags.size

@@ -60,6 +60,8 @@ pub fn Game.is_over(self) -> Bool {
 
 // A move that doesn't apply changes nothing.
 pub fn Game.play(edit self, move: Move) {
+  claim @season == old @season and @office.today >= old @office.today
+
   // No card is ever lost, taken back from its traveler, or given a different past.
   claim @office.cards.size >= old @office.cards.size
   claim every number, before in old @office.cards {
