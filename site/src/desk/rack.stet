@@ -31,14 +31,21 @@ fn heading(card: Card) -> Text {
 view Sack(bag: Bag) {
   live leaves = evening(bag.leaves, session.office.today)
 
-  // The next town's bags take the place of these, so a double click would book two.
+  // The next town's bags take the place of these. So a double click would book two, and this one
+  // never hears the pointer leave.
+  fn choose(event: PointerEvent) {
+    if event.click_count > 1 { return }
+    carrying.hover(none)
+    session.give(:book(bag))
+  }
+
   <button
     class="plain sack"
     class.aimed={carrying.aimed == bag}
     data-bag={bag.to.name}
     aria-label="Bag to {bag.to.title}"
     aria-description="By {bag.line.vehicle.name}. Leaves {@leaves}, arrives {date(bag.arrives)}."
-    on.click={if event.click_count <= 1 { session.give(:book(bag)) }}
+    on.click={choose(event)}
     on.pointerenter={if not event.touch { carrying.hover(bag) }}
     on.pointerleave={carrying.hover(none)}
   >
