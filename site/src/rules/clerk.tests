@@ -33,7 +33,7 @@ test "advice is the same without the truth, and without the telegrams that are y
   day = each(1..=11)
   told = thaw().telegrams.filter(telegram => telegram.day <= day)
   number = each(0, 1)
-  expect advice(Season { ..thaw(), visits: [], telegrams: told }, day, number)
+  expect advice(Season(thaw().last_day, [], told, thaw().postcards), day, number)
     == advice(thaw(), day, number)
 }
 

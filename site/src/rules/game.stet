@@ -4,6 +4,7 @@ import ./calendar { Day }
 import ./card { Card, Order }
 import ./journey { Stop }
 import ./office { Office }
+import ./plans { Telegram }
 import ./season { Season }
 
 // `end_day` names its day, so that sending it twice can't end two.
@@ -14,6 +15,17 @@ pub type Game { season: Season, pub readonly office: Office }
   // The office has every telegram that has been sent so far, and no other.
   claim @office.telegrams == @season.telegrams.filter(telegram => telegram.day <= @office.today)
   claim every card in @office.cards { is_settled(card, @season, @office.today) }
+
+// The plans that the office goes by are those of the traveler's newest telegram so far.
+pub proof fn plans_are_the_newest(game: Game, telegram: Telegram) {
+  require game.season.telegrams.has(telegram), telegram.day <= game.office.today
+
+  claim any newest in game.season.telegrams {
+    newest.sender == telegram.sender
+      and telegram.day <= newest.day <= game.office.today
+      and game.office.plans_of(telegram.sender) == newest.stays
+  }
+}
 
 // A card is delivered only on a day when it and its traveler are in the same town, and it's never
 // left undelivered while they are.

@@ -1,4 +1,5 @@
 import ../seasons/thaw { thaw }
+import ./plans { Stay }
 import ./towns { Town }
 
 fn send(edit game: Game, number: Int, towns: [Town]) {
@@ -55,4 +56,17 @@ test "the first season can be played for every star, and ends with its last deli
 test "ending the same day twice, or ordering a card that isn't there, does nothing" {
   game = replay(thaw(), [:end_day(1), :end_day(1), :order(2, :ask_clerk), :order(-1, :hold)])
   expect game == replay(thaw(), [:end_day(1)])
+}
+
+fn wire(day: Day, town: Town) -> Telegram {
+  Telegram { day, sender: :pim, text: "", stays: [Stay { place: :named(town), from: 1, to: 9 }] }
+}
+
+test "the office goes by the newest telegram, whatever order the season gives them in" {
+  telegrams = [wire(3, :hush), wire(2, :lull), wire(0, :amble), wire(2, :brine)]
+  var game = Game(Season(9, [], telegrams, thaw().postcards))
+  for (day, town) in [(1, Town.amble), (2, :brine), (3, :hush), (9, :hush)] {
+    sleep_until(edit game, day)
+    expect game.office.plans_of(:pim).map(stay => stay.place) == [:named(town)]
+  }
 }

@@ -22,6 +22,12 @@ pub fn Stay.covers(self, day: Day) -> Bool { @from <= day <= @to }
 // left at the counter before setting out counts as a telegram of day 0.
 pub data Telegram { day: Day, sender: Traveler, text: Text, stays: List<Stay> }
 
+pub spec fn are_in_order(telegrams: [Telegram]) -> Bool {
+  every later in 0..telegrams.size {
+    every earlier in 0..later { telegrams[earlier].day <= telegrams[later].day }
+  }
+}
+
 pub type Forecast = meets(Stop) | may_meet(Stop) | misses
 
 // The first day, from today on, when a card on this journey would be where these plans put its

@@ -40,7 +40,7 @@ pub fn season_numbered(number: SeasonNumber) -> Season {
   if number == 1 { return thaw() }
   scale = scale_of(number)
   var rng = random.new(number)
-  var season = Season { last_day: scale.last_day, visits: [], telegrams: [], postcards: [] }
+  var chases = List<Chase>()
   for i, traveler in rng.sample(Traveler.all, scale.posting_days.size) {
     var notes = notes_to(traveler)
     rng.shuffle(edit notes)
@@ -49,14 +49,15 @@ pub fn season_numbered(number: SeasonNumber) -> Season {
       postcards.push(Postcard { to: traveler, note: notes[n], posted, due: scale.last_day })
     }
 
-    chase = liveliest_chase(edit rng, traveler, postcards, scale.last_day)
-    season.visits.extend(chase.tour.visits)
-    season.telegrams.extend(chase.tour.telegrams)
-    season.postcards.extend(chase.postcards)
+    chases.push(liveliest_chase(edit rng, traveler, postcards, scale.last_day))
   }
 
-  season.telegrams.sort_by(telegram => telegram.day)
-  season
+  Season(
+    scale.last_day,
+    chases.flat_map(chase => chase.tour.visits),
+    chases.flat_map(chase => chase.tour.telegrams),
+    chases.flat_map(chase => chase.postcards),
+  )
 }
 
 // `rides` counts the bags that it takes to deliver the cards.
@@ -83,8 +84,8 @@ fn liveliest_chase(
 // A tour is only used if the clerk could deliver its cards. Each is due a day after he would if he
 // could read the hints, so every star can be won without foreseeing a telegram.
 fn fair_chase(tour: Tour, postcards: [Postcard], last_day: Day) -> Chase? {
-  season = Season { last_day, visits: tour.visits, telegrams: tour.telegrams, postcards: [] }
-  frank_season = Season { ..season, telegrams: tour.frank_telegrams }
+  season = Season(last_day, tour.visits, tour.telegrams, [])
+  frank_season = Season(last_day, tour.visits, tour.frank_telegrams, [])
   var chase = Chase { tour, postcards: [], rides: 0 }
   for postcard in postcards {
     if left_to_clerk(season, postcard).is_open() { return none }
@@ -99,7 +100,7 @@ fn fair_chase(tour: Tour, postcards: [Postcard], last_day: Day) -> Chase? {
 
 // How a card ends up if the clerk's advice is taken every morning.
 fn left_to_clerk(season: Season, postcard: Postcard) -> Card {
-  var game = Game(Season { ..season, postcards: [postcard] })
+  var game = Game(Season(season.last_day, season.visits, season.telegrams, [postcard]))
   while not game.is_over() {
     today = game.office.today
     if game.office.cards.first() is some(card) and suggest(game.office, card) is some(route) {

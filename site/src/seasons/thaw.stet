@@ -7,14 +7,7 @@ import ../rules/towns { Town }
 import ../rules/travelers { Traveler }
 import ./notes { notes_to }
 
-pub fn thaw() -> Season {
-  Season {
-    last_day: 12,
-    visits: visits(),
-    telegrams: itineraries() + changes(),
-    postcards: postcards(),
-  }
-}
+pub fn thaw() -> Season { Season(12, visits(), itineraries() + changes(), postcards()) }
 
 fn postcards() -> List<Postcard> {
   [
