@@ -25,6 +25,9 @@ pub type Card {
   }
 
 pub fn Card.new(take postcard: Postcard) -> Card {
+  claim result.postcard == postcard and result.journey.bags.is_empty()
+  claim result.delivered is none and not result.is_advised
+
   journey = Journey(Stop { town: office_town, day: postcard.posted })
   Card { postcard, journey }
 }
@@ -43,6 +46,12 @@ pub fn Card.obey(edit self, order: Order, today: Day) {
     if day <= today { @journey.town_on(day) == old @journey.town_on(day) }
   }
 
+  // Each order does just what it says to the bags, and only asking the clerk costs a star.
+  claim if old @delivered is none {
+    @journey.bags == bags_after(old @journey, order, today)
+      and @is_advised == (old @is_advised or order == :ask_clerk)
+  }
+
   if not @is_open() { return }
   match order {
     :book(bag) => _ = @journey.book(bag, today)
@@ -52,11 +61,21 @@ pub fn Card.obey(edit self, order: Order, today: Day) {
   }
 }
 
+spec fn bags_after(journey: Journey, order: Order, today: Day) -> [Bag] {
+  (bags, end, gone) = (journey.bags, journey.end(), journey.departed(today))
+  match order {
+    :book(bag) if bag.from == end.town and bag.leaves >= max(end.day, today) => bags + [bag]
+    :hold => bags[..gone]
+    :take_back if gone < bags.size => bags[..bags.size - 1]
+    else => bags
+  }
+}
+
 // Hands the card over, if it's in the town where its traveler is.
 pub fn Card.meet(edit self, traveler: Stop) {
   spec is_met = old @is_open() and old @journey.town_on(traveler.day) == traveler.town
   claim if is_met { @delivered == traveler } else { identical(self, old self) }
-  claim @postcard == old @postcard
+  claim @postcard == old @postcard and @is_advised == old @is_advised
   claim every day: Day {
     if day <= traveler.day { @journey.town_on(day) == old @journey.town_on(day) }
   }
@@ -73,6 +92,11 @@ pub const stars_a_card = 3
 
 // A delivery earns one star, another for being on time, and a third if the clerk wasn't asked.
 pub fn Card.stars(self) -> Int {
+  claim 0 <= result <= stars_a_card and (result == 0) == (@delivered is none)
+  claim if @delivered is some(stop) {
+    result == stars_a_card - [stop.day > @postcard.due, @is_advised].count(is_lost => is_lost)
+  }
+
   if @is_open() { return 0 }
   1 + (if @is_on_time() { 1 } else { 0 }) + (if @is_advised { 0 } else { 1 })
 }

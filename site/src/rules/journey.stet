@@ -27,6 +27,9 @@ pub fn Journey.new(start: Stop) -> Journey { Journey { start, bags: [] } }
 
 // Where the card will wait once it has been in all of its bags.
 pub fn Journey.end(self) -> Stop {
+  claim comes_to(self, result)
+  claim every day: Day { day < result.day or @town_on(day) == result.town }
+
   if @bags.last() is some(bag) { arrival(bag) } else { @start }
 }
 
@@ -51,7 +54,11 @@ pub fn Journey.departed(self, today: Day) -> Size {
 }
 
 // The bags that the card is booked into, and that haven't left yet.
-pub fn Journey.slip(self, today: Day) -> [Bag] { @bags[@departed(today)..] }
+pub fn Journey.slip(self, today: Day) -> [Bag] {
+  claim every bag: Bag { result.has(bag) == (@bags.has(bag) and bag.leaves >= today) }
+
+  @bags[@departed(today)..]
+}
 
 // Tears up the slip. A card that's under way carries on to its next port, and waits there.
 pub fn Journey.hold(edit self, today: Day) {
@@ -63,16 +70,28 @@ pub fn Journey.hold(edit self, today: Day) {
 
 // The town that the card is in, or else the one that it's bound for.
 pub fn Journey.next_port(self, today: Day) -> Town {
+  claim if @town_on(today) is some(town) { result == town }
+  claim if @aboard(today) is some(bag) { result == bag.to }
+
   @bags[..@departed(today)].last()?.to else @start.town
 }
 
 // Takes the card out of the last bag on its slip.
 pub fn Journey.take_back(edit self, today: Day) {
+  spec has_slip = (old @bags).any(bag => bag.leaves >= today)
+  claim @start == old @start
+  claim @bags == if has_slip { (old @bags)[..old @bags.size - 1] } else { old @bags }
+
   if @departed(today) < @bags.size { @bags.truncate(@bags.size - 1) }
 }
 
 // The bag that the card is traveling in, on a day between two ports.
 pub fn Journey.aboard(self, day: Day) -> Bag? {
+  claim if result is some(bag) { @bags.has(bag) and bag.leaves < day < bag.arrives }
+
+  // A card is always in either a town or a bag.
+  claim if day >= @start.day { (result is none) == (@town_on(day) is not none) }
+
   @bags.first_where(bag => bag.leaves < day < bag.arrives)
 }
 
