@@ -61,6 +61,13 @@ pub fn Card.obey(edit self, order: Order, today: Day) {
   }
 }
 
+// The card as this order would leave it.
+pub spec fn Card.obeying(self, order: Order, today: Day) -> Card {
+  var card = self
+  card.obey(order, today)
+  card
+}
+
 spec fn bags_after(journey: Journey, order: Order, today: Day) -> [Bag] {
   (bags, end, gone) = (journey.bags, journey.end(), journey.departed(today))
   match order {

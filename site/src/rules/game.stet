@@ -1,7 +1,7 @@
 // A season in play. This is the only file that sees both the office and the truth.
 import json { Json }
 import ./calendar { Day }
-import ./card { Card, Order }
+import ./card { Card, Order, Postcard }
 import ./journey { Stop }
 import ./office { Office }
 import ./plans { Telegram }
@@ -14,7 +14,16 @@ pub Move is Json
 pub type Game { season: Season, pub readonly office: Office }
   // The office has every telegram that has been sent so far, and no other.
   claim @office.telegrams == @season.telegrams.filter(telegram => telegram.day <= @office.today)
+  claim @office.last_day == @season.last_day and 1 <= @office.today <= max(@season.last_day, 1)
+  // It has each card that has been posted so far, once, and no other.
+  claim is_permutation(postcards_of(@office.cards), posted_by(@season.postcards, @office.today))
   claim every card in @office.cards { is_settled(card, @season, @office.today) }
+
+spec fn postcards_of(cards: [Card]) -> [Postcard] { cards.map(card => card.postcard) }
+
+spec fn posted_by(postcards: [Postcard], day: Day) -> [Postcard] {
+  postcards.filter(postcard => 1 <= postcard.posted <= day)
+}
 
 // The plans that the office goes by are those of the traveler's newest telegram so far.
 pub proof fn plans_are_the_newest(game: Game, telegram: Telegram) {
@@ -27,25 +36,36 @@ pub proof fn plans_are_the_newest(game: Game, telegram: Telegram) {
   }
 }
 
-// A card is delivered only on a day when it and its traveler are in the same town, and it's never
-// left undelivered while they are.
+// A card is delivered on the first day when it and its traveler are in the same town, and not
+// before.
 spec fn is_settled(card: Card, season: Season, today: Day) -> Bool {
   match card.delivered {
     some(stop) => stop.day <= today
       and card.journey.town_on(stop.day) == stop.town
       and season.town_of(card.postcard.to, stop.day) == stop.town
-    none => card.journey.town_on(today) is none
-      or card.journey.town_on(today) != season.town_of(card.postcard.to, today)
+      and every day: Day { day >= stop.day or are_apart(card, season, day) }
+    none => every day: Day { day > today or are_apart(card, season, day) }
   }
 }
 
+spec fn are_apart(card: Card, season: Season, day: Day) -> Bool {
+  card.journey.town_on(day) is none
+    or card.journey.town_on(day) != season.town_of(card.postcard.to, day)
+}
+
 pub fn Game.new(take season: Season) -> Game {
+  claim result.season == season and result.office.today == 1
+  claim every card in result.office.cards { is_untouched(card) }
+
   office = open_office(season, 1, [])
   Game { season, office }
 }
 
 // At dawn the telegrams and the new cards come in, and then the deliveries are made.
 fn open_office(season: Season, today: Day, cards: [Card]) -> Office {
+  claim postcards_of(result.cards)
+    == postcards_of(cards) + season.postcards.filter(postcard => postcard.posted == today)
+
   fresh = season.postcards.filter(postcard => postcard.posted == today).map(it => Card(it))
   Office {
     today,
@@ -67,12 +87,43 @@ pub fn Game.card_count(self) -> Size { @season.postcards.size }
 pub fn Game.delivered_count(self) -> Size { @office.cards.count(card => not card.is_open()) }
 
 pub fn Game.is_over(self) -> Bool {
+  claim result
+    == (@office.today >= @season.last_day
+      or (@office.cards.size == @season.postcards.size
+        and every card in @office.cards { card.delivered is not none }))
+
   @office.today >= @office.last_day or @delivered_count() == @card_count()
 }
 
 // A move that doesn't apply changes nothing.
 pub fn Game.play(edit self, move: Move) {
-  claim @season == old @season and @office.today >= old @office.today
+  spec today = old @office.today
+  spec cards = old @office.cards
+  claim @season == old @season
+  claim if old @is_over() { identical(self, old self) }
+
+  // A night takes exactly one day. It delivers cards and brings new ones, and alters no other.
+  claim if not old @is_over() and move is :end_day(day) {
+    if day != today {
+      identical(self, old self)
+    } else {
+      @office.today == today + 1 and every number, card in @office.cards {
+        if number >= cards.size {
+          is_untouched(card)
+        } else {
+          card.is_advised == cards[number].is_advised
+            and (card == cards[number] or card.delivered?.day == today + 1)
+        }
+      }
+    }
+  }
+
+  // An order goes to the card that it names, and changes nothing else.
+  claim if not old @is_over() and move is :order(named, order) {
+    @office.today == today and @office.cards.size == cards.size and every number, card in cards {
+      @office.cards[number] == if number == named { card.obeying(order, today) } else { card }
+    }
+  }
 
   // No card is ever lost, taken back from its traveler, or given a different past.
   claim @office.cards.size >= old @office.cards.size
@@ -86,10 +137,22 @@ pub fn Game.play(edit self, move: Move) {
       @office.cards[number].obey(order, @office.today)
     }
     :end_day(day) => if day == @office.today {
+      proof one_more_day(@season.postcards, day)
       @office = open_office(@season, day + 1, @office.cards)
     }
   }
 }
+
+proof fn one_more_day(postcards: [Postcard], day: Day) {
+  require day >= 0
+
+  claim is_permutation(
+    posted_by(postcards, day) + postcards.filter(postcard => postcard.posted == day + 1),
+    posted_by(postcards, day + 1),
+  )
+}
+
+spec fn is_untouched(card: Card) -> Bool { card.journey.bags.is_empty() and not card.is_advised }
 
 spec fn has_same_past(before: Card, after: Card, today: Day) -> Bool {
   after.postcard == before.postcard
