@@ -1,9 +1,9 @@
 import ../seasons/thaw { thaw }
 import ./card { Note, Postcard }
 import ./game { Game }
-import ./plans { Telegram }
+import ./plans { Place, Telegram }
 import ./season { Season }
-import ./timetable { Line }
+import ./timetable { Line, next_bags }
 import ./calendar { weekday }
 import ./towns { Town }
 
@@ -38,9 +38,9 @@ test "advice is the same without the truth, and without the telegrams that are y
 }
 
 // The model sends a copy of the card on every service that it could catch, night after night.
-fn soonest_meeting(posted: Day, stays: [Stay]) -> Day? {
-  var copies: List<Stop> = [Stop { town: :farthing, day: posted }]
-  for day in posted..=30 {
+fn soonest_meeting(port: Stop, today: Day, stays: [Stay]) -> Day? {
+  var copies: List<Stop> = [port]
+  for day in today..=30 {
     towns = Town.all.filter(town => copies.any(it => it.town == town and it.day <= day))
     for town in towns {
       if stays.any(stay => stay.place == :named(town) and stay.covers(day)) { return day }
@@ -72,10 +72,87 @@ test "no route meets the plans sooner than the clerk's, and a card can follow hi
   var card = Card(Postcard { to: :pim, note, posted, due: 30 })
   telegram = Telegram { day: 0, sender: :pim, text: "", stays }
   found = suggest(Office { today: posted, last_day: 30, cards: [], telegrams: [telegram] }, card)
-  expect found?.meeting.day == soonest_meeting(posted, stays)
+  expect found?.meeting.day == soonest_meeting(Stop { town: :farthing, day: posted }, posted, stays)
 
   route = found else return
   for order in route.orders(posted) { card.obey(order, posted) }
 
   expect card.journey == route.journey
+}
+
+// A card that was booked from town to town on the day that it came in, by these choices of bag.
+fn booked_card(posted: Day, choices: [u8]) -> Card {
+  note = Note { message: "", signed: "", reply: "" }
+  var card = Card(Postcard { to: :pim, note, posted, due: 30 })
+  for choice in choices {
+    bags = next_bags(card.journey.end().town, card.journey.end().day)
+    card.obey(:book(bags[Int(choice) % bags.size]), posted)
+  }
+
+  card
+}
+
+// Checks the clerk's advice on one morning, when `stays` are the plans that he should go by.
+fn check_advice(office: Office, take card: Card, stays: [Stay]) {
+  today = office.today
+  gone = card.journey.bags.filter(bag => bag.leaves < today)
+  port = gone.last().map(bag => Stop { town: bag.to, day: bag.arrives }) else card.journey.start
+  found = suggest(office, card)
+  expect found?.meeting.day == soonest_meeting(port, today, stays)
+
+  route = found else return
+  expect route.journey.bags.filter(bag => bag.leaves < today) == gone
+  for order in route.orders(today) { card.obey(order, today) }
+
+  expect card.journey == route.journey
+  expect card.journey.town_on(route.meeting.day) == route.meeting.town
+}
+
+type Fortnight = Int where 1 <= it <= 14
+type Choices = List<u8> where it.size <= 5
+type Plans = List<(Place, Fortnight, Length)> where it.size <= 6
+
+// The stays may be hinted at, out of order, or at odds with each other.
+fn stays_of(plans: Plans) -> List<Stay> {
+  plans.map(((place, from, length)) => Stay { place, from, to: from + length })
+}
+
+test "on every day of a card's journey, the clerk's route is the soonest from its next port" (
+  posted: FirstWeek,
+  choices: Choices,
+  earlier: Plans,
+  latest: Plans,
+  others: Plans,
+) {
+  card = booked_card(posted, choices)
+  telegrams: List<Telegram> = [
+    Telegram { day: 0, sender: :pim, text: "", stays: stays_of(earlier) },
+    Telegram { day: 1, sender: :pim, text: "", stays: stays_of(latest) },
+    Telegram { day: 1, sender: :odile, text: "", stays: stays_of(others) },
+  ]
+
+  for today in posted..=card.journey.end().day + 1 {
+    check_advice(Office { today, last_day: 30, cards: [], telegrams }, card, stays_of(latest))
+  }
+}
+
+fn meeting_for(card: Card, today: Day, take stays: List<Stay>) -> Stop? {
+  telegram = Telegram { day: 0, sender: :pim, text: "", stays }
+  office = Office { today, last_day: 30, cards: [], telegrams: [telegram] }
+  check_advice(office, card, telegram.stays)
+  suggest(office, card)?.meeting
+}
+
+// The card is in Brine on day 2, at sea on day 3, in Eider on day 4 and in Gannet on day 5.
+test "a card at sea can't be turned round, though one in port can" {
+  card = booked_card(1, [0, 1, 0])
+  expect card.journey.bags.map(bag => bag.to) == [Town.brine, :eider, :gannet]
+  in_brine = Stay { place: :named(:brine), from: 3, to: 9 }
+  expect meeting_for(card, 2, [in_brine]) == Stop { town: :brine, day: 3 }
+  expect meeting_for(card, 3, [in_brine]) == Stop { town: :brine, day: 6 }
+}
+
+test "the clerk finds the sooner of two stays in a town, though it's listed second" {
+  stays = [(9, 9), (3, 4)].map(((from, to)) => Stay { place: :named(:brine), from, to })
+  expect meeting_for(booked_card(1, []), 1, stays) == Stop { town: :brine, day: 3 }
 }
