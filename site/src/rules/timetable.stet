@@ -55,9 +55,32 @@ pub Bag is Json
 pub fn next_bags(town: Town, day: Day) -> List<Bag> {
   claim every bag in result { bag.from == town and bag.leaves >= day }
 
+  // No line is left out, and none has an earlier bag.
+  claim every bag: Bag {
+    if bag.from == town and bag.leaves >= day { has_bag_by(result, bag.line, bag.leaves) }
+  }
+
   var bags = List<Bag>()
   for leaves in day..day + 7 {
-    for line in Line.all {
+    invariant every bag in bags { bag.from == town and day <= bag.leaves < leaves }
+    invariant every evening in day..leaves {
+      every line: Line {
+        if line.leaves(town, weekday(evening)) { has_bag_by(bags, line, evening) }
+      }
+    }
+
+    for done, line in Line.all {
+      invariant every bag in bags { bag.from == town and day <= bag.leaves <= leaves }
+      invariant every evening in day..leaves {
+        every other: Line {
+          if other.leaves(town, weekday(evening)) { has_bag_by(bags, other, evening) }
+        }
+      }
+
+      invariant every other in Line.all[..done] {
+        if other.leaves(town, weekday(leaves)) { has_bag_by(bags, other, leaves) }
+      }
+
       if line.leaves(town, weekday(leaves)) and not bags.any(bag => bag.line == line) {
         to = line.other_end(town)
         bags.push(Bag { line, from: town, to, leaves, arrives: leaves + line.nights })
@@ -65,7 +88,19 @@ pub fn next_bags(town: Town, day: Day) -> List<Bag> {
     }
   }
 
+  prove every bag: Bag {
+    if bag.from == town and bag.leaves >= day { has_bag_by(bags, bag.line, bag.leaves) }
+  } by {
+    evening = day + (bag.leaves - day) % 7
+    prove weekday(evening) == weekday(bag.leaves)
+    prove has_bag_by(bags, bag.line, evening)
+  }
+
   bags
+}
+
+pub spec fn has_bag_by(bags: [Bag], line: Line, day: Int) -> Bool {
+  any bag in bags { bag.line == line and bag.leaves <= day }
 }
 
 pub fn next_bag(from: Town, to: Town, day: Day) -> Bag? {
