@@ -137,3 +137,9 @@ spec fn comes_to(journey: Journey, stop: Stop) -> Bool {
   journey.town_on(stop.day) == stop.town
     and (stop.day <= journey.start.day or journey.town_on(stop.day - 1) != stop.town)
 }
+
+// Whether two journeys have the same past, and differ only in their slips.
+pub spec fn carries_on(journey: Journey, from: Journey, today: Day) -> Bool {
+  journey.start == from.start
+    and journey.bags[..journey.departed(today)] == from.bags[..from.departed(today)]
+}

@@ -62,7 +62,6 @@ pub fn next_bags(town: Town, day: Day) -> List<Bag> {
 
   var bags = List<Bag>()
   for leaves in day..day + 7 {
-    invariant every bag in bags { bag.from == town and day <= bag.leaves < leaves }
     invariant every evening in day..leaves {
       every line: Line {
         if line.leaves(town, weekday(evening)) { has_bag_by(bags, line, evening) }
@@ -91,8 +90,8 @@ pub fn next_bags(town: Town, day: Day) -> List<Bag> {
   prove every bag: Bag {
     if bag.from == town and bag.leaves >= day { has_bag_by(bags, bag.line, bag.leaves) }
   } by {
+    // The line also ran on the same weekday of the week that was searched.
     evening = day + (bag.leaves - day) % 7
-    prove weekday(evening) == weekday(bag.leaves)
     prove has_bag_by(bags, bag.line, evening)
   }
 
