@@ -73,6 +73,16 @@ fn route_to(journey: Journey, stays: [Stay], today: Day) -> Route? {
   Route { journey, meeting: Stop { town: end.town, day: max(ready, stay.from) } }
 }
 
+// A card's due date was set by someone who knew the telegrams to come, so it could give them away.
+// Nothing sways the clerk but the day, the card's journey and its traveler's latest plans.
+pub proof fn advice_is_only_from_plans(office: Office, card: Card, elsewhere: Office, twin: Card) {
+  require office.today == elsewhere.today
+  require card.journey == twin.journey, card.is_open() == twin.is_open()
+  require office.plans_of(card.postcard.to) == elsewhere.plans_of(twin.postcard.to)
+
+  claim suggest(office, card) == suggest(elsewhere, twin)
+}
+
 // The orders that put a card on this route.
 pub fn Route.orders(self, today: Day) -> List<Order> {
   [Order.hold] + @journey.slip(today).map(bag => Order.book(bag))

@@ -3,7 +3,7 @@
 import ./calendar { Day }
 import ./card { Card }
 import ./plans { Forecast, Stay, Telegram, forecast }
-import ./timetable { Bag, next_bags }
+import ./timetable { Bag, has_bag_by, next_bags }
 import ./travelers { Traveler }
 
 // A card's number is its place in `cards`.
@@ -36,9 +36,23 @@ pub fn Office.forecast_for(self, card: Card) -> Forecast {
 
 // The next bag on each line from where the card's slip ends, if it arrives before the season does.
 pub fn Office.bags_for(self, card: Card) -> List<Bag> {
+  // The card can catch every bag that's offered, and no line that it could catch is left out.
+  claim every bag in result { can_take(self, card, bag) }
+  claim every bag: Bag {
+    if can_take(self, card, bag) { has_bag_by(result, bag.line, bag.leaves) }
+  }
+
   if not card.is_open() { return [] }
   end = card.journey.end()
   next_bags(end.town, max(end.day, @today)).filter(bag => bag.arrives <= @last_day)
+}
+
+spec fn can_take(office: Office, card: Card, bag: Bag) -> Bool {
+  end = card.journey.end()
+  card.is_open()
+    and bag.from == end.town
+    and bag.leaves >= max(end.day, office.today)
+    and bag.arrives <= office.last_day
 }
 
 pub fn Office.stars(self) -> Int { @cards.sum(card => card.stars()) }

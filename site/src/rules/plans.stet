@@ -33,6 +33,25 @@ pub type Forecast = meets(Stop) | may_meet(Stop) | misses
 // The first day, from today on, when a card on this journey would be where these plans put its
 // traveler.
 pub fn forecast(journey: Journey, stays: [Stay], today: Day, last_day: Day) -> Forecast {
+  // "Meets" is only said of a town that the plans name, and "may meet" of one that they hint at.
+  claim if result is :meets(stop) | :may_meet(stop) {
+    today <= stop.day <= last_day and journey.town_on(stop.day) == stop.town and any stay in stays {
+      stay.from <= stop.day <= stay.to and match stay.place {
+        :named(town) => town == stop.town and result is :meets(_)
+        :somewhere_with(sight) => stop.town.sight == sight and result is :may_meet(_)
+      }
+    }
+  }
+
+  // It passes over no meeting, unless that's in the town where the card is today.
+  claim every day in today..=last_day {
+    if journey.town_on(day) is some(town)
+        and journey.town_on(today) != town
+        and stays.any(stay => stay.covers(day) and stay.place.could_be(town)) {
+      result.stop() is some(stop) and stop.day <= day
+    }
+  }
+
   for day in today..=last_day {
     town = journey.town_on(day) else continue
     stay = stays.first_where(stay => stay.covers(day) and stay.place.could_be(town)) else continue
