@@ -9,6 +9,10 @@ import ./map/map { IslandMap }
 import ./masthead { Masthead }
 import ./news/news { NewsDialog }
 import ./news/stamped_card { WornInk }
+import ./progress { Progress }
+
+// No handler, on any screen, throws a game away without asking.
+claim before Progress.start_again() { dialog.confirm returned true }
 
 view Page() {
   <main class="office light" on.keydown.escape={carrying.put_back()}>

@@ -12,16 +12,33 @@ pub data Progress is Json { season: SeasonNumber = 1, sittings: Map<Int, Sitting
 pub fn Progress.sitting(self, season: Int) -> Sitting { @sittings.get(season) else Sitting {} }
 
 pub fn Progress.add_move(edit self, move: Move) {
+  spec was = old @sitting(@season)
+  claim @sitting(@season).moves == was.moves + [move] and @sitting(@season).best == was.best
+  claim keeps_other_seasons(old self, self)
+
   @sittings.get_or_insert(@season, Sitting {}).moves.push(move)
 }
 
 pub fn Progress.record_stars(edit self, stars: Int) {
+  spec was = old @sitting(@season)
+  claim @sitting(@season) == Sitting { ..was, best: max(was.best else 0, stars) }
+  claim keeps_other_seasons(old self, self)
+
   edit sitting = @sittings.get_or_insert(@season, Sitting {})
   sitting.best = max(sitting.best else 0, stars)
 }
 
 pub fn Progress.start_again(edit self) {
+  claim @sitting(@season) == Sitting { moves: [], best: old @sitting(@season).best }
+  claim keeps_other_seasons(old self, self)
+
   @sittings.get_or_insert(@season, Sitting {}).moves.clear()
+}
+
+spec fn keeps_other_seasons(before: Progress, after: Progress) -> Bool {
+  after.season == before.season and every number: Int {
+    number == before.season or after.sitting(number) == before.sitting(number)
+  }
 }
 
 const seasons_at_first = 6
