@@ -1,0 +1,103 @@
+// Plays whole seasons through the page at random, and compares it with the model after every step.
+import random { Rng }
+import test_tabs { BrowserTab, css, open_blank_tab }
+import ../helpers { pick, sleep_once }
+import ../rules/clerk { suggest }
+import ../seasons/seasons { SeasonNumber }
+import ./desk { check_desk }
+import ./model { Model }
+
+with test_tabs
+
+// The weights favor steps that get cards delivered.
+table Step | weight: F64 {
+  pick     | 2.0
+  next     | 2.0
+  bag      | 3.0
+  hold     | 0.5
+  undo     | 1.0
+  ask      | 2.0
+  advised  | 3.0
+  night    | 2.0
+  reload   | 0.2
+}
+
+// A step that the page doesn't offer just now is skipped, and that returns false.
+fn take_step(tab: BrowserTab, edit model: Model, step: Step, edit rng: Rng) -> Bool {
+  match step {
+    :pick => {
+      number = rng.choice(model.open_numbers()) else return false
+      pick(tab, number)
+      model.chosen = number
+    }
+    :next => {
+      number = model.next_card() else return false
+      tab.click("Next card")
+      model.chosen = number
+    }
+    :night => {
+      sleep_once(tab)
+      model.sleep()
+      while tab.is_visible("Carry on") { tab.click("Carry on") }
+      if model.game.is_over() { tab.click("Back to the desk") }
+    }
+    :reload => {
+      tab.reload()
+      model.chosen = none
+    }
+    else => return give_order(tab, edit model, step, edit rng)
+  }
+
+  true
+}
+
+fn give_order(tab: BrowserTab, edit model: Model, step: Step, edit rng: Rng) -> Bool {
+  card = copy model.card(model.in_hand() else return false)
+  has_slip = not card.journey.slip(model.today()).is_empty()
+  route = suggest(model.office(), card)
+  match step {
+    :bag => {
+      bag = rng.choice(model.office().bags_for(card)) else return false
+      tab.click("Bag to {bag.to.title}")
+      model.give(:book(bag))
+    }
+    :hold if has_slip => {
+      tab.click(css(".orders button", showing: "Hold in"))
+      model.give(:hold)
+    }
+    :undo if has_slip => {
+      tab.click("Undo a bag")
+      model.give(:take_back)
+    }
+    :ask if route is not none and not card.is_advised => {
+      tab.click("Ask the clerk")
+      model.give(:ask_clerk)
+    }
+    :advised if card.is_advised and route is some(it) and it.journey != card.journey => {
+      tab.click("Do that")
+      for order in it.orders(model.today()) { model.give(order) }
+    }
+    else => return false
+  }
+
+  true
+}
+
+fn play_at_random(number: SeasonNumber, seed: Int) {
+  tab = open_blank_tab()
+  tab.store(:local, "please-forward", `{"season":` + "{number}" + `}`)
+  tab.visit("/")
+  var model = Model(number), rng = random.new(seed)
+  weights = Step.all.map(step => step.weight)
+  check_desk(tab, model)
+  while not model.game.is_over() {
+    step = Step.all[rng.weighted(weights) else panic("no step has any weight")]
+    if take_step(tab, edit model, step, edit rng) { check_desk(tab, model) }
+  }
+}
+
+test "the page agrees with the model all through a season" {
+  set_time_limit(120s)
+  number = each(1, 2, 4)
+  play_at_random(number, number)
+}
