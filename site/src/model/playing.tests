@@ -4,6 +4,7 @@ import test_tabs { BrowserTab, css, open_blank_tab }
 import ../helpers { pick, sleep_once }
 import ../rules/clerk { suggest }
 import ../seasons/seasons { SeasonNumber }
+import ./chart { check_map }
 import ./desk { check_desk }
 import ./model { Model }
 
@@ -83,16 +84,21 @@ fn give_order(tab: BrowserTab, edit model: Model, step: Step, edit rng: Rng) -> 
   true
 }
 
+fn check_page(tab: BrowserTab, model: Model) {
+  check_desk(tab, model)
+  check_map(tab, model)
+}
+
 fn play_at_random(number: SeasonNumber, seed: Int) {
   tab = open_blank_tab()
   tab.store(:local, "please-forward", `{"season":` + "{number}" + `}`)
   tab.visit("/")
   var model = Model(number), rng = random.new(seed)
   weights = Step.all.map(step => step.weight)
-  check_desk(tab, model)
+  check_page(tab, model)
   while not model.game.is_over() {
     step = Step.all[rng.weighted(weights) else panic("no step has any weight")]
-    if take_step(tab, edit model, step, edit rng) { check_desk(tab, model) }
+    if take_step(tab, edit model, step, edit rng) { check_page(tab, model) }
   }
 }
 
