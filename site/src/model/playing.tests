@@ -7,6 +7,7 @@ import ../seasons/seasons { SeasonNumber }
 import ./chart { check_map }
 import ./desk { check_desk }
 import ./model { Model }
+import ./morning { read_news }
 
 with test_tabs
 
@@ -39,8 +40,7 @@ fn take_step(tab: BrowserTab, edit model: Model, step: Step, edit rng: Rng) -> B
     :night => {
       sleep_once(tab)
       model.sleep()
-      while tab.is_visible("Carry on") { tab.click("Carry on") }
-      if model.game.is_over() { tab.click("Back to the desk") }
+      read_news(tab, edit model, edit rng)
     }
     :reload => {
       tab.reload()
@@ -100,6 +100,12 @@ fn play_at_random(number: SeasonNumber, seed: Int) {
     step = Step.all[rng.weighted(weights) else panic("no step has any weight")]
     if take_step(tab, edit model, step, edit rng) { check_page(tab, model) }
   }
+
+  tab.reload()
+  check_page(tab, model)
+  tab.click("Seasons")
+  expect tab.texts(css(".seasons [aria-pressed=true] span"))
+    == ["★ {model.office().stars()} of {3 * model.office().cards.size}"]
 }
 
 test "the page agrees with the model all through a season" {
