@@ -15,6 +15,19 @@ test "the timetable lists both directions of each line that serves a town" {
   ]
 }
 
+test "the timetable says which crossings take two nights, and which trains run every day" {
+  tab = open_tab("/")
+  tab.click("Timetable")
+  tab.type("Find a town", "Eider")
+  test_tabs.wait(1s)
+  rows = tab.texts(css("tbody td")).chunks(5).map(row => row.join(", "))
+  expect rows.filter(row => row.starts_with("Eider")) == [
+    "Eider, Gannet, train, Every day, 1",
+    "Eider, Brine, ship, Mon Thu Sat, 2",
+    "Eider, Inkle, ship, Mon Wed Sat, 1",
+  ]
+}
+
 test "the instructions open and close" {
   tab = open_tab("/")
   tab.click("How to play")

@@ -63,3 +63,12 @@ test "a worse game doesn't replace the best score" {
 }
 
 expect Progress { season: 6 }.seasons_on_offer() == [1, 2, 3, 4, 5, 6, 7]
+
+test "going back to an early season keeps the later ones on the list" {
+  var progress = Progress { season: 7 }
+  progress.add_move(:end_day(1))
+  progress.season = 1
+  expect progress.seasons_on_offer() == [1, 2, 3, 4, 5, 6, 7, 8]
+}
+
+expect Progress { season: 9999 }.seasons_on_offer().last() == 9999

@@ -1,5 +1,5 @@
 import test_tabs { BrowserTab, css, open_blank_tab, open_tab, wait }
-import ./helpers { send, sleep_nights }
+import ./helpers { card, pick, send, sleep_nights }
 
 with test_tabs
 
@@ -89,4 +89,30 @@ test "the game can be played when nothing can be saved" {
   send(tab, 0, ["Marram", "Amble"])
   sleep_nights(tab, 2)
   expect tab.texts(css(".score")) == ["★ 3"]
+}
+
+test "a new season starts with its own first card in hand" {
+  tab = open_tab("/")
+  pick(tab, 1)
+  go_to_season(tab, "Blossom 1903")
+  expect tab.attribute(card(0), "aria-pressed") == "true"
+}
+
+test "a night that's under way ends no day of a season that another tab has opened" {
+  (tab, other) = (open_tab("/"), open_tab("/"))
+  tab.click("Send the night mail")
+  wait(500ms)
+  go_to_season(other, "Blossom 1903")
+  wait(3s)
+  expect tab.is_visible("Monday 1 Blossom") and other.is_visible("Monday 1 Blossom")
+}
+
+test "orders from two tabs both reach their own cards" {
+  (tab, other) = (open_tab("/"), open_tab("/"))
+  send(tab, 0, ["Marram"])
+  send(other, 1, ["Inkle"])
+  send(tab, 0, ["Amble"])
+  sleep_nights(other, 1)
+  expect tab.texts(css(".where")) == ["In Marram", "In Inkle"]
+  expect tab.texts(css(".pile .outlook"))[0] == "Meets Odile in Amble, Wed 3"
 }

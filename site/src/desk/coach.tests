@@ -1,5 +1,5 @@
 import test_tabs { BrowserTab, css, open_tab }
-import ../helpers { sleep_nights }
+import ../helpers { pick, sleep_nights }
 
 with test_tabs
 
@@ -19,6 +19,19 @@ test "doing as the coach says gets the first days' cards on their way" {
   expect says(tab, "Send the night mail")
   sleep_nights(tab, 1)
   expect says(tab, "Pim's plans have changed")
+}
+
+test "the coach explains Bruno's hint while there's time to act on it, and says when it's all over" {
+  tab = open_tab("/")
+  sleep_nights(tab, 2)
+  for is_in_time in [true, true, false] {
+    pick(tab, 2)
+    expect says(tab, "a single ride from Dimity") == is_in_time
+    sleep_nights(tab, 1)
+  }
+
+  sleep_nights(tab, 6)
+  expect says(tab, "That was the quiet season")
 }
 
 test "there's no coach after the first season" {

@@ -29,6 +29,29 @@ test "a stay is drawn against its own days" {
   expect covered == [false, false, false, true, true, true, true, true, false, false, false]
 }
 
+// The dates of the rows that each of these is drawn against.
+fn rows_beside(tab: BrowserTab, selector: Str) -> List<Text> {
+  dates = tab.texts(css(".day span:first-child"))
+  rows = tab.bounding_boxes(css(".day"))
+  var found = List<Text>()
+  for box in tab.bounding_boxes(css(selector)) {
+    beside = List.filled_by(rows.size, i => i).filter(i => rows[i].overlaps(box))
+    found.push(beside.map(i => copy dates[i]).join(", "))
+  }
+
+  found
+}
+
+test "days at sea, and those with no word yet, are drawn against their own days" {
+  tab = open_tab("/")
+  send(tab, 0, ["Brine", "Eider"])
+  expect rows_beside(tab, ".mail .at-sea") == ["Wed 3"]
+  expect rows_beside(tab, ".untold") == ["Wed 10, Thu 11, Fri 12"]
+  sleep_nights(tab, 2)
+  pick(tab, 2)
+  expect rows_beside(tab, ".traveler .at-sea") == ["Wed 3"]
+}
+
 test "a hint is shown as a hint, and a route to either of its towns only may meet" {
   tab = open_tab("/")
   sleep_nights(tab, 2)

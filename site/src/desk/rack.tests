@@ -25,6 +25,15 @@ test "a double click books one bag" {
   expect tab.is_visible("Onward bags from Brine, which the card reaches on Tue 2")
 }
 
+test "a bag lights up under the pointer, and is out when it comes back to the rack" {
+  tab = open_tab("/")
+  tab.hover("Bag to Dimity")
+  expect tab.texts(css(".sack.aimed strong")) == ["Dimity"]
+  tab.click("Bag to Dimity")
+  tab.press_in("Undo a bag", "enter")
+  expect tab.count(css("[data-bag=dimity]")) == 1 and tab.count(css(".aimed, .aim")) == 0
+}
+
 test "the pile says where each card is, and how its chances look" {
   tab = open_tab("/")
   expect tab.is_visible("3 more cards still to come in")

@@ -1,5 +1,7 @@
 import test_tabs { BrowserTab, css, open_tab }
 import ../helpers { pick, send, sleep_nights }
+import ../rules/towns { Town }
+import ./geography { spot }
 
 with test_tabs
 
@@ -74,4 +76,30 @@ test "rides that are over fade, and only arrivals that are still to come have da
   expect tab.attribute(css(".route.past"), "data-to") == "marram"
   expect tab.texts(css(".card-day")) == ["3"]
   expect tab.attribute(css(".tour"), "data-to") == "cinder"
+}
+
+test "cards in the same town don't hide each other" {
+  tab = open_tab("/")
+  expect tab.bounding_box(css("[data-piece='0'] .paper")).x
+    < tab.bounding_box(css("[data-piece='1'] .paper")).x
+}
+
+// The town that a piece is on or very near, if there is one.
+fn town_near(tab: BrowserTab, selector: Str) -> Town? {
+  transform = place_of(tab, selector) else panic("it has no place")
+  numbers = transform.cut(')').0.replace("translate(", "").words().list()
+  [x, y] = numbers.filter_map(it => it.to_float()) else panic("that isn't a point")
+  Town.all.first_where(town => (spot(town).x - x).abs() + (spot(town).y - y).abs() < 30.0)
+}
+
+// Sunday's two slow ships are halfway across when Monday's 23 services set out.
+test "just after dusk, a card is still near the town that it left, and slow ships are far out" {
+  tab = open_tab("/")
+  send(tab, 0, ["Marram"])
+  tab.click("Send the night mail")
+  test_tabs.wait(80ms)
+  expect tab.count(css("[data-piece='0'] .drawing")) == 1
+  expect town_near(tab, "[data-piece='0']") == :farthing
+  towns = List.filled_by(25, i => town_near(tab, ".service:nth-child({i + 1})"))
+  expect towns.count(town => town is none) == 2 and towns.count(town => town == :farthing) == 3
 }

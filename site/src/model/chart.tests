@@ -17,7 +17,8 @@ pub fn check_map(tab: BrowserTab, model: Model) {
 
   card = model.card(number)
   expect_just(tab, ".token.chosen[data-piece]", ["[data-piece='{number}']"])
-  expect tab.count(css(".chosen[data-traveler]:not([data-traveler={card.postcard.to.name}])")) == 0
+  addressee = "[data-traveler={card.postcard.to.name}]"
+  expect tab.count(css("{addressee}:not(.chosen), .chosen[data-traveler]:not({addressee})")) == 0
   expect_just(
     tab,
     ".reachable",

@@ -44,6 +44,8 @@ fn check_pile(tab: BrowserTab, model: Model) {
     model.outlook(card).1,
   ])
 
+  expect tab.count(css("[data-card]:disabled")) == if model.game.is_over() { open.size } else { 0 }
+
   outlooks = open.map(card => model.outlook(card))
   for mood in ["good", "bad"] {
     expect tab.texts(css(".pile .outlook.{mood}"))
@@ -70,10 +72,14 @@ fn check_rack(tab: BrowserTab, model: Model, card: Card) {
   }
 
   expect tab.texts(css(".rack h2")) == [heading]
+  bags = model.office().bags_for(card)
+  expect tab.count(css(".tag .tonight")) == bags.count(bag => bag.leaves == model.today())
   var tags = List<Text>()
-  for bag in model.office().bags_for(card) {
+  for bag in bags {
     leaves = if bag.leaves == model.today() { "tonight" } else { short_date(bag.leaves) }
     tags.extend([bag.to.title, "leaves {leaves}", "arrives {short_date(bag.arrives)}"])
+    expect tab.attribute(css("[data-bag={bag.to.name}]"), "aria-description")
+      == "By {bag.line.vehicle.name}. Leaves {leaves}, arrives {short_date(bag.arrives)}."
   }
 
   expect tab.texts(css(".tag > *")) == tags

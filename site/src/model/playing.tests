@@ -109,7 +109,7 @@ fn play_at_random(number: SeasonNumber, seed: Int) {
 }
 
 test "the page agrees with the model all through a season" {
-  set_time_limit(120s)
+  set_time_limit(4m)
   number = each(1, 2, 4)
   play_at_random(number, number)
 }

@@ -3,6 +3,17 @@ import ../helpers { pick, send, sleep_nights }
 
 with test_tabs
 
+test rank {
+  24  => "Licker of Stamps"
+  25  => "Junior Sorter"
+  54  => "Junior Sorter"
+  55  => "Senior Sorter"
+  79  => "Senior Sorter"
+  80  => "Inspector of Mails"
+  99  => "Inspector of Mails"
+  100 => "Postmaster General"
+}
+
 fn play_thaw_perfectly(tab: BrowserTab) {
   send(tab, 0, ["Marram", "Amble"])
   send(tab, 1, ["Inkle"])
