@@ -34,6 +34,20 @@ test "a card that's dropped anywhere else stays as it was" {
   expect route(tab) == ["Farthing"] and tab.count(css(".carried")) == 0
 }
 
+test "a card can't be dropped on a town that has been zoomed out of sight" {
+  tab = open_wide()
+  tab.click("Zoom in")
+  tab.click("Zoom in")
+  wait(1s)
+  town = tab.bounding_box(css("[data-town=marram]"))
+  expect not town.overlaps(tab.bounding_box(css(".map")))
+  carry(tab, 0, css(".map"))
+  tab.point_at(css(".office"), town.x + town.width / 2.0, town.y + town.height / 2.0)
+  expect tab.count(css(".carried")) == 1
+  tab.pointer_up()
+  expect route(tab) == ["Farthing"]
+}
+
 test "a bag lights up under a card, and Escape puts the card back" {
   tab = open_wide()
   carry(tab, 0, "Bag to Marram")

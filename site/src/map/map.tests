@@ -80,8 +80,9 @@ test "rides that are over fade, and only arrivals that are still to come have da
 
 test "cards in the same town don't hide each other" {
   tab = open_tab("/")
-  expect tab.bounding_box(css("[data-piece='0'] .paper")).x
-    < tab.bounding_box(css("[data-piece='1'] .paper")).x
+  tab.resize(1366, 768)
+  [first, second] = tab.bounding_boxes(css(".letter .paper")) else panic("there aren't two cards")
+  expect second.x + second.width > first.x + first.width + 3.0
 }
 
 // The town that a piece is on or very near, if there is one.

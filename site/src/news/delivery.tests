@@ -38,3 +38,31 @@ test "a card that's early waits for its traveler" {
   expect tab.is_visible("Delivered in Cinder, Fri 5")
   expect inked(tab, "date") == ["MON1THAW", "TUE2THAW", "WED3THAW"]
 }
+
+// Odile's and Bruno's cards are both delivered in Cinder on day 5.
+fn after_two_deliveries() -> BrowserTab {
+  tab = open_tab("/")
+  send(tab, 0, ["Marram", "Cinder"])
+  sleep_nights(tab, 2)
+  send(tab, 2, ["Marram", "Cinder"])
+  sleep_nights(tab, 1)
+  sleep_once(tab)
+  tab
+}
+
+fn addressee(tab: BrowserTab) -> List<Text> { tab.texts(css("dialog .address strong")) }
+
+test "a double click doesn't skip the next piece of news" {
+  tab = after_two_deliveries()
+  expect addressee(tab) == ["Madame Odile Varga"]
+  tab.double_click("Carry on")
+  expect addressee(tab) == ["Captain Bruno Salt"]
+}
+
+test "the delivered card that's clicked is the one that opens" {
+  tab = after_two_deliveries()
+  while tab.is_visible("Carry on") { tab.click("Carry on") }
+
+  tab.click(css(".keepsakes li:last-child button"))
+  expect addressee(tab) == ["Captain Bruno Salt"]
+}

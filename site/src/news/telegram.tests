@@ -71,15 +71,6 @@ test "a telegram isn't shown if there's no card left for its sender" {
   expect not tab.is_visible("Carry on")
 }
 
-test "a double click doesn't skip the next piece of news" {
-  tab = open_blossom()
-  sleep_nights(tab, 3)
-  sleep_once(tab)
-  expect tab.is_visible("from Madame Odile Varga")
-  tab.double_click("Carry on")
-  expect tab.is_visible("from Captain Bruno Salt")
-}
-
 // Odile wires on days 5 and 7.
 test "the docket has the latest of a traveler's telegrams" {
   tab = open_blossom()
