@@ -36,10 +36,7 @@ pub fn forecast(journey: Journey, stays: [Stay], today: Day, last_day: Day) -> F
   // "Meets" is only said of a town that the plans name, and "may meet" of one that they hint at.
   claim if result is :meets(stop) | :may_meet(stop) {
     today <= stop.day <= last_day and journey.town_on(stop.day) == stop.town and any stay in stays {
-      stay.from <= stop.day <= stay.to and match stay.place {
-        :named(town) => town == stop.town and result is :meets(_)
-        :somewhere_with(sight) => stop.town.sight == sight and result is :may_meet(_)
-      }
+      allows(stay, stop) and (stay.place is :named(_)) == (result is :meets(_))
     }
   }
 
@@ -47,8 +44,8 @@ pub fn forecast(journey: Journey, stays: [Stay], today: Day, last_day: Day) -> F
   claim every day in today..=last_day {
     if journey.town_on(day) is some(town)
         and journey.town_on(today) != town
-        and stays.any(stay => stay.covers(day) and stay.place.could_be(town)) {
-      result.stop() is some(stop) and stop.day <= day
+        and any stay in stays { allows(stay, Stop { town, day }) } {
+      result is :meets(stop) | :may_meet(stop) and stop.day <= day
     }
   }
 
@@ -65,6 +62,14 @@ pub fn forecast(journey: Journey, stays: [Stay], today: Day, last_day: Day) -> F
   }
 
   :misses
+}
+
+// This doesn't call `covers` or `could_be`, so that a slip in them breaks the forecast's claims.
+spec fn allows(stay: Stay, stop: Stop) -> Bool {
+  stay.from <= stop.day <= stay.to and match stay.place {
+    :named(town) => town == stop.town
+    :somewhere_with(sight) => stop.town.sight == sight
+  }
 }
 
 // A card's own itinerary. It waits in its last town until the season ends.
