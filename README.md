@@ -25,31 +25,56 @@ they're the same for everyone. Each season's game is saved in the browser.
 
 ## The rules that it keeps
 
-These are **proved**, in site/src/rules:
+These are **proved**, for any season and any moves, in site/src/rules:
 
 - **A card travels only on a service that leaves after it has arrived.** Each of its bags leaves from
   the town that it last came to, at dusk on the day that it came or later. A bag is accepted exactly
-  when that holds and it hasn't left yet (journey.stet).
+  when that holds and it hasn't left yet (journey.stet). Every bag that the office offers can be
+  caught, and it leaves out no line that arrives within the season (office.stet).
 - **Its postmarks list its stops exactly.** There's one for each morning so far on which it came to a
   town, starting with the office, in order, and no others (journey.stet).
-- **Delivery requires card and traveler to be in the same town.** A card is delivered only where and
-  when both are there, and is never left undelivered while they are (game.stet).
+- **Delivery requires card and traveler to be in the same town.** A card is delivered on the first
+  day when both are there, and never otherwise (game.stet).
 - **Suggested routes use only the plans that the office has been told.** The office has the telegrams
-  sent so far and no others (game.stet), and it's all that the clerk is given. His route ends in a
-  town that the traveler's latest plans name, on one of its days (clerk.stet).
-- No move loses a card, undoes a delivery or changes where a card has been (game.stet).
+  sent so far and no others, and goes by each traveler's newest (game.stet, season.stet). The clerk's
+  advice depends only on those plans, the day and the card's journey (clerk.stet).
+- The clerk's route keeps the card's past, and reaches a town that the plans name on one of its days.
+  He finds one whenever there is one, and none meets sooner. Giving its orders, as "Do that" does,
+  puts the card on just that route (clerk.stet, search.stet).
+- A night takes exactly one day, and changes no slip unless it delivers the card. Each card comes in
+  once, on the day that it's posted. The season ends on its last day, or with its last card (game.stet).
+- An order does just what it says, to the card that it names. No move loses a card, undoes a delivery
+  or changes where a card has been. A card's stars are as described above (game.stet, card.stet).
+- A forecast of "meets" is of a town and a day that the plans name, and "may meet" of one that they
+  hint at. It passes over no meeting, except perhaps in the town where the card is today (plans.stet).
 
-That a bag is in the timetable is a condition on its type, so no other bag can be made or loaded.
+Two more are proved about saving. Saving a move or a score, or starting again, leaves the other seasons
+alone and never lowers a best score (progress.stet). No handler calls `start_again` until the player
+has said yes (app.stet), which rests on Stet's experimental model of a page.
+
+The proofs are about calls that return, so they don't rule out a panic or an endless loop. They take
+the timetable and each season's script as given, and they don't cover what a view draws or which order
+a button gives.
+
+These are **checked at run time**:
+
+- A bag is in the timetable. That's a condition on its type, so no other can be made or loaded.
+- A made-up tour is only used if the clerk can deliver its cards.
 
 These are only **tested**:
 
-- The clerk finds a route whenever the named towns allow one, none meets sooner, and the card can
-  follow it. That's compared with a search of every service.
-- In the first twelve seasons, travelers keep to the timetable, what the office has been told about
-  today is true, and the clerk can deliver every card. A made-up tour is also checked for that last
-  point as it's made.
-- The forecasts, the stars, the saving, and everything that the page does and shows: dragging, the
-  map, the diary, and the postmarks as they're drawn.
+- The timetable is read rightly, and each date has the right weekday.
+- In the first 12 seasons, travelers keep to the timetable and the clerk can deliver every card. In
+  the first 40, what the office has been told about today is true, and each hint has one answer.
+- In seasons 2 to 40, a card is due one day after it's delivered by someone who sees only the office
+  and works out its hints, or on the last day if that's sooner. So every star can be won. The first
+  season is played for every star too.
+- Seasons 1 to 100 and three later ones, the timetable and a saved game are as they were at the first
+  release (seasons/pinned.tests).
+- A saved game is replayed as it was played, and two tabs share it.
+- All that the page does and shows. Seasons 1, 2 and 4 are played through it at random, and after each
+  step the desk, the map, the news and the postmarks are compared with a plain model (model/). Dragging,
+  the night, the coach, the other screens and the layout have only examples.
 
 To check it, run `stet prove --thorough` and `stet test --thorough --scripts`.
 
@@ -62,9 +87,11 @@ To check it, run `stet prove --thorough` and `stet test --thorough --scripts`.
 | session.stet, progress.stet | The state of the page. A game is saved as its moves, and replayed |
 | desk/, map/, news/, screens/ | The views, each with its style sheet |
 | art/ | Portraits, stamps, sights and postmarks, in SVG |
+| model/ | Only tests: what the page should show in any game, and a player who clicks at random |
 
 A saved game depends on its season coming out the same, so a change to seasons/ or to the timetable
-changes the games that people have saved.
+changes the games that people have saved. So can a change to the clerk or to Stet's `random`, since
+both help to make the seasons. seasons/pinned.tests is there to notice.
 
 It uses Stet's look, icons, dialogs, `data_table` for the timetable, `zoomable` for the map, and
 `sortable/dragging` for the cards. It leaves out these parts:
