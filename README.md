@@ -49,8 +49,8 @@ These are **proved**, for any season and any moves, in site/src/rules:
   hint at. It passes over no meeting, except perhaps in the town where the card is today (plans.stet).
 
 Two more are proved about saving. Saving a move or a score, or starting again, leaves the other seasons
-alone and never lowers a best score (progress.stet). No handler calls `start_again` until the player
-has said yes (app.stet), which rests on Stet's experimental model of a page.
+alone and never lowers a best score (progress.stet). No handler calls `Progress.start_again` until
+the player has said yes (app.stet), which rests on Stet's experimental model of a page.
 
 The proofs are about calls that return, so they don't rule out a panic or an endless loop. They take
 the timetable and each season's script as given, and they don't cover what a view draws or which order
