@@ -116,3 +116,18 @@ test "orders from two tabs both reach their own cards" {
   expect tab.texts(css(".where")) == ["In Marram", "In Inkle"]
   expect tab.texts(css(".pile .outlook"))[0] == "Meets Odile in Amble, Wed 3"
 }
+
+test "starting again clears the season that was asked about, though another tab has moved on" {
+  (tab, other) = (open_tab("/"), open_tab("/"))
+  go_to_season(tab, "Blossom 1903")
+  sleep_nights(tab, 2)
+  go_to_season(tab, "Thaw 1903")
+  sleep_nights(tab, 1)
+  go_to_season(tab, "Start this season again")
+  go_to_season(other, "Blossom 1903")
+  expect tab.is_visible("Start Thaw 1903 again?")
+  tab.click("Start again")
+  expect other.is_visible("Wednesday 3 Blossom")
+  go_to_season(other, "Thaw 1903")
+  expect other.is_visible("Monday 1 Thaw")
+}
