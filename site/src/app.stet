@@ -10,9 +10,10 @@ import ./masthead { Masthead }
 import ./news/news { NewsDialog }
 import ./news/stamped_card { WornInk }
 import ./progress { Progress }
+import ./screens/season_list { agrees_to_start_again }
 
-// No handler, on any screen, throws a game away without asking.
-claim before Progress.start_again() { dialog.confirm returned true }
+// No handler, on any screen, starts a season again until the player has said yes to that season.
+claim before Progress.start_again(season: cleared) { agrees_to_start_again(cleared) returned true }
 
 view Page() {
   <main class="office light" on.keydown.escape={carrying.put_back()}>

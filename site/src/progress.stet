@@ -14,7 +14,7 @@ pub fn Progress.sitting(self, season: Int) -> Sitting { @sittings.get(season) el
 pub fn Progress.add_move(edit self, move: Move) {
   spec was = old @sitting(@season)
   claim @sitting(@season).moves == was.moves + [move] and @sitting(@season).best == was.best
-  claim keeps_other_seasons(old self, self)
+  claim keeps_other_seasons(old self, self, @season)
 
   @sittings.get_or_insert(@season, Sitting {}).moves.push(move)
 }
@@ -22,22 +22,22 @@ pub fn Progress.add_move(edit self, move: Move) {
 pub fn Progress.record_stars(edit self, stars: Int) {
   spec was = old @sitting(@season)
   claim @sitting(@season) == Sitting { ..was, best: max(was.best else 0, stars) }
-  claim keeps_other_seasons(old self, self)
+  claim keeps_other_seasons(old self, self, @season)
 
   edit sitting = @sittings.get_or_insert(@season, Sitting {})
   sitting.best = max(sitting.best else 0, stars)
 }
 
-pub fn Progress.start_again(edit self) {
-  claim @sitting(@season) == Sitting { moves: [], best: old @sitting(@season).best }
-  claim keeps_other_seasons(old self, self)
+pub fn Progress.start_again(edit self, season: SeasonNumber) {
+  claim @sitting(season) == Sitting { moves: [], best: old @sitting(season).best }
+  claim keeps_other_seasons(old self, self, season)
 
-  @sittings.get_or_insert(@season, Sitting {}).moves.clear()
+  @sittings.get_or_insert(season, Sitting {}).moves.clear()
 }
 
-spec fn keeps_other_seasons(before: Progress, after: Progress) -> Bool {
+spec fn keeps_other_seasons(before: Progress, after: Progress, season: Int) -> Bool {
   after.season == before.season and every number: Int {
-    number == before.season or after.sitting(number) == before.sitting(number)
+    number == season or after.sitting(number) == before.sitting(number)
   }
 }
 
@@ -57,7 +57,7 @@ pub fn Progress.seasons_on_offer(self) -> List<SeasonNumber> {
 test "a worse game doesn't replace the best score" {
   var progress = Progress {}
   progress.record_stars(9)
-  progress.start_again()
+  progress.start_again(1)
   progress.record_stars(4)
   expect progress.sitting(1).best == 9
 }

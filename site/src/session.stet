@@ -70,7 +70,7 @@ pub fn open_season(number: SeasonNumber) {
 
 pub fn start_again() {
   clear_desk()
-  @saved.change(it => it.start_again())
+  @saved.change(it => it.start_again(copy it.season))
 }
 
 // Forgets whatever was going on, since it's about a game that's no longer the one on the desk.

@@ -8,9 +8,7 @@ pub view SeasonList(on.close) {
   action start_again() {
     skip if running
 
-    question = "Start {title_of(session.season_number)} again?"
-    detail = "Its cards go back to the beginning. Your best score stays."
-    if await dialog.confirm(question, detail: detail, accept: "Start again", is_destructive: true) {
+    if await agrees_to_start_again(session.season_number) {
       session.start_again()
       await on.close()
     }
@@ -39,6 +37,14 @@ pub view SeasonList(on.close) {
       <button class="primary" on.click={on.close()}>"Back to the desk"</button>
     </footer>
   </Dialog>
+}
+
+pub fn agrees_to_start_again(number: SeasonNumber) -> Bool {
+  claim if result { dialog.confirm returned true }
+
+  question = "Start {title_of(number)} again?"
+  detail = "Its cards go back to the beginning. Your best score stays."
+  await dialog.confirm(question, detail: detail, accept: "Start again", is_destructive: true)
 }
 
 fn standing(number: SeasonNumber) -> Text {
