@@ -68,9 +68,9 @@ pub fn open_season(number: SeasonNumber) {
   @saved.change(it => it.season = number)
 }
 
-pub fn start_again() {
+pub fn start_again(number: SeasonNumber) {
   clear_desk()
-  @saved.change(it => it.start_again(copy it.season))
+  @saved.change(it => it.start_again(number))
 }
 
 // Forgets whatever was going on, since it's about a game that's no longer the one on the desk.

@@ -8,8 +8,10 @@ pub view SeasonList(on.close) {
   action start_again() {
     skip if running
 
-    if await agrees_to_start_again(session.season_number) {
-      session.start_again()
+    // Another tab may open a different season while the question is up.
+    number = session.season_number
+    if await agrees_to_start_again(number) {
+      session.start_again(number)
       await on.close()
     }
   }
