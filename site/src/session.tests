@@ -131,3 +131,10 @@ test "starting again clears the season that was asked about, though another tab 
   go_to_season(other, "Thaw 1903")
   expect other.is_visible("Monday 1 Thaw")
 }
+
+test "a tab that missed a change of season books no card of the new one" {
+  tab = open_tab("/")
+  tab.store(:local, "please-forward", `{"season":2}`, is_heard: false)
+  tab.click("Bag to Marram")
+  expect tab.is_visible("Monday 1 Blossom") and tab.is_visible("Bags leaving Farthing")
+}
