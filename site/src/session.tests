@@ -1,3 +1,4 @@
+import json
 import test_tabs { BrowserTab, css, open_blank_tab, open_tab, wait }
 import ./helpers { card, pick, send, sleep_nights }
 
@@ -137,4 +138,45 @@ test "a tab that missed a change of season books no card of the new one" {
   tab.store(:local, "please-forward", `{"season":2}`, is_heard: false)
   tab.click("Bag to Marram")
   expect tab.is_visible("Monday 1 Blossom") and tab.is_visible("Bags leaving Farthing")
+}
+
+fn saved_in(tab: BrowserTab) -> Progress {
+  json.decode<Progress>(tab.stored(:local, "please-forward") else panic("nothing is saved"))
+}
+
+// Every control that makes a move is on offer here.
+fn open_with_slip(browser: Str) -> BrowserTab {
+  tab = open_tab("/", browser: browser)
+  tab.click("Ask the clerk")
+  tab.click("Bag to Inkle")
+  tab
+}
+
+fn use_control(tab: BrowserTab, control: Str) {
+  tab.set_frame_rate(2)
+  tab.click(control)
+  wait(3s)
+}
+
+type Missed = change_of_season | night | order | fresh_start
+
+test "whatever a tab has missed, its move goes to the game that it shows or to none" {
+  control = each("Bag to Eider", "Hold in Farthing", "Undo a bag", "Do that", "Send the night mail")
+  missed = each(Missed.all)
+  (tab, alone) = (open_with_slip("laptop"), open_with_slip("phone"))
+  var newer = saved_in(tab)
+  edit moves = newer.sittings[1].moves
+  match missed {
+    :change_of_season => newer.season = 2
+    :night => moves.push(:end_day(1))
+    :order => moves.push(:order(0, :take_back))
+    :fresh_start => moves.clear()
+  }
+
+  tab.store(:local, "please-forward", json.encode(newer), is_heard: false)
+  use_control(tab, control)
+  use_control(alone, control)
+  expect saved_in(tab)
+    == if missed == :change_of_season { Progress { ..saved_in(alone), season: 2 } } else { newer }
+  expect tab.count(css("dialog")) == 0
 }
