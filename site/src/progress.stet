@@ -11,20 +11,25 @@ pub data Progress is Json { season: SeasonNumber = 1, sittings: Map<Int, Sitting
 
 pub fn Progress.sitting(self, season: Int) -> Sitting { @sittings.get(season) else Sitting {} }
 
-pub fn Progress.add_move(edit self, move: Move) {
-  spec was = old @sitting(@season)
-  claim @sitting(@season).moves == was.moves + [move] and @sitting(@season).best == was.best
-  claim keeps_other_seasons(old self, self, @season)
+// `seen` is the game in which the player chose these moves. Another tab may have changed it since,
+// and then they'd mean something else, so this returns false and saves none of them.
+pub fn Progress.add_moves(edit self, season: SeasonNumber, seen: [Move], moves: [Move]) -> Bool {
+  spec was = old @sitting(season)
+  claim result == (was.moves == seen)
+  claim @sitting(season).moves == if result { was.moves + moves } else { was.moves }
+  claim @sitting(season).best == was.best and keeps_other_seasons(old self, self, season)
 
-  @sittings.get_or_insert(@season, Sitting {}).moves.push(move)
+  if @sitting(season).moves != seen { return false }
+  @sittings.get_or_insert(season, Sitting {}).moves.extend(moves)
+  true
 }
 
-pub fn Progress.record_stars(edit self, stars: Int) {
-  spec was = old @sitting(@season)
-  claim @sitting(@season) == Sitting { ..was, best: max(was.best else 0, stars) }
-  claim keeps_other_seasons(old self, self, @season)
+pub fn Progress.record_stars(edit self, season: SeasonNumber, stars: Int) {
+  spec was = old @sitting(season)
+  claim @sitting(season) == Sitting { ..was, best: max(was.best else 0, stars) }
+  claim keeps_other_seasons(old self, self, season)
 
-  edit sitting = @sittings.get_or_insert(@season, Sitting {})
+  edit sitting = @sittings.get_or_insert(season, Sitting {})
   sitting.best = max(sitting.best else 0, stars)
 }
 
@@ -56,9 +61,9 @@ pub fn Progress.seasons_on_offer(self) -> List<SeasonNumber> {
 
 test "a worse game doesn't replace the best score" {
   var progress = Progress {}
-  progress.record_stars(9)
+  progress.record_stars(1, 9)
   progress.start_again(1)
-  progress.record_stars(4)
+  progress.record_stars(1, 4)
   expect progress.sitting(1).best == 9
 }
 
@@ -66,7 +71,7 @@ expect Progress { season: 6 }.seasons_on_offer() == [1, 2, 3, 4, 5, 6, 7]
 
 test "going back to an early season keeps the later ones on the list" {
   var progress = Progress { season: 7 }
-  progress.add_move(:end_day(1))
+  expect progress.add_moves(7, [], [:end_day(1)])
   progress.season = 1
   expect progress.seasons_on_offer() == [1, 2, 3, 4, 5, 6, 7, 8]
 }

@@ -56,11 +56,18 @@ fn card_to_work_on() -> Int? {
 
 fn first_astray() -> Int? { @office.cards.find_where(card => @office.is_astray(card)) }
 
-fn play(move: Move) {
-  if @game.is_over() { return }
-  @saved.change(it => it.add_move(move))
-  stars = @office.stars()
-  if @game.is_over() { @saved.change(it => it.record_stars(stars)) }
+// What's saved may be newer than what this tab shows, so this names the game that it means. It
+// returns false if the desk has changed to another game instead.
+fn play(moves: [Move]) -> Bool {
+  if @game.is_over() { return false }
+  number = @season_number
+  seen = copy @progress.sitting(number).moves
+  after = replay(@season, seen + moves)
+  @saved.change(it => {
+    is_played = it.add_moves(number, seen, moves)
+    if is_played and after.is_over() { it.record_stars(number, after.office.stars()) }
+    is_played and it.season == number
+  })
 }
 
 pub fn open_season(number: SeasonNumber) {
@@ -83,17 +90,19 @@ fn clear_desk() {
 
 pub fn pick_up(number: Int) { @chosen = number }
 
-// Gives an order for the card in hand, which then stays in hand. Once the night mail has gone,
-// it's too late.
-pub fn give(order: Order) {
+pub fn give(order: Order) { give_all([order]) }
+
+pub fn take_advice() {
+  if @advice is some(route) { give_all(route.orders(@office.today)) }
+}
+
+// Gives orders for the card in hand, which then stays in hand. Once the night mail has gone, it's
+// too late.
+fn give_all(orders: [Order]) {
   if send_night_mail.running { return }
   number = @number_in_hand else return
   @chosen = number
-  play(:order(number, order))
-}
-
-pub fn take_advice() {
-  for order in @advice?.orders(@office.today) else [] { give(order) }
+  _ = play(orders.map(order => Move.order(number, order)))
 }
 
 // The day only ends once the night has been shown, so that the map can't give away the morning.
@@ -109,8 +118,7 @@ pub action send_night_mail() {
   }
 
   @night = 0.0
-  play(:end_day(day))
-  open_morning_post()
+  if play([:end_day(day)]) { open_morning_post() }
 }
 
 fn open_morning_post() {

@@ -92,6 +92,18 @@ test "the game can be played when nothing can be saved" {
   expect tab.texts(css(".score")) == ["★ 3"]
 }
 
+test "moves that couldn't be saved are kept, and are saved once there's room" {
+  tab = open_tab("/")
+  send(tab, 0, ["Marram"])
+  tab.set_storage_full(true)
+  send(tab, 0, ["Amble"])
+  sleep_nights(tab, 1)
+  tab.set_storage_full(false)
+  sleep_nights(tab, 1)
+  tab.reload()
+  expect tab.texts(css(".score")) == ["★ 3"]
+}
+
 test "a new season starts with its own first card in hand" {
   tab = open_tab("/")
   pick(tab, 1)
@@ -179,4 +191,15 @@ test "whatever a tab has missed, its move goes to the game that it shows or to n
   expect saved_in(tab)
     == if missed == :change_of_season { Progress { ..saved_in(alone), season: 2 } } else { newer }
   expect tab.count(css("dialog")) == 0
+}
+
+test "a tab that missed a change of season still gets its score when its own season ends" {
+  tab = open_tab("/")
+  send(tab, 0, ["Marram", "Amble"])
+  sleep_nights(tab, 10)
+  newer = Progress { ..saved_in(tab), season: 2 }
+  tab.store(:local, "please-forward", json.encode(newer), is_heard: false)
+  sleep_nights(tab, 1)
+  tab.click("Seasons")
+  expect tab.texts(css(".seasons span"))[..2] == ["★ 3 of 15", "7 cards"]
 }
