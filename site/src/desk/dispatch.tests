@@ -1,5 +1,5 @@
 import test_tabs { css, open_tab, wait }
-import ../helpers { card, send }
+import ../helpers { card, send, sleep_nights }
 
 with test_tabs
 
@@ -31,6 +31,14 @@ test "with reduced motion, the morning comes at once" {
   tab.set_reduced_motion(true)
   tab.click("Send the night mail")
   expect tab.is_visible("Tuesday 2 Thaw")
+}
+
+test "with reduced motion, a double click ends one day" {
+  tab = open_tab("/")
+  sleep_nights(tab, 2)
+  tab.set_reduced_motion(true)
+  tab.double_click("Send the night mail")
+  expect tab.texts(css(".today strong")) == ["Thursday 4 Thaw"]
 }
 
 test "Next card is offered while another card needs attention" {
