@@ -1,4 +1,4 @@
-import test_tabs { css, open_tab }
+import test_tabs { BrowserTab, css, open_blank_tab, open_tab, wait }
 
 with test_tabs
 
@@ -16,4 +16,42 @@ test "clicking about at random breaks nothing" {
   tab = open_tab("/")
   tab.set_reduced_motion(true)
   tab.run_random_steps(60)
+}
+
+// It's a day whose night brings no news, and the card in hand has a slip that the clerk would
+// change.
+fn open_on_wednesday(browser: Str, is_motion_reduced: Bool) -> BrowserTab {
+  tab = open_blank_tab(browser: browser)
+  tab.store(:local, "please-forward", `{"sittings":[[1,{"moves":[{"end_day":1},{"end_day":2}]}]]}`)
+  tab.set_reduced_motion(is_motion_reduced)
+  tab.visit("/")
+  tab.set_frame_rate(2)
+  tab.click("Bag to Inkle")
+  tab
+}
+
+// "Undo a bag" is left out, since it stays where it is and each press is meant to count.
+test "a double click makes the same moves as one click, with or without motion" {
+  set_time_limit(120s)
+  control = each(
+    "Bag to Eider",
+    css("[data-town=eider] .dot"),
+    "Hold in Farthing",
+    "Ask the clerk",
+    "Do that",
+    "Send the night mail",
+  )
+  is_motion_reduced = each(false, true)
+  once = open_on_wednesday("laptop", is_motion_reduced)
+  twice = open_on_wednesday("phone", is_motion_reduced)
+  if control == "Do that" {
+    for tab in [once, twice] { tab.click("Ask the clerk") }
+  }
+
+  before = once.stored(:local, "please-forward")
+  once.click(control)
+  twice.double_click(control)
+  wait(3s)
+  expect once.stored(:local, "please-forward") != before
+  expect twice.stored(:local, "please-forward") == once.stored(:local, "please-forward")
 }
