@@ -3,6 +3,11 @@ import icons { Icon }
 import ../session
 
 pub view Dispatch() {
+  // With reduced motion the morning comes at once, so a double click would end two days.
+  fn send(event: PointerEvent) {
+    if event.click_count <= 1 { session.send_night_mail() }
+  }
+
   <div class="dispatch">
     <button
       disabled={session.next_astray is none}
@@ -10,7 +15,7 @@ pub view Dispatch() {
     >
       "Next card"
     </button>
-    <button class="primary" disabled={session.game.is_over()} on.click={session.send_night_mail()}>
+    <button class="primary" disabled={session.game.is_over()} on.click={send(event)}>
       <Icon name={icons.moon}/>
       "Send the night mail"
     </button>
