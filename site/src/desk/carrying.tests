@@ -1,5 +1,5 @@
 import test_tabs { BrowserTab, css, open_blank_tab, open_tab, wait }
-import ../helpers { card }
+import ../helpers { card, sleep_nights }
 
 with test_tabs
 
@@ -68,4 +68,16 @@ test "a finger rests on a card to lift it" {
   tab.finger_move("Bag to Brine", 50.0, 50.0)
   tab.finger_up()
   expect route(tab) == ["Farthing", "Brine"]
+}
+
+// The morning puts the first card that needs attention in hand, and that's Odile's.
+test "a card that's lifted in the night isn't swapped for another at dawn" {
+  tab = open_wide()
+  sleep_nights(tab, 2)
+  tab.click("Send the night mail")
+  carry(tab, 1, css(".map"))
+  wait(3s)
+  tab.point_at("Bag to Brine", 40.0, 40.0)
+  tab.pointer_up()
+  expect tab.texts(css(".pile .outlook"))[0] == "Needs a bag"
 }
