@@ -81,3 +81,36 @@ test "a card that's lifted in the night isn't swapped for another at dawn" {
   tab.pointer_up()
   expect tab.texts(css(".pile .outlook"))[0] == "Needs a bag"
 }
+
+// The addressee of each card that's been put in a bag.
+fn booked_cards(tab: BrowserTab) -> List<Text> {
+  names = tab.texts(css("[data-card] strong"))
+  var booked = List<Text>()
+  for i, outlook in tab.texts(css("[data-card] .outlook")) {
+    if outlook != "Needs a bag" { booked.push(names[i]) }
+  }
+
+  booked
+}
+
+type Interruption = quiet_dawn | dawn_with_news | other_tab
+
+// Each of these leaves Odile's card in hand, and Brine's bag where it was.
+test "whatever happens during a drag, the drop books the card that was lifted or none" {
+  set_time_limit(120s)
+  (number, interruption) = (each(0, 1), each(Interruption.all))
+  (tab, other) = (open_wide(), open_tab("/"))
+  if interruption == :quiet_dawn { sleep_nights(tab, 2) }
+  if interruption != :other_tab { tab.click("Send the night mail") }
+  carry(tab, number, "Bag to Brine")
+  if interruption == :other_tab { other.click("Ask the clerk") }
+  wait(2s)
+
+  carried = tab.texts(css(".carried em"))
+  tab.pointer_up()
+
+  is_still_held = number == 0 and interruption != :dawn_with_news
+  expected: List<Text> = if is_still_held { ["Madame Odile Varga"] } else { [] }
+  expect carried == expected
+  expect booked_cards(other) == expected
+}
