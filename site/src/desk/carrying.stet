@@ -7,15 +7,18 @@ import ../session
 
 var hovered: Bag? = none
 var under_card: Bag? = none
+var lifted: Int? = none
 
 live drag = dragging.drag<Int>(
-  on.lift: session.pick_up(value),
+  on.lift: lift(value),
   on.follow: follow(),
   on.drop: drop(),
   on.cancel: @under_card = none,
 )
 
-pub live is_carrying = @drag.is_lifted
+// During a drag, the morning or another tab may put a different card in hand, or news on top of it.
+live can_drop = @lifted == session.number_in_hand and session.news.is_empty()
+pub live is_carrying = @drag.is_lifted and @can_drop
 
 // The bag that the player is about to choose, if it's still on the rack.
 pub live aimed: Bag? =
@@ -30,6 +33,11 @@ pub fn put_back() {
 
 pub fn hover(bag: Bag?) { @hovered = bag }
 
+fn lift(number: Int) {
+  @lifted = number
+  session.pick_up(number)
+}
+
 fn follow() {
   @under_card = session.bags.first_where(
     bag => is_over("[data-bag={bag.to.name}]")
@@ -39,7 +47,7 @@ fn follow() {
 
 fn drop() {
   follow()
-  if @under_card.take() is some(bag) { session.give(:book(bag)) }
+  if @under_card.take() is some(bag) and @can_drop { session.give(:book(bag)) }
 }
 
 fn is_over(selector: Str) -> Bool {
