@@ -84,6 +84,16 @@ test "a saved move can't put a card in a bag that leaves from another town" {
   expect tab.texts(css(".where")) == ["At the office", "At the office"]
 }
 
+test "a saved move can't put a card in a bag that arrives after the season" {
+  leaves = each(12, Int.max_value() - 6)
+  bag = `{"line":"night_owl","from":"farthing","to":"brine",`
+    + "\"leaves\":{leaves},\"arrives\":{leaves + 1}\}"
+  tab = open_with_saved(
+    `{"sittings":[[1,{"moves":[{"order":[0,{"book":` + bag + `}]},{"end_day":1}]}]]}`
+  )
+  expect tab.is_visible("Tuesday 2 Thaw") and tab.is_visible("Bags leaving Farthing")
+}
+
 test "the game can be played when nothing can be saved" {
   tab = open_tab("/")
   tab.set_storage_full(true)
