@@ -18,6 +18,10 @@ pub type Game { season: Season, pub readonly office: Office }
   // It has each card that has been posted so far, once, and no other.
   claim is_permutation(postcards_of(@office.cards), posted_by(@season.postcards, @office.today))
   claim every card in @office.cards { is_settled(card, @season, @office.today) }
+  // No card is still on its way when the season ends.
+  claim every card in @office.cards {
+    every bag in card.journey.bags { bag.arrives <= @season.last_day }
+  }
 
 spec fn postcards_of(cards: [Card]) -> [Postcard] { cards.map(card => card.postcard) }
 
