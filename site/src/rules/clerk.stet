@@ -13,6 +13,11 @@ pub data Route { journey: Journey, meeting: Stop }
 pub fn suggest(office: Office, card: Card) -> Route? {
   claim if result is some(route) { could_meet(office, card, route.journey, route.meeting) }
 
+  // It has no bag beyond the meeting, and so none that the season would turn away.
+  claim if result is some(route) {
+    every bag in route.journey.bags { bag.arrives <= route.meeting.day }
+  }
+
   // If any other slip would meet those plans, he finds a route, and his meets them no later.
   claim every other: Journey {
     every meeting: Stop {
@@ -27,7 +32,7 @@ pub fn suggest(office: Office, card: Card) -> Route? {
   held.hold(office.today)
   stays = office.plans_of(card.postcard.to)
   journeys = fastest_journeys(held, office.today)
-  routes = journeys.filter_map(it => route_to(it, stays, office.today))
+  routes = journeys.filter_map(it => route_to(it, stays, office.today, office.last_day))
   prove every other: Journey {
     every meeting: Stop {
       if could_meet(office, card, other, meeting) {
@@ -42,11 +47,12 @@ pub fn suggest(office: Office, card: Card) -> Route? {
 }
 
 // The card is undelivered, and this journey keeps the bags that have left and adds none that has.
-// It brings the card to a town that the traveler's latest plans name, on one of its days.
+// It brings the card to a town that the traveler's latest plans name, on one of its days that's
+// within the season.
 spec fn could_meet(office: Office, card: Card, journey: Journey, meeting: Stop) -> Bool {
   card.is_open()
     and carries_on(journey, card.journey, office.today)
-    and meeting.day >= office.today
+    and office.today <= meeting.day <= office.last_day
     and journey.town_on(meeting.day) == meeting.town
     and is_planned(office.plans_of(card.postcard.to), meeting)
 }
@@ -58,9 +64,19 @@ spec fn is_planned(stays: [Stay], stop: Stop) -> Bool {
 }
 
 // The first meeting that a card gets by waiting at the end of this journey.
-fn route_to(journey: Journey, stays: [Stay], today: Day) -> Route? {
+fn route_to(journey: Journey, stays: [Stay], today: Day, last_day: Day) -> Route? {
+  claim if result is some(route) {
+    route.journey == journey
+      and today <= route.meeting.day <= last_day
+      and journey.town_on(route.meeting.day) == route.meeting.town
+      and is_planned(stays, route.meeting)
+      and every bag in journey.bags { bag.arrives <= route.meeting.day }
+  }
+
   claim every meeting: Stop {
-    if ends_by(journey, meeting) and meeting.day >= today and is_planned(stays, meeting) {
+    if ends_by(journey, meeting)
+        and today <= meeting.day <= last_day
+        and is_planned(stays, meeting) {
       result is some(route) and route.meeting.day <= meeting.day
     }
   }
@@ -70,13 +86,15 @@ fn route_to(journey: Journey, stays: [Stay], today: Day) -> Route? {
   stay = try stays
     .filter(it => it.place == :named(end.town) and it.covers(max(ready, it.from)))
     .min_by(it => it.from)
-  Route { journey, meeting: Stop { town: end.town, day: max(ready, stay.from) } }
+  day = max(ready, stay.from)
+  if day > last_day { return none }
+  Route { journey, meeting: Stop { town: end.town, day } }
 }
 
 // A card's due date was set by someone who knew the telegrams to come, so it could give them away.
-// Nothing sways the clerk but the day, the card's journey and its traveler's latest plans.
+// Nothing sways the clerk but the calendar, the card's journey and its traveler's latest plans.
 pub proof fn advice_is_only_from_plans(office: Office, card: Card, elsewhere: Office, twin: Card) {
-  require office.today == elsewhere.today
+  require office.today == elsewhere.today, office.last_day == elsewhere.last_day
   require card.journey == twin.journey, card.is_open() == twin.is_open()
   require office.plans_of(card.postcard.to) == elsewhere.plans_of(twin.postcard.to)
 

@@ -156,3 +156,13 @@ test "the clerk finds the sooner of two stays in a town, though it's listed seco
   stays = [(9, 9), (3, 4)].map(((from, to)) => Stay { place: :named(:brine), from, to })
   expect meeting_for(booked_card(1, []), 1, stays) == Stop { town: :brine, day: 3 }
 }
+
+test "the clerk meets plans on the season's last day, but not after it" {
+  card = booked_card(1, [])
+  (last, later) = (
+    Stay { place: :named(:brine), from: 30, to: 31 },
+    Stay { place: :named(:brine), from: 31, to: 31 },
+  )
+  expect meeting_for(card, 1, [last]) == Stop { town: :brine, day: 30 }
+  expect meeting_for(card, 1, [later]) is none
+}

@@ -122,10 +122,13 @@ pub fn Game.play(edit self, move: Move) {
     }
   }
 
-  // An order goes to the card that it names, and changes nothing else.
+  // An order goes to the card that it names, and changes nothing else. Only a bag that would arrive
+  // after the season is turned away first.
   claim if not old @is_over() and move is :order(named, order) {
+    is_too_late = order is :book(bag) and bag.arrives > @season.last_day
     @office.today == today and @office.cards.size == cards.size and every number, card in cards {
-      @office.cards[number] == if number == named { card.obeying(order, today) } else { card }
+      @office.cards[number]
+        == if number == named and not is_too_late { card.obeying(order, today) } else { card }
     }
   }
 
@@ -137,6 +140,7 @@ pub fn Game.play(edit self, move: Move) {
 
   if @is_over() { return }
   match move {
+    :order(_, :book(bag)) if bag.arrives > @office.last_day => {}
     :order(number, order) => if 0 <= number < @office.cards.size {
       @office.cards[number].obey(order, @office.today)
     }
