@@ -2,7 +2,7 @@
 // there's nothing in it about where travelers really are, or about telegrams that are yet to come.
 import ./calendar { Day }
 import ./card { Card }
-import ./plans { Forecast, Stay, Telegram, forecast }
+import ./plans { Forecast, Stay, Telegram, forecast, is_founded, misses_nothing }
 import ./timetable { Bag, has_bag_by, next_bags }
 import ./travelers { Traveler }
 
@@ -31,6 +31,10 @@ spec fn is_latest(telegrams: [Telegram], i: Int, sender: Traveler) -> Bool {
 }
 
 pub fn Office.forecast_for(self, card: Card) -> Forecast {
+  spec plans = @plans_of(card.postcard.to)
+  claim is_founded(result, card.journey, plans, @today, @last_day)
+  claim misses_nothing(result, card.journey, plans, @today, @last_day)
+
   forecast(card.journey, @plans_of(card.postcard.to), @today, @last_day)
 }
 

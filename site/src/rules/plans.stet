@@ -33,21 +33,8 @@ pub type Forecast = meets(Stop) | may_meet(Stop) | misses
 // The first day, from today on, when a card on this journey would be where these plans put its
 // traveler.
 pub fn forecast(journey: Journey, stays: [Stay], today: Day, last_day: Day) -> Forecast {
-  // "Meets" is only said of a town that the plans name, and "may meet" of one that they hint at.
-  claim if result is :meets(stop) | :may_meet(stop) {
-    today <= stop.day <= last_day and journey.town_on(stop.day) == stop.town and any stay in stays {
-      allows(stay, stop) and (stay.place is :named(_)) == (result is :meets(_))
-    }
-  }
-
-  // It passes over no meeting, unless that's in the town where the card is today.
-  claim every day in today..=last_day {
-    if journey.town_on(day) is some(town)
-        and journey.town_on(today) != town
-        and any stay in stays { allows(stay, Stop { town, day }) } {
-      result is :meets(stop) | :may_meet(stop) and stop.day <= day
-    }
-  }
+  claim is_founded(result, journey, stays, today, last_day)
+  claim misses_nothing(result, journey, stays, today, last_day)
 
   for day in today..=last_day {
     town = journey.town_on(day) else continue
@@ -62,6 +49,49 @@ pub fn forecast(journey: Journey, stays: [Stay], today: Day, last_day: Day) -> F
   }
 
   :misses
+}
+
+// "Meets" is only said of a town that the plans name, and "may meet" of one that they hint at.
+pub spec fn is_founded(
+  forecast: Forecast,
+  journey: Journey,
+  stays: [Stay],
+  today: Day,
+  last_day: Day,
+) -> Bool {
+  if forecast is :meets(stop) | :may_meet(stop) {
+    today <= stop.day <= last_day and journey.town_on(stop.day) == stop.town and any stay in stays {
+      allows(stay, stop)
+        and not is_ruled_out(stay, stop.town, journey, today)
+        and (stay.place is :named(_)) == (forecast is :meets(_))
+    }
+  } else {
+    true
+  }
+}
+
+// No meeting is passed over, unless it's in a stay that has been ruled out.
+pub spec fn misses_nothing(
+  forecast: Forecast,
+  journey: Journey,
+  stays: [Stay],
+  today: Day,
+  last_day: Day,
+) -> Bool {
+  every day in today..=last_day {
+    if journey.town_on(day) is some(town)
+        and any stay in stays { allows(stay, Stop { town, day }) }
+        and every stay in stays {
+          not (allows(stay, Stop { town, day }) and is_ruled_out(stay, town, journey, today))
+        } {
+      forecast is :meets(stop) | :may_meet(stop) and stop.day <= day
+    }
+  }
+}
+
+// The stay has begun, and the card is in this town today without having met its traveler.
+spec fn is_ruled_out(stay: Stay, town: Town, journey: Journey, today: Day) -> Bool {
+  stay.from <= today and journey.town_on(today) == town
 }
 
 // This doesn't call `covers` or `could_be`, so that a slip in them breaks the forecast's claims.
