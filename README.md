@@ -9,6 +9,18 @@ where its traveler will be when it gets there.
 
 It's written in Stet, whose pages are experimental. It has only been tried in Chromium.
 
+## Open questions
+
+The spec doesn't settle these.
+
+- **Should unread news outlast a reload?** Today a reload, or a move in another tab, closes the
+  morning's deliveries and telegrams. The new plans and the telegram's words stay on the desk, but the
+  player may never notice them. The alternative is to save what has been read.
+- **May the office give away what it hasn't been told?** The clerk doesn't, but a due date is worked
+  out from the traveler's real tour, and an itinerary that stops short usually means that a telegram is
+  coming. Changing either would alter saved games.
+- **Should it cost a star to learn that the clerk has no route?** Today that's shown for free.
+
 ## How to play
 
 - Drag a card into a bag, or click the bag or its town. The next town's bags then come out, so you
@@ -29,28 +41,31 @@ These are **proved**, for any season and any moves, in site/src/rules:
 
 - **A card travels only on a service that leaves after it has arrived.** Each of its bags leaves from
   the town that it last came to, at dusk on the day that it came or later. A bag is accepted exactly
-  when that holds and it hasn't left yet (journey.stet). Every bag that the office offers can be
-  caught, and it leaves out no line that arrives within the season (office.stet).
+  when that holds, it hasn't left yet and it arrives within the season (journey.stet, game.stet). Every
+  bag that the office offers is one of those, and it leaves out no line that has one (office.stet).
 - **Its postmarks list its stops exactly.** There's one for each morning so far on which it came to a
   town, starting with the office, in order, and no others (journey.stet).
 - **Delivery requires card and traveler to be in the same town.** A card is delivered on the first
   day when both are there, and never otherwise (game.stet).
 - **Suggested routes use only the plans that the office has been told.** The office has the telegrams
   sent so far and no others, and goes by each traveler's newest (game.stet, season.stet). The clerk's
-  advice depends only on those plans, the day and the card's journey (clerk.stet).
-- The clerk's route keeps the card's past, and reaches a town that the plans name on one of its days.
-  He finds one whenever there is one, and none meets sooner. Giving its orders, as "Do that" does,
-  puts the card on just that route (clerk.stet, search.stet).
+  advice depends only on those plans, the calendar and the card's journey (clerk.stet).
+- The clerk's route keeps the card's past, and reaches a town that the plans name on one of its days,
+  within the season. He finds one whenever there is one, none meets sooner, and it has no bag beyond the
+  meeting. Giving its orders, as "Do that" does, puts the card on just that route (clerk.stet, search.stet).
 - A night takes exactly one day, and changes no slip unless it delivers the card. Each card comes in
   once, on the day that it's posted. The season ends on its last day, or with its last card (game.stet).
 - An order does just what it says, to the card that it names. No move loses a card, undoes a delivery
   or changes where a card has been. A card's stars are as described above (game.stet, card.stet).
 - A forecast of "meets" is of a town and a day that the plans name, and "may meet" of one that they
-  hint at. It passes over no meeting, except perhaps in the town where the card is today (plans.stet).
+  hint at. It passes over no meeting, except in a stay that has begun while the card is in that town
+  today, since the card would have been delivered (plans.stet, office.stet).
 
-Two more are proved about saving. Saving a move or a score, or starting again, leaves the other seasons
-alone and never lowers a best score (progress.stet). No handler calls `Progress.start_again` until
-the player has said yes (app.stet), which rests on Stet's experimental model of a page.
+Three more are proved about saving. Saving a move or a score, or starting again, changes only the season
+that it names and never lowers a best score. Moves are saved exactly when that season's game is still
+the one that they were chosen in (progress.stet). No handler calls `Progress.start_again` until the
+player has said yes for that season (app.stet), which rests on Stet's experimental model of a page. That
+doesn't cover the question's words, or new code that erases a game some other way.
 
 The proofs are about calls that return, so they don't rule out a panic or an endless loop. They take
 the timetable and each season's script as given, and they don't cover what a view draws or which order
@@ -71,7 +86,10 @@ These are only **tested**:
   season is played for every star too.
 - Seasons 1 to 100 and three later ones, the timetable and a saved game are as they were at the first
   release (seasons/pinned.tests).
-- A saved game is replayed as it was played, and two tabs share it.
+- A saved game is replayed as it was played, and two tabs share it. If a tab has missed another's save,
+  its next move goes to the game that it shows, or is dropped if that game has changed.
+- A drop books the card that was lifted or none. A double click makes the same moves as one click,
+  except on "Undo a bag", where each press counts.
 - All that the page does and shows. Seasons 1, 2 and 4 are played through it at random, and after each
   step the desk, the map, the news and the postmarks are compared with a plain model (model/). Dragging,
   the night, the coach, the other screens and the layout have only examples.
