@@ -17,8 +17,8 @@ The spec doesn't settle these.
   morning's deliveries and telegrams. The new plans and the telegram's words stay on the desk, but the
   player may never notice them. The alternative is to save what has been read.
 - **May the office give away what it hasn't been told?** The clerk doesn't, but a due date is worked
-  out from the traveler's real tour, and an itinerary that stops short usually means that a telegram is
-  coming. Changing either would alter saved games.
+  out from the traveler's real tour, and an itinerary that stops short means that a telegram is coming.
+  Changing either would alter saved games.
 - **Should it cost a star to learn that the clerk has no route?** Today that's shown for free.
 
 ## How to play
