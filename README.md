@@ -63,9 +63,10 @@ These are **proved**, for any season and any moves, in site/src/rules:
 
 Three more are proved about saving. Saving a move or a score, or starting again, changes only the season
 that it names and never lowers a best score. Moves are saved exactly when that season's game is still
-the one that they were chosen in (progress.stet). No handler calls `Progress.start_again` until the
-player has said yes for that season (app.stet), which rests on Stet's experimental model of a page. That
-doesn't cover the question's words, or new code that erases a game some other way.
+the one that they were chosen in (progress.stet). Only `Progress.start_again` can take a move out of a
+game, and no handler calls it until the player has said yes for that season (app.stet), which rests on
+Stet's experimental model of a page. That doesn't cover the question's words, or new code that writes
+over the whole save with an older copy or with text of its own.
 
 The proofs are about calls that return, so they don't rule out a panic or an endless loop. They take
 the timetable and each season's script as given, and they don't cover what a view draws or which order

@@ -11,9 +11,13 @@ import ./news/news { NewsDialog }
 import ./news/stamped_card { WornInk }
 import ./progress { Progress }
 import ./screens/season_list { agrees_to_start_again }
+import ./session
 
 // No handler, on any screen, starts a season again until the player has said yes to that season.
 claim before Progress.start_again(season: cleared) { agrees_to_start_again(cleared) returned true }
+
+// Nor can one erase the games by saving a blank Progress over them.
+claim never uses Progress.new except [session.saved]
 
 view Page() {
   <main class="office light" on.keydown.escape={carrying.put_back()}>

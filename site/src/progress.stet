@@ -7,7 +7,23 @@ import ./seasons/seasons { SeasonNumber }
 // `best` is the most stars with which this season has been finished.
 pub data Sitting is Json { moves: List<Move> = [], best: Int? = none }
 
-pub data Progress is Json { season: SeasonNumber = 1, sittings: Map<Int, Sitting> = Map() }
+// Other files can't write `sittings` or build a Progress, so the methods here are all that can
+// change a game.
+pub type Progress { pub season: SeasonNumber = 1, pub readonly sittings: Map<Int, Sitting> = Map() }
+  // Short of starting again, every season's game keeps each move that has been made in it.
+  claim every method except [start_again] {
+    every number: Int {
+      moves_in(@sittings, number).starts_with(moves_in(old @sittings, number))
+    }
+  }
+
+pub Progress is Json
+
+spec fn moves_in(sittings: Map<Int, Sitting>, season: Int) -> [Move] {
+  sittings.get(season)?.moves else []
+}
+
+pub fn Progress.new() -> Progress { Progress {} }
 
 pub fn Progress.sitting(self, season: Int) -> Sitting { @sittings.get(season) else Sitting {} }
 

@@ -12,7 +12,7 @@ const night_length = 1500.0  // In milliseconds.
 
 pub type News = delivery(card: Int) | telegram(sender: Traveler) | album
 
-live saved = storage.slot("please-forward", Progress {}, on.outside_change: clear_desk())
+live saved = storage.slot("please-forward", Progress(), on.outside_change: clear_desk())
 var chosen: Int? = none
 
 // How much of the night has passed, from 0 to 1. It's 0 in the daytime.

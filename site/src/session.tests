@@ -41,6 +41,18 @@ test "each season keeps its own game" {
   expect tab.is_visible("Wednesday 3 Thaw")
 }
 
+test "going back to a finished season finds it as it was left" {
+  tab = open_tab("/")
+  send(tab, 0, ["Marram", "Amble"])
+  sleep_nights(tab, 11)
+  tab.click(css("dialog button", text: "On to Blossom"))
+  go_to_season(tab, "Thaw 1903")
+  expect date_and_tally(tab) == ["Friday 12 Thaw", "1 of 5 delivered · 0 nights left", "★ 3"]
+  expect tab.count(css("dialog")) == 0
+  tab.click("Open the album")
+  expect tab.has_text(css(".verdict"), "★ 3 of 15.")
+}
+
 test "changing season in the middle of the night ends no day in either" {
   tab = open_tab("/")
   tab.click("Send the night mail")
@@ -166,6 +178,11 @@ fn saved_in(tab: BrowserTab) -> Progress {
   json.decode<Progress>(tab.stored(:local, "please-forward") else panic("nothing is saved"))
 }
 
+fn in_blossom(take progress: Progress) -> Progress {
+  progress.season = 2
+  progress
+}
+
 // Every control that makes a move is on offer here.
 fn open_with_slip(browser: Str) -> BrowserTab {
   tab = open_tab("/", browser: browser)
@@ -187,19 +204,19 @@ test "whatever a tab has missed, its move goes to the game that it shows or to n
   missed = each(Missed.all)
   (tab, alone) = (open_with_slip("laptop"), open_with_slip("phone"))
   var newer = saved_in(tab)
-  edit moves = newer.sittings[1].moves
+  seen = copy newer.sitting(1).moves
   match missed {
     :change_of_season => newer.season = 2
-    :night => moves.push(:end_day(1))
-    :order => moves.push(:order(0, :take_back))
-    :fresh_start => moves.clear()
+    :night => expect newer.add_moves(1, seen, [:end_day(1)])
+    :order => expect newer.add_moves(1, seen, [:order(0, :take_back)])
+    :fresh_start => newer.start_again(1)
   }
 
   tab.store(:local, "please-forward", json.encode(newer), is_heard: false)
   use_control(tab, control)
   use_control(alone, control)
   expect saved_in(tab)
-    == if missed == :change_of_season { Progress { ..saved_in(alone), season: 2 } } else { newer }
+    == if missed == :change_of_season { in_blossom(saved_in(alone)) } else { newer }
   expect tab.count(css("dialog")) == 0
 }
 
@@ -207,7 +224,7 @@ test "a tab that missed a change of season still gets its score when its own sea
   tab = open_tab("/")
   send(tab, 0, ["Marram", "Amble"])
   sleep_nights(tab, 10)
-  newer = Progress { ..saved_in(tab), season: 2 }
+  newer = in_blossom(saved_in(tab))
   tab.store(:local, "please-forward", json.encode(newer), is_heard: false)
   sleep_nights(tab, 1)
   tab.click("Seasons")
