@@ -64,9 +64,9 @@ These are **proved**, for any season and any moves, in site/src/rules:
 Three more are proved about saving. Saving a move or a score, or starting again, changes only the season
 that it names and never lowers a best score. Moves are saved exactly when that season's game is still
 the one that they were chosen in (progress.stet). Only `Progress.start_again` can take a move out of a
-game, and no handler calls it until the player has said yes for that season (app.stet), which rests on
-Stet's experimental model of a page. That doesn't cover the question's words, or new code that writes
-over the whole save with an older copy or with text of its own.
+game, and no handler calls it until the player has said yes to a question with that season's title in it
+(app.stet, season_list.stet), which rests on Stet's experimental model of a page. That doesn't cover new
+code that writes over the whole save with an older copy or with text of its own.
 
 The proofs are about calls that return, so they don't rule out a panic or an endless loop. They take
 the timetable and each season's script as given, and they don't cover what a view draws or which order
@@ -79,7 +79,7 @@ These are **checked at run time**:
 
 These are only **tested**:
 
-- The timetable is read rightly, and each date has the right weekday.
+- The timetable is read rightly, and each date has the right weekday. No two seasons have the same title.
 - In the first 12 seasons, travelers keep to the timetable and the clerk can deliver every card. In
   the first 40, what the office has been told about today is true, and each hint has one answer.
 - In seasons 2 to 40, a card is due one day after it's delivered by someone who sees only the office

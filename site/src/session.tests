@@ -76,6 +76,13 @@ test "starting again asks first" {
   expect tab.is_visible("Monday 1 Thaw") and not tab.is_visible("Back to the desk")
 }
 
+test "the question names the season that will be cleared" {
+  (number, title) = each((1, "Thaw 1903"), (2, "Blossom 1903"), (8, "Blossom 1904"))
+  tab = open_with_saved("\{\"season\":{number}\}")
+  go_to_season(tab, "Start this season again")
+  expect tab.is_visible("Start {title} again?")
+}
+
 fn open_with_saved(text: Str) -> BrowserTab {
   tab = open_blank_tab()
   tab.store(:local, "please-forward", text)

@@ -42,7 +42,10 @@ pub view SeasonList(on.close) {
 }
 
 pub fn agrees_to_start_again(number: SeasonNumber) -> Bool {
-  claim if result { dialog.confirm returned true }
+  // The yes was to a question that names this season.
+  claim if result {
+    dialog.confirm(title: "Start {title_of(number)} again?") returned true
+  }
 
   question = "Start {title_of(number)} again?"
   detail = "Its cards go back to the beginning. Your best score stays."
