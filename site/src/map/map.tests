@@ -68,6 +68,26 @@ test "panning the map from a town doesn't book its bag" {
   expect tab.is_visible("Bags leaving Farthing")
 }
 
+fn are_buttons_clear_of(tab: BrowserTab, selector: Str) -> Bool {
+  boxes = tab.bounding_boxes(css(selector))
+  ["Zoom in", "Zoom out", "Show all"]
+    .map(label => tab.bounding_box(label))
+    .all(button => not boxes.any(box => box.overlaps(button)))
+}
+
+test "the zoom buttons cover no town, name or tag" {
+  set_time_limit(120s)
+  (width, height) = each((800, 360), (844, 390), (360, 740), (1024, 768), (1366, 768))
+  tab = open_tab("/")
+  tab.resize(width, height)
+  expect are_buttons_clear_of(tab, ".town .dot, .town text, .dates rect")
+  sleep_nights(tab, 1)
+  pick(tab, 1)
+  expect ["lull", "kettle", "jetsam"].flat_map(town => traveler_days(tab, town))
+    == ["4–5", "6–9", "10–12"]
+  expect are_buttons_clear_of(tab, ".town .dot, .town text, .dates rect")
+}
+
 test "rides that are over fade, and only arrivals that are still to come have dates" {
   tab = open_tab("/")
   send(tab, 0, ["Marram", "Amble"])
