@@ -1,4 +1,4 @@
-import test_tabs { BrowserTab, css, open_tab }
+import test_tabs { BoundingBox, BrowserTab, css, open_tab }
 import ../helpers { pick, send, sleep_nights }
 import ../rules/towns { Town }
 import ./geography { spot }
@@ -68,8 +68,7 @@ test "panning the map from a town doesn't book its bag" {
   expect tab.is_visible("Bags leaving Farthing")
 }
 
-fn are_buttons_clear_of(tab: BrowserTab, selector: Str) -> Bool {
-  boxes = tab.bounding_boxes(css(selector))
+fn are_buttons_clear_of(tab: BrowserTab, boxes: [BoundingBox]) -> Bool {
   ["Zoom in", "Zoom out", "Show all"]
     .map(label => tab.bounding_box(label))
     .all(button => not boxes.any(box => box.overlaps(button)))
@@ -80,12 +79,47 @@ test "the zoom buttons cover no town, name or tag" {
   (width, height) = each((800, 360), (844, 390), (360, 740), (1024, 768), (1366, 768))
   tab = open_tab("/")
   tab.resize(width, height)
-  expect are_buttons_clear_of(tab, ".town .dot, .town text, .dates rect")
+  labels = css(".town .dot, .town text, .dates rect")
+  expect are_buttons_clear_of(tab, tab.bounding_boxes(labels))
   sleep_nights(tab, 1)
   pick(tab, 1)
   expect ["lull", "kettle", "jetsam"].flat_map(town => traveler_days(tab, town))
     == ["4–5", "6–9", "10–12"]
-  expect are_buttons_clear_of(tab, ".town .dot, .town text, .dates rect")
+  expect are_buttons_clear_of(tab, tab.bounding_boxes(labels))
+}
+
+// Where the map's whole viewBox is drawn, going by where two of its towns are.
+fn sheet(tab: BrowserTab) -> BoundingBox {
+  view_box = tab.attribute(css(".chart svg[role=img]"), "viewBox") else panic("it has no viewBox")
+  [x, y, width, height] =
+    view_box.words().list().filter_map(it => it.to_float()) else panic("that isn't a box")
+  west = tab.bounding_box(css("[data-town=amble] .dot"))
+  east = tab.bounding_box(css("[data-town=lull] .dot"))
+  scale = (east.x - west.x) / (spot(:lull).x - spot(:amble).x)
+  BoundingBox {
+    x: west.x + west.width / 2.0 + (x - spot(:amble).x) * scale,
+    y: west.y + west.height / 2.0 + (y - spot(:amble).y) * scale,
+    width: width * scale,
+    height: height * scale,
+  }
+}
+
+// The widths include both sides of each change of layout. Only the first season has the coach.
+test "in any window, the whole map fits its frame, and the zoom buttons cover no part of it" {
+  set_time_limit(120s)
+  season = each("Thaw 1903", "Blossom 1903")
+  tab = open_tab("/")
+  tab.click("Seasons")
+  tab.click(season)
+  for width in [320, 360, 560, 760, 761, 844, 1024, 1100, 1101, 1366, 1920] {
+    for height in [360, 768, 1200] {
+      tab.resize(width, height)
+      (map, frame) = (sheet(tab), tab.bounding_box(css(".chart")))
+      expect are_buttons_clear_of(tab, [map])
+      expect frame.x - 1.0 <= map.x and map.x + map.width <= frame.x + frame.width + 1.0
+      expect frame.y - 1.0 <= map.y and map.y + map.height <= frame.y + frame.height + 1.0
+    }
+  }
 }
 
 test "rides that are over fade, and only arrivals that are still to come have dates" {
