@@ -91,6 +91,7 @@ These are only **tested**:
   its next move goes to the game that it shows, or is dropped if that game has changed.
 - A drop books the card that was lifted or none. A double click makes the same moves as one click,
   except on "Undo a bag", where each press counts.
+- With the whole map shown, the zoom buttons cover no part of it, in 33 sizes of window.
 - All that the page does and shows. Seasons 1, 2 and 4 are played through it at random, and after each
   step the desk, the map, the news and the postmarks are compared with a plain model (model/). Dragging,
   the night, the coach, the other screens and the layout have only examples.

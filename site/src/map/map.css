@@ -15,6 +15,10 @@
 .chart { flex: 1; min-height: 0; }
 svg { display: block; width: 100%; height: 100%; overflow: visible; }
 
+/* The zoom buttons don't shrink with the map, so they get a strip of open sea beside it. */
+.chart svg { padding: 0 42px 0 0; }
+.chart :global(.zoomable-buttons) { flex-direction: column; }
+
 .dot { fill: var(--paper); stroke: var(--ink); stroke-width: 3; }
 
 .town text {
@@ -65,6 +69,8 @@ svg { display: block; width: 100%; height: 100%; overflow: visible; }
 @media (max-width: 760px) {
   .map { border-width: 3px; }
   .chart { flex: none; height: 78vw; }
+  .chart svg { padding: 0 0 42px; }
+  .chart :global(.zoomable-buttons) { flex-direction: row; }
   .town text { font-size: 29px; translate: 0 4px; }
   .dates rect, .dates .traveler-days { scale: 1.35; translate: 0 -9px; }
   .arrival, .meeting, .card-day { scale: 1.3; }
