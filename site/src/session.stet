@@ -4,13 +4,11 @@ import ./progress { Progress }
 import ./rules/card { Card, Order }
 import ./rules/clerk { Route, suggest }
 import ./rules/game { Move, replay }
+import ./rules/morning { News, morning_news }
 import ./rules/timetable { Bag }
-import ./rules/travelers { Traveler }
 import ./seasons/seasons { SeasonNumber, season_numbered }
 
 const night_length = 1500.0  // In milliseconds.
-
-pub type News = delivery(card: Int) | telegram(sender: Traveler) | album
 
 live saved = storage.slot("please-forward", Progress(), on.outside_change: clear_desk())
 var chosen: Int? = none
@@ -123,17 +121,7 @@ pub action send_night_mail() {
 
 fn open_morning_post() {
   if first_astray() is some(number) { @chosen = number }
-  for number, card in @office.cards {
-    if card.delivered?.day == @office.today { @news.push(:delivery(number)) }
-  }
-
-  // The office has no reason to read about someone for whom it has no card.
-  for telegram in @office.telegrams {
-    has_mail = @office.cards.any(card => card.is_open() and card.postcard.to == telegram.sender)
-    if telegram.day == @office.today and has_mail { @news.push(:telegram(telegram.sender)) }
-  }
-
-  if @game.is_over() { @news.push(:album) }
+  @news.extend(morning_news(@game))
 }
 
 pub fn show(item: News) { @news.insert(0, item) }

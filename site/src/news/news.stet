@@ -1,7 +1,8 @@
 // The dialog that brings the morning's news, one piece at a time.
 import widgets/dialog { Dialog }
+import ../rules/morning { News }
 import ../seasons/seasons { month_of }
-import ../session { News }
+import ../session
 import ./album { Album, NextSeasonButton }
 import ./delivery { Delivery }
 import ./telegram { TelegramForm }
@@ -34,8 +35,11 @@ view Story(item: News) {
       stop = card.delivered else return
       <Delivery card={card} stop={stop} month={month_of(session.season_number)}/>
     }
-    :telegram(sender) => if session.office.telegrams_from(sender) is [.., earlier, latest] {
-      <TelegramForm telegram={latest} earlier={earlier.stays}/>
+    :telegram(number) => {
+      telegrams = session.office.telegrams
+      telegram = telegrams.get(number) else return
+      earlier = telegrams[..number].last_where(it => it.sender == telegram.sender) else return
+      <TelegramForm telegram={telegram} earlier={earlier.stays}/>
     }
     :album => <Album/>
   }
