@@ -24,3 +24,8 @@ pub fn sleep_nights(tab: BrowserTab, nights: Int) {
     while tab.is_visible("Carry on") { tab.click("Carry on") }
   }
 }
+
+pub fn go_to_season(tab: BrowserTab, title: Str) {
+  tab.click("Seasons")
+  tab.click(title)
+}

@@ -1,15 +1,10 @@
 import json
 import test_tabs { BrowserTab, css, open_blank_tab, open_tab, wait }
-import ./helpers { card, pick, send, sleep_nights }
+import ./helpers { card, go_to_season, pick, send, sleep_nights }
 
 with test_tabs
 
 fn date_and_tally(tab: BrowserTab) -> List<Text> { tab.texts(css(".today > *, .score")) }
-
-fn go_to_season(tab: BrowserTab, title: Str) {
-  tab.click("Seasons")
-  tab.click(title)
-}
 
 test "a game carries on after a reload, and in a second tab" {
   tab = open_tab("/")
