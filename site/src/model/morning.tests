@@ -1,15 +1,46 @@
 // What the morning's news should be: each delivery, then each telegram, and at last the album.
+import json
 import random { Rng }
 import test_tabs { BrowserTab, css }
+import ../helpers { go_to_season }
+import ../progress { Progress }
 import ../rules/card { Card }
 import ../rules/plans { Stay, Telegram }
+import ../seasons/seasons { title_of }
 import ./model { Model, as_wired, days_of, name_of, only_if, short_date }
 
-// Reads each piece of news and closes it. It may hold or redirect a card that a telegram upsets.
-pub fn read_news(tab: BrowserTab, edit model: Model, edit rng: Rng) {
+// None of these should lose a piece of news, or bring one back.
+pub type Interruption = reload | move_in_another_tab | visit_to_another_season
+
+fn interrupt(tab: BrowserTab, edit model: Model, interruption: Interruption?) {
+  kind = interruption else return
+  model.chosen = none
+  if kind == :reload { return tab.reload() }
+
+  var saved = json.decode<Progress>(tab.stored(:local, "please-forward") else panic("no save"))
+  if kind == :move_in_another_tab {
+    // There's no day 0, so the game stays as the model has it.
+    expect saved.add_moves(model.number, saved.sitting(model.number).moves, [:end_day(0)])
+  } else {
+    saved.season = if model.number == 1 { 2 } else { 1 }
+  }
+
+  tab.store(:local, "please-forward", json.encode(saved))
+  if kind == :visit_to_another_season { go_to_season(tab, title_of(model.number)) }
+}
+
+// Reads each piece of news and closes it. It may hold or redirect a card that a telegram upsets. The
+// interruption comes before each piece, and after the last.
+pub fn read_news(
+  tab: BrowserTab,
+  edit model: Model,
+  edit rng: Rng,
+  interruption: Interruption? = none,
+) {
   office = copy model.office()
   for card in office.cards {
     if card.delivered?.day != office.today { continue }
+    interrupt(tab, edit model, interruption)
     check_delivery(tab, model, card)
     tab.click("Carry on")
   }
@@ -17,15 +48,18 @@ pub fn read_news(tab: BrowserTab, edit model: Model, edit rng: Rng) {
   for telegram in office.telegrams {
     numbers = model.open_numbers().filter(it => office.cards[it].postcard.to == telegram.sender)
     if telegram.day != office.today or numbers.is_empty() { continue }
+    interrupt(tab, edit model, interruption)
     check_telegram(tab, model, telegram)
     answer_telegram(tab, edit model, numbers, edit rng)
   }
 
   if model.game.is_over() {
+    interrupt(tab, edit model, interruption)
     check_album(tab, model)
     tab.click("Back to the desk")
   }
 
+  interrupt(tab, edit model, interruption)
   expect tab.count(css("dialog[open]")) == 0
 }
 

@@ -7,7 +7,7 @@ import ../seasons/seasons { SeasonNumber }
 import ./chart { check_map }
 import ./desk { check_desk }
 import ./model { Model }
-import ./morning { read_news }
+import ./morning { Interruption, read_news }
 
 with test_tabs
 
@@ -89,10 +89,15 @@ fn check_page(tab: BrowserTab, model: Model) {
   check_map(tab, model)
 }
 
-fn play_at_random(number: SeasonNumber, seed: Int) {
+fn open_in_season(number: SeasonNumber) -> BrowserTab {
   tab = open_blank_tab()
   tab.store(:local, "please-forward", `{"season":` + "{number}" + `}`)
   tab.visit("/")
+  tab
+}
+
+fn play_at_random(number: SeasonNumber, seed: Int) {
+  tab = open_in_season(number)
   var model = Model(number), rng = random.new(seed)
   weights = Step.all.map(step => step.weight)
   check_page(tab, model)
@@ -112,4 +117,24 @@ test "the page agrees with the model all through a season" {
   set_time_limit(4m)
   number = each(1, 2, 4)
   play_at_random(number, number)
+}
+
+// The clerk's advice is taken each day, so that there are deliveries as well as telegrams.
+test "every piece of news comes up in its turn until it's closed, whatever interrupts it" {
+  set_time_limit(4m)
+  (number, interruption) = (each(1, 2), each(Interruption.all))
+  tab = open_in_season(number)
+  var model = Model(number), rng = random.new(number)
+  while not model.game.is_over() {
+    for step in [Step.ask, :advised, :next, :ask, :advised] {
+      _ = take_step(tab, edit model, step, edit rng)
+    }
+
+    sleep_once(tab)
+    model.sleep()
+    read_news(tab, edit model, edit rng, interruption: interruption)
+    check_desk(tab, model)
+  }
+
+  expect model.game.delivered_count() >= 5
 }
