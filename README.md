@@ -13,9 +13,6 @@ It's written in Stet, whose pages are experimental. It has only been tried in Ch
 
 The spec doesn't settle these.
 
-- **Should unread news outlast a reload?** Today a reload, or a move in another tab, closes the
-  morning's deliveries and telegrams. The new plans and the telegram's words stay on the desk, but the
-  player may never notice them. The alternative is to save what has been read.
 - **May the office give away what it hasn't been told?** The clerk doesn't, but a due date is worked
   out from the traveler's real tour, and an itinerary that stops short means that a telegram is coming.
   Changing either would alter saved games.
@@ -34,6 +31,18 @@ The spec doesn't settle these.
 
 The first season is written by hand, and coaches you. The rest are made up from their numbers, so
 they're the same for everyone. Each season's game is saved in the browser.
+
+## The morning's news
+
+The news is the morning's deliveries, then its telegrams, and at the season's end the album.
+
+- **Unread news outlasts a reload.** Whenever a season's game is opened, its unread pieces come up in
+  order. A piece is read once it's closed, in any way, and "Hold in" doesn't close it.
+- Tabs share what has been read, and a move in one closes nothing in another. A tab that has missed a
+  save marks only the piece that it shows, in the game that it shows.
+- A card or the album that's opened by hand isn't news. A reload closes it, and closing it marks nothing.
+- Starting a season again forgets its news. A game that was saved before news was kept has read all of
+  its news so far.
 
 ## The rules that it keeps
 

@@ -19,6 +19,9 @@ claim before Progress.start_again(season: cleared) { agrees_to_start_again(clear
 // Nor can one erase the games by saving a blank Progress over them.
 claim never uses Progress.new except [session.saved]
 
+// Only the dialog that shows a piece of news can mark it as read.
+claim never uses Progress.mark_read except [NewsDialog]
+
 view Page() {
   <main class="office light" on.keydown.escape={carrying.put_back()}>
     <Masthead/>

@@ -1,6 +1,6 @@
 // The game that's being played, and the card that the player is working on.
 import storage
-import ./progress { Progress }
+import ./progress { GameId, Progress }
 import ./rules/card { Card, Order }
 import ./rules/clerk { Route, suggest }
 import ./rules/game { Move, replay }
@@ -16,14 +16,27 @@ var chosen: Int? = none
 // How much of the night has passed, from 0 to 1. It's 0 in the daytime.
 pub var night = 0.0
 
-// What's waiting to be shown, in order.
-pub var news: List<News> = []
+// The cards and the album that have been opened by hand, the latest first.
+var opened: List<News> = []
+
+// What the dialog shows. `unread_in` is the game whose news it is, or none if it was opened by
+// hand.
+pub data Showing { piece: News, unread_in: GameId? }
 
 pub live progress = @saved.value
 pub live season_number: SeasonNumber = @progress.season
 live season = season_numbered(@season_number)
 pub live game = replay(@season, @progress.sitting(@season_number).moves)
 pub live office = @game.office
+
+pub live showing: Showing? = if @opened.first() is some(piece) {
+  Showing { piece, unread_in: none }
+} else {
+  Showing {
+    piece: try @progress.sitting(@season_number).unread.first(),
+    unread_in: @progress.game_id(),
+  }
+}
 
 // The number of the card that the bags and the diary are shown for.
 pub live number_in_hand: Int? = if @game.is_over() { none } else { card_to_work_on() }
@@ -61,8 +74,9 @@ fn play(moves: [Move]) -> Bool {
   number = @season_number
   seen = copy @progress.sitting(number).moves
   after = replay(@season, seen + moves)
+  news: List<News> = if after.office.today > @office.today { morning_news(after) } else { [] }
   @saved.change(it => {
-    is_played = it.add_moves(number, seen, moves)
+    is_played = it.add_moves(number, seen, moves, news: news)
     if is_played and after.is_over() { it.record_stars(number, after.office.stars()) }
     is_played and it.season == number
   })
@@ -82,7 +96,7 @@ pub fn start_again(number: SeasonNumber) {
 fn clear_desk() {
   send_night_mail.stop()
   @night = 0.0
-  @news = []
+  @opened = []
   @chosen = none
 }
 
@@ -116,16 +130,16 @@ pub action send_night_mail() {
   }
 
   @night = 0.0
-  if play([:end_day(day)]) { open_morning_post() }
+  if play([:end_day(day)]) and first_astray() is some(number) { @chosen = number }
 }
 
-fn open_morning_post() {
-  if first_astray() is some(number) { @chosen = number }
-  @news.extend(morning_news(@game))
-}
+pub fn show(piece: News) { @opened.insert(0, piece) }
 
-pub fn show(item: News) { @news.insert(0, item) }
-
-pub fn dismiss_news() {
-  if not @news.is_empty() { _ = @news.remove(0) }
+// It's given what the player saw, since by now the desk may have caught up with another tab.
+pub fn close(seen: Showing) {
+  if seen.unread_in is some(id) {
+    @saved.change(it => it.mark_read(id, seen.piece))
+  } else {
+    @opened.retain(piece => piece != seen.piece)
+  }
 }

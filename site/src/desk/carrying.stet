@@ -17,7 +17,7 @@ live drag = dragging.drag<Int>(
 )
 
 // During a drag, the morning or another tab may put a different card in hand, or news on top of it.
-live can_drop = @lifted == session.number_in_hand and session.news.is_empty()
+live can_drop = @lifted == session.number_in_hand and session.showing is none
 pub live is_carrying = @drag.is_lifted and @can_drop
 
 // The bag that the player is about to choose, if it's still on the rack.

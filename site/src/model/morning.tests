@@ -29,8 +29,8 @@ fn interrupt(tab: BrowserTab, edit model: Model, interruption: Interruption?) {
   if kind == :visit_to_another_season { go_to_season(tab, title_of(model.number)) }
 }
 
-// Reads each piece of news and closes it. It may hold or redirect a card that a telegram upsets. The
-// interruption comes before each piece, and after the last.
+// Reads each piece of news and closes it. It may hold or redirect a card that a telegram upsets.
+// The interruption comes before each piece, and after the last.
 pub fn read_news(
   tab: BrowserTab,
   edit model: Model,

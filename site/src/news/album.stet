@@ -52,9 +52,14 @@ fn lost_cards(cards: [Card]) -> Text {
   cards.map(card => "{card.postcard.to.short}'s card in {card.journey.end().town.title}").join(", ")
 }
 
-pub view NextSeasonButton() {
+pub view NextSeasonButton(on.leave) {
+  fn go_on(next: SeasonNumber) {
+    on.leave()
+    session.open_season(next)
+  }
+
   if SeasonNumber.of(session.season_number + 1) is some(next) {
-    <button class="primary" on.click={if event.click_count <= 1 { session.open_season(next) }}>
+    <button class="primary" on.click={if event.click_count <= 1 { go_on(next) }}>
       "On to {month_of(next)}"
     </button>
   }

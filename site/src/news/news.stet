@@ -2,33 +2,33 @@
 import widgets/dialog { Dialog }
 import ../rules/morning { News }
 import ../seasons/seasons { month_of }
-import ../session
+import ../session { Showing }
 import ./album { Album, NextSeasonButton }
 import ./delivery { Delivery }
 import ./telegram { TelegramForm }
 
 pub view NewsDialog() {
   // The next piece of news takes this one's place, so a double click would skip it.
-  fn dismiss(event: PointerEvent) {
-    if event.click_count <= 1 { session.dismiss_news() }
+  fn dismiss(showing: Showing, event: PointerEvent) {
+    if event.click_count <= 1 { session.close(showing) }
   }
 
-  if session.news.first() is some(item) {
-    <Dialog key={item} class="baize" aria-label="News" on.close={session.dismiss_news()}>
-      <Story item={item}/>
+  if session.showing is some(showing) {
+    <Dialog key={showing} class="baize" aria-label="News" on.close={session.close(showing)}>
+      <Story item={showing.piece} on.close={session.close(showing)}/>
       <footer>
-        if item == :album {
-          <button autofocus on.click={dismiss(event)}>"Back to the desk"</button>
-          <NextSeasonButton/>
+        if showing.piece == :album {
+          <button autofocus on.click={dismiss(showing, event)}>"Back to the desk"</button>
+          <NextSeasonButton on.leave={session.close(showing)}/>
         } else {
-          <button class="primary" autofocus on.click={dismiss(event)}>"Carry on"</button>
+          <button class="primary" autofocus on.click={dismiss(showing, event)}>"Carry on"</button>
         }
       </footer>
     </Dialog>
   }
 }
 
-view Story(item: News) {
+view Story(item: News, on.close) {
   match item {
     :delivery(number) => {
       card = session.office.cards.get(number) else return
@@ -39,7 +39,7 @@ view Story(item: News) {
       telegrams = session.office.telegrams
       telegram = telegrams.get(number) else return
       earlier = telegrams[..number].last_where(it => it.sender == telegram.sender) else return
-      <TelegramForm telegram={telegram} earlier={earlier.stays}/>
+      <TelegramForm telegram={telegram} earlier={earlier.stays} on.redirect={on.close()}/>
     }
     :album => <Album/>
   }

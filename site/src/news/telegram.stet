@@ -5,7 +5,7 @@ import ../rules/plans { Stay, Telegram, remaining }
 import ../session
 import ../wording { dates, outlook, place_name, telegraphese, whereabouts }
 
-pub view TelegramForm(telegram: Telegram, earlier: [Stay]) {
+pub view TelegramForm(telegram: Telegram, earlier: [Stay], on.redirect) {
   live before = remaining(earlier, telegram.day)
   live after = remaining(telegram.stays, telegram.day)
 
@@ -25,7 +25,7 @@ pub view TelegramForm(telegram: Telegram, earlier: [Stay]) {
   </article>
   for number, card in session.office.cards key number {
     if card.is_open() and card.postcard.to == telegram.sender {
-      <AffectedCard number={number} card={card}/>
+      <AffectedCard number={number} card={card} on.redirect={on.redirect()}/>
     }
   }
 }
@@ -42,7 +42,7 @@ view Plans(title: Str, stays: [Stay], others: [Stay], ...section) {
   </section>
 }
 
-view AffectedCard(number: Int, card: Card) {
+view AffectedCard(number: Int, card: Card, on.redirect) {
   live today = session.office.today
   live prospects = outlook(session.office, card)
   live port = card.journey.next_port(@today).title
@@ -63,7 +63,7 @@ view AffectedCard(number: Int, card: Card) {
     <button
       on.click={
         hold()
-        session.dismiss_news()
+        on.redirect()
       }
     >
       "Redirect from {@port}"

@@ -1,8 +1,10 @@
 // The morning's news.
+import json { Json }
 import ./game { Game }
 
 // A card's or a telegram's number is its place in the office's list, which only grows at its end.
 pub type News = delivery(card: Int) | telegram(number: Int) | album
+pub News is Json
 
 // Today's deliveries, then today's telegrams, and at the season's end the album.
 pub fn morning_news(game: Game) -> List<News> {
@@ -30,7 +32,9 @@ spec fn is_news(game: Game, piece: News) -> Bool {
     :delivery(number) => office.cards.get(number)?.delivered?.day == office.today
     :telegram(number) => office.telegrams.get(number) is some(telegram)
       and telegram.day == office.today
-      and any card in office.cards { card.delivered is none and card.postcard.to == telegram.sender }
+      and any card in office.cards {
+        card.delivered is none and card.postcard.to == telegram.sender
+      }
     :album => game.is_over()
   }
 }
