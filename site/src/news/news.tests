@@ -1,4 +1,4 @@
-import test_tabs { BrowserTab, css, open_blank_tab, open_tab }
+import test_tabs { BrowserTab, css, open_blank_tab, open_tab, wait }
 import ../helpers { go_to_season, send, sleep_nights, sleep_once }
 
 with test_tabs
@@ -105,4 +105,139 @@ test "a move in one tab closes no news in another" {
   hold = css("dialog button", text: "Hold in Inkle")
   other.click(hold)
   expect news(tab) == pims_telegram and tab.is_disabled(hold)
+}
+
+// A tab that shows what `tab` shows now, and hears nothing more from it.
+fn frozen_copy(tab: BrowserTab) -> BrowserTab {
+  frozen = open_blank_tab(browser: "frozen")
+  share_save(tab, frozen)
+  frozen.visit("/")
+  frozen
+}
+
+fn share_save(from: BrowserTab, to: BrowserTab) {
+  to.store(:local, "please-forward", from.stored(:local, "please-forward"), is_heard: false)
+}
+
+test "a tab that missed the closing of a piece doesn't close the next one unseen" {
+  tab = on_sunday()
+  frozen = frozen_copy(tab)
+  tab.click("Carry on")
+  share_save(tab, frozen)
+  expect news(frozen) == brunos_delivery
+  frozen.click("Carry on")
+  share_save(frozen, tab)
+  expect news(frozen) == wrens_telegram
+  expect news_after_reload(frozen) == wrens_telegram and news_after_reload(tab) == wrens_telegram
+}
+
+fn close_by(tab: BrowserTab, way: Str) {
+  if way == "escape" { tab.press(way) } else { tab.click(css("dialog button", text: way)) }
+}
+
+// It has the same moves and the same news as `on_tuesday`.
+fn replay_to_tuesday(tab: BrowserTab) {
+  go_to_season(tab, "Start this season again")
+  tab.click("Start again")
+  send(tab, 1, ["Inkle", "Eider", "Gannet"])
+  sleep_once(tab)
+}
+
+// The dialog covers the list of seasons, so this is done as by a tab that hasn't heard the news.
+fn change_to_blossom(tab: BrowserTab) {
+  saved = tab.stored(:local, "please-forward") else panic("nothing is saved")
+  tab.store(:local, "please-forward", saved.replace(`"season":1`, `"season":2`))
+  expect tab.is_visible("Monday 1 Blossom") and news(tab) == ""
+}
+
+type Missed = order | later_news | fresh_start | change_of_season
+
+test "whatever a tab has missed, it marks only the piece that it shows, in the game that it shows" {
+  set_time_limit(120s)
+  (way, missed) = (each("Carry on", "Redirect from Inkle", "escape"), each(Missed.all))
+  tab = on_tuesday()
+  frozen = frozen_copy(tab)
+  if missed is :later_news | :fresh_start { tab.click("Carry on") }
+  match missed {
+    :order => tab.click(css("dialog button", text: "Hold in Inkle"))
+    :later_news => for _ in 0..5 { sleep_once(tab) }
+    :fresh_start => replay_to_tuesday(tab)
+    :change_of_season => change_to_blossom(tab)
+  }
+
+  share_save(tab, frozen)
+  expect news(frozen) == pims_telegram
+  close_by(frozen, way)
+  if missed == :change_of_season { go_to_season(frozen, "Thaw 1903") }
+  expected = match missed {
+    :later_news => wrens_telegram
+    :fresh_start => pims_telegram
+    :order | :change_of_season => ""
+  }
+
+  expect news(frozen) == expected and news_after_reload(frozen) == expected
+}
+
+// The frozen tab has read Tuesday's news, but only in the game before.
+test "news that's still unread when a day ends comes before the next day's" {
+  tab = on_tuesday()
+  tab.click("Carry on")
+  frozen = frozen_copy(tab)
+  replay_to_tuesday(tab)
+  share_save(tab, frozen)
+  sleep_once(frozen)
+  expect frozen.is_visible("Wednesday 3 Thaw") and news(frozen) == pims_telegram
+}
+
+test "starting again forgets unread news too" {
+  tab = open_tab("/")
+  frozen = frozen_copy(tab)
+  sleep_once(tab)
+  share_save(tab, frozen)
+  go_to_season(frozen, "Start this season again")
+  frozen.click("Start again")
+  expect news_after_reload(frozen) == "" and frozen.is_visible("Monday 1 Thaw")
+}
+
+test "each way of closing the album reads it, but closing a card from it doesn't" {
+  set_time_limit(120s)
+  way = each("Back to the desk", "On to Blossom", "escape")
+  tab = at_the_album()
+  tab.click(css(".album button"))
+  expect news(tab) == "Delivered in Amble, Wed 3"
+  tab.click("Carry on")
+  expect news_after_reload(tab) == thaws_album
+  close_by(tab, way)
+  go_to_season(tab, "Thaw 1903")
+  expect news_after_reload(tab) == ""
+  tab.click("Open the album")
+  expect news(tab) == thaws_album and news_after_reload(tab) == ""
+}
+
+test "a click outside a piece reads it" {
+  tab = on_tuesday()
+  dialog_box = tab.bounding_box(css("dialog"))
+  tab.point_at(css("dialog"), 1.0 - dialog_box.x, 1.0)
+  tab.pointer_down()
+  tab.pointer_up()
+  expect news(tab) == "" and news_after_reload(tab) == ""
+}
+
+test "a double click on a season doesn't close the news that it brings up" {
+  tab = on_tuesday()
+  change_to_blossom(tab)
+  tab.click("Seasons")
+  tab.double_click("Thaw 1903")
+  wait(1s)
+  expect news(tab) == pims_telegram and tab.is_focused("Carry on")
+}
+
+test "saved news about a card or a telegram that the office doesn't have shows nothing" {
+  piece = each(`{"delivery":0}`, `{"delivery":-1}`, `{"telegram":4}`, `{"telegram":-1}`)
+  tab = open_blank_tab()
+  tab.store(:local, "please-forward", `{"sittings":[[1,{"unread":[` + piece + `]}]]}`)
+  tab.visit("/")
+  expect tab.texts(css("dialog")) == ["Carry on"]
+  tab.click("Carry on")
+  expect tab.count(css("dialog")) == 0
 }
