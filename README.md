@@ -40,7 +40,8 @@ The news is the morning's deliveries, then its telegrams, and at the season's en
   order. A piece is read once it's closed, in any way, and "Hold in" doesn't close it.
 - Tabs share what has been read, and a move in one closes nothing in another. A tab that has missed a
   save marks only the piece that it shows, in the game that it shows.
-- A card or the album that's opened by hand isn't news. A reload closes it, and closing it marks nothing.
+- A card or the album that's opened by hand isn't news. A reload closes it, and so does another tab's
+  change of season or fresh start. Closing it marks nothing as read.
 - Starting a season again forgets its news. A game that was saved before news was kept has read all of
   its news so far.
 

@@ -10,7 +10,10 @@ import ./seasons/seasons { SeasonNumber, season_numbered }
 
 const night_length = 1500.0  // In milliseconds.
 
-live saved = storage.slot("please-forward", Progress(), on.outside_change: clear_desk())
+live saved = storage.slot("please-forward", Progress(), on.outside_change: catch_up())
+
+// What this tab last saved or caught up with, to tell what another tab has changed.
+var known = @saved.value
 var chosen: Int? = none
 
 // How much of the night has passed, from 0 to 1. It's 0 in the daytime.
@@ -75,7 +78,7 @@ fn play(moves: [Move]) -> Bool {
   seen = copy @progress.sitting(number).moves
   after = replay(@season, seen + moves)
   news: List<News> = if after.office.today > @office.today { morning_news(after) } else { [] }
-  @saved.change(it => {
+  save(it => {
     is_played = it.add_moves(number, seen, moves, news: news)
     if is_played and after.is_over() { it.record_stars(number, after.office.stars()) }
     is_played and it.season == number
@@ -84,19 +87,40 @@ fn play(moves: [Move]) -> Bool {
 
 pub fn open_season(number: SeasonNumber) {
   clear_desk()
-  @saved.change(it => it.season = number)
+  save(it => it.season = number)
 }
 
 pub fn start_again(number: SeasonNumber) {
   clear_desk()
-  @saved.change(it => it.start_again(number))
+  save(it => it.start_again(number))
+}
+
+fn save<R: Owned>(change: pure fn(edit Progress) -> R) -> R {
+  answer = @saved.change(change)
+  @known = @progress
+  answer
+}
+
+// If the other tab has only read some news, this one carries on as it was.
+fn catch_up() {
+  if @known.game_id() != @progress.game_id() {
+    clear_desk()
+  } else if @known.sitting(@season_number).moves != @progress.sitting(@season_number).moves {
+    stop_work()
+  }
+
+  @known = @progress
 }
 
 // Forgets whatever was going on, since it's about a game that's no longer the one on the desk.
 fn clear_desk() {
+  stop_work()
+  @opened = []
+}
+
+fn stop_work() {
   send_night_mail.stop()
   @night = 0.0
-  @opened = []
   @chosen = none
 }
 
@@ -138,7 +162,7 @@ pub fn show(piece: News) { @opened.insert(0, piece) }
 // It's given what the player saw, since by now the desk may have caught up with another tab.
 pub fn close(seen: Showing) {
   if seen.unread_in is some(id) {
-    @saved.change(it => it.mark_read(id, seen.piece))
+    save(it => it.mark_read(id, seen.piece))
   } else {
     @opened.retain(piece => piece != seen.piece)
   }

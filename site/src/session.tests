@@ -176,6 +176,14 @@ test "a tab that missed a change of season books no card of the new one" {
   expect tab.is_visible("Monday 1 Blossom") and tab.is_visible("Bags leaving Farthing")
 }
 
+test "a tab that catches up with a change of season has the new one's first card in hand" {
+  tab = open_tab("/")
+  pick(tab, 1)
+  tab.store(:local, "please-forward", `{"season":2}`, is_heard: false)
+  tab.click("Bag to Marram")
+  expect tab.is_visible("Monday 1 Blossom") and tab.attribute(card(0), "aria-pressed") == "true"
+}
+
 fn saved_in(tab: BrowserTab) -> Progress {
   json.decode<Progress>(tab.stored(:local, "please-forward") else panic("nothing is saved"))
 }

@@ -1,5 +1,5 @@
 import test_tabs { BrowserTab, css, open_blank_tab, open_tab, wait }
-import ../helpers { go_to_season, send, sleep_nights, sleep_once }
+import ../helpers { card, go_to_season, send, sleep_nights, sleep_once }
 
 with test_tabs
 
@@ -105,6 +105,32 @@ test "a move in one tab closes no news in another" {
   hold = css("dialog button", text: "Hold in Inkle")
   other.click(hold)
   expect news(tab) == pims_telegram and tab.is_disabled(hold)
+}
+
+test "a card that's opened by hand stays up through another tab's moves, until its game is left" {
+  is_started_again = each(false, true)
+  (tab, other) = (open_tab("/"), open_tab("/"))
+  send(tab, 0, ["Marram", "Amble"])
+  sleep_nights(tab, 5)
+  tab.click(css(".keepsakes button"))
+  sleep_once(other)
+  expect news(tab) == "Delivered in Amble, Wed 3" and news(other) == wrens_telegram
+  tab.click("Carry on")
+  expect news(tab) == wrens_telegram and news(other) == wrens_telegram
+  tab.click("Carry on")
+
+  tab.click(css(".keepsakes button"))
+  go_to_season(other, if is_started_again { "Start this season again" } else { "Blossom 1903" })
+  if is_started_again { other.click("Start again") }
+  expect tab.count(css("dialog")) == 0
+}
+
+test "reading the news in one tab leaves the card in hand in another" {
+  tab = on_tuesday()
+  other = open_tab("/")
+  tab.click(css("dialog button", text: "Hold in Inkle"))
+  other.click("Carry on")
+  expect news(tab) == "" and tab.attribute(card(1), "aria-pressed") == "true"
 }
 
 // A tab that shows what `tab` shows now, and hears nothing more from it.
