@@ -9,15 +9,6 @@ where its traveler will be when it gets there.
 
 It's written in Stet, whose pages are experimental. It has only been tried in Chromium.
 
-## Open questions
-
-The spec doesn't settle these.
-
-- **May the office give away what it hasn't been told?** The clerk doesn't, but a due date is worked
-  out from the traveler's real tour, and an itinerary that stops short means that a telegram is coming.
-  Changing either would alter saved games.
-- **Should it cost a star to learn that the clerk has no route?** Today that's shown for free.
-
 ## How to play
 
 - Drag a card into a bag, or click the bag or its town. The next town's bags then come out, so you
@@ -28,6 +19,9 @@ The spec doesn't settle these.
   from where the traveler was.
 - A card earns a star for being delivered, one for being on time, and one if you didn't ask the
   clerk for a route. Any that's left when the season ends is a dead letter.
+- It's free to learn that the clerk has no route.
+- A due date, or an itinerary that stops short, may hint at a telegram to come. You're meant to notice
+  such things, but the clerk never uses them.
 
 The first season is written by hand, and coaches you. The rest are made up from their numbers, so
 they're the same for everyone. Each season's game is saved in the browser.
@@ -70,13 +64,26 @@ These are **proved**, for any season and any moves, in site/src/rules:
 - A forecast of "meets" is of a town and a day that the plans name, and "may meet" of one that they
   hint at. It passes over no meeting, except in a stay that has begun while the card is in that town
   today, since the card would have been delivered (plans.stet, office.stet).
+- A morning's news has each card delivered that day, each of that day's telegrams from someone who has a
+  card still to get, the album if the season is over, and nothing else (morning.stet). Their order is
+  only tested.
 
-Three more are proved about saving. Saving a move or a score, or starting again, changes only the season
-that it names and never lowers a best score. Moves are saved exactly when that season's game is still
-the one that they were chosen in (progress.stet). Only `Progress.start_again` can take a move out of a
-game, and no handler calls it until the player has said yes to a question with that season's title in it
-(app.stet, season_list.stet), which rests on Stet's experimental model of a page. That doesn't cover new
-code that writes over the whole save with an older copy or with text of its own.
+These are **proved** about saving, in progress.stet and app.stet:
+
+- Saving a move, a score or the reading of news, or starting again, changes only the season that it names
+  and never lowers a best score. Moves and their news are saved exactly when that season's moves are
+  still those that the player saw.
+- **Nothing erases a game but a yes to a question that names its season.** Only `Progress.start_again`
+  can take a move out of a game, and no handler calls it until the player has said yes to a question with
+  that season's title in it (season_list.stet).
+- **Saved news stays until it's read,** or its season is started again. Only the news dialog marks a piece
+  as read. That takes out just the piece that it names, and only if the season hasn't been started again
+  since. Saving each night's news, and naming the piece that's shown, are only tested.
+- **Reading the news changes no move and no score,** and so no card, day or star. "Redirect from" also
+  holds its card, which is a move of its own.
+
+What these say of handlers rests on Stet's experimental model of a page. They don't cover new code that
+writes over the whole save with an older copy or with text of its own.
 
 The proofs are about calls that return, so they don't rule out a panic or an endless loop. They take
 the timetable and each season's script as given, and they don't cover what a view draws or which order
@@ -99,6 +106,9 @@ These are only **tested**:
   release (seasons/pinned.tests).
 - A saved game is replayed as it was played, and two tabs share it. If a tab has missed another's save,
   its next move goes to the game that it shows, or is dropped if that game has changed.
+- All through seasons 1 and 2, each piece of news comes up in its turn and none comes back, whether a
+  reload, another tab's move or a visit to another season interrupts it. Each way of closing a piece,
+  tabs that have missed a save, and games saved before news was kept have examples.
 - A drop books the card that was lifted or none. A double click makes the same moves as one click,
   except on "Undo a bag", where each press counts.
 - With the whole map shown, the zoom buttons cover no part of it, in 33 sizes of window.
@@ -112,9 +122,9 @@ To check it, run `stet prove --thorough` and `stet test --thorough --scripts`.
 
 | In site/src | |
 |-|-|
-| rules/ | The timetable, journeys, cards, the office, the clerk and the game. It has no vars or views |
+| rules/ | The timetable, journeys, cards, the office, the clerk, the game and its news. It has no vars or views |
 | seasons/ | The first season, the maker of the others, and what everyone writes |
-| session.stet, progress.stet | The state of the page. A game is saved as its moves, and replayed |
+| session.stet, progress.stet | The state of the page. A game is saved as its moves, which are replayed, and its unread news |
 | desk/, map/, news/, screens/ | The views, each with its style sheet |
 | art/ | Portraits, stamps, sights and postmarks, in SVG |
 | model/ | Only tests: what the page should show in any game, and a player who clicks at random |
