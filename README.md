@@ -13,6 +13,10 @@ It's written in Stet, whose pages are experimental. It has only been tried in Ch
 
 - Drag a card into a bag, or click the bag or its town. The next town's bags then come out, so you
   can book the whole way. The map and the diary set the card's dates beside the traveler's.
+- **Later** and **Earlier**, under each bag, step through its line's departures and book nothing. They
+  stop at the first bag that the card can catch, and the last that arrives within the season. Choosing a
+  town takes the bag that's shown for it. The rack goes back to its first bags when the card in hand,
+  its booked bags or the day changes.
 - **Send the night mail** ends the day. Bags leave at dusk, and arrive at dawn one or two days later.
 - When a telegram changes someone's plans, hold or redirect their card at its next port.
 - Some plans only say "by a windmill". Two towns have one, and only one of them is a single ride
@@ -25,6 +29,34 @@ It's written in Stet, whose pages are experimental. It has only been tried in Ch
 
 The first season is written by hand, and coaches you. The rest are made up from their numbers, so
 they're the same for everyone. Each season's game is saved in the browser.
+
+## The rush
+
+Every season has a second game, its rush, such as "Thaw 1903 rush". It has the same travelers, cards,
+telegrams, due dates and stars, but **each bag holds only two cards**. It has no coaching, and doesn't
+promise that every star can be won. In an ordinary game, bags have no limit.
+
+- The list of seasons offers both games. Each has its own moves, unread news and best score, and is
+  started again by itself. "On to" opens the next season's rush. Games that were saved before there were
+  rushes are ordinary.
+- **Room.** A bag is one line, in one direction, on one evening. A card takes its place when it's booked,
+  however far ahead. It gives up its places in bags that haven't left when it's held or delivered, and
+  its last place on "Undo a bag". Each bag on the rack says how many places it has left, and whose cards
+  are in it.
+- **Taking a place.** Choosing a full bag asks which of its two cards to take out, or neither. That card
+  loses the bag and all that it had booked after it, and the card in hand gets the place. Both happen, or
+  neither does. It costs no star, and "Undo a bag" doesn't put the other card back.
+- Escape or a click outside the question means neither. So does another tab's move, fresh start or
+  change of game.
+- **The clerk** gives the soonest route among bags with room, counting the card's own places as free, and
+  never takes another card out. He names only the towns, so his route may use a later bag than the rack
+  shows, which "Do that" books. It's free to learn that only full bags keep him from a route.
+
+These must always hold:
+
+- In a rush, no bag has more than two cards, whatever is pressed, in any tab, and whatever has been saved.
+- A card loses a place only by the player's order or by its delivery, and where it has been never changes.
+- Every ordinary game comes out as it did before there were rushes, and nothing in a rush changes one.
 
 ## The morning's news
 
