@@ -4,10 +4,12 @@
   flex: 0 1 auto;
   grid-template-columns: 72px 1.25fr 1fr;
   grid-template-rows: 22px;
-  grid-auto-rows: 25px;
+  /* A long season's days close up to fit, and only scroll in a window that's too short for that. */
+  grid-auto-rows: minmax(17px, 25px);
   min-height: 0;
   overflow-y: auto;
   font-size: 14px;
+  line-height: 1;
 }
 
 .day {
@@ -40,10 +42,12 @@
 h3 { grid-row: 1; margin: 0 8px; color: var(--ink); font-size: 14px; }
 
 .bar, .untold, .at-sea {
+  display: grid;
+  grid-template-rows: minmax(0, 22px);
+  align-items: center;
   margin: 2px 2px 1px;
-  padding: 2px 6px;
+  padding: 0 6px;
   border-radius: 3px;
-  line-height: 18px;
   white-space: nowrap;
 }
 

@@ -1,5 +1,5 @@
 import test_tabs { BrowserTab, css, open_tab }
-import ../helpers { pick, send, sleep_nights }
+import ../helpers { go_to_season, pick, send, sleep_nights }
 
 with test_tabs
 
@@ -50,6 +50,24 @@ test "days at sea, and those with no word yet, are drawn against their own days"
   sleep_nights(tab, 2)
   pick(tab, 2)
   expect rows_beside(tab, ".traveler .at-sea") == ["Wed 3"]
+}
+
+fn days_in_sight(tab: BrowserTab) -> Int {
+  diary = tab.bounding_box(css(".diary"))
+  tab.bounding_boxes(css(".day")).count(day => day.y + day.height <= diary.y + diary.height + 0.5)
+}
+
+test "a laptop shows every day of the longest diary, with or without the clerk's advice" {
+  tab = open_tab("/")
+  tab.resize(1366, 768)
+  go_to_season(tab, "Gale 1903")
+  for number in 0..3 {
+    pick(tab, number)
+    expect days_in_sight(tab) == 18
+    tab.click("Ask the clerk")
+    tab.press_in("Do that", "enter")
+    expect days_in_sight(tab) == 18
+  }
 }
 
 test "a hint is shown as a hint, and a route to either of its towns only may meet" {
