@@ -14,6 +14,27 @@ table shape_of(town: Town) -> Shape {
   :marram or :hush                           => :octagon
 }
 
+table half_size(shape: Shape) -> (F64, F64) {
+  :ring    => (60.0, 60.0)
+  :cog     => (62.0, 62.0)
+  :box     => (66.0, 50.0)
+  :oval    => (82.0, 59.0)
+  :octagon => (64.0, 56.0)
+}
+
+// The side on which a ring has its wavy lines.
+pub table Side | sign: F64 {
+  left         | -1.0
+  right        | 1.0
+}
+
+// The corners of a box that holds all of a town's postmark.
+pub fn corners_of(town: Town, waves: Side) -> List<(F64, F64)> {
+  (x, y) = half_size(shape_of(town))
+  far = if shape_of(town) == :ring { 129.0 } else { x }
+  [-x, far].flat_map(side => [(side * waves.sign, -y), (side * waves.sign, y)])
+}
+
 pub table ink_of(town: Town) -> Literal {
   :farthing                   => "#30343c"
   :amble or :hush or :jetsam  => "#b02f2a"
@@ -23,7 +44,7 @@ pub table ink_of(town: Town) -> Literal {
   :inkle or :marram           => "#24549c"
 }
 
-pub view Postmark(stop: Stop, month: Str) {
+pub view Postmark(stop: Stop, month: Str, waves: Side) {
   live name = stop.town.title.upper_ascii()
   live date = "{weekday(stop.day).short()} {stop.day} {month}".upper_ascii()
   live shape = shape_of(stop.town)
@@ -34,7 +55,7 @@ pub view Postmark(stop: Stop, month: Str) {
         <circle r="58"/>
         <circle class="thin" r="54"/>
         for row in -2..=2 {
-          <path class="thin" d="M -62 {row * 13} q -11 -8 -22 0 t -22 0 t -22 0"/>
+          <path class="thin" transform="scale({waves.sign} 1)" d="M 62 {row * 13} q 11 -8 22 0 t 22 0 t 22 0"/>
         }
       }
       :cog => {

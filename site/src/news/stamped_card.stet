@@ -1,16 +1,50 @@
 // The back of a card, covered in the postmarks of its chase.
+import math { pi }
 import ../art/portraits { StampDrawing }
-import ../art/postmarks { Postmark }
+import ../art/postmarks { Postmark, Side, corners_of }
 import ../rules/calendar { Day, date }
 import ../rules/card { Card }
+import ../rules/journey { Stop }
 
-// Where each postmark lands, and how crooked it is. The first cancels the stamp, and the message is
-// spared for as long as there's room elsewhere.
+const width = 600.0
+const height = 380.0
+const margin = 4.0
+
+// Where each postmark is aimed, and how crooked it is. The first cancels the stamp, and the message
+// is spared for as long as there's room elsewhere.
 const landings: List<(Int, Int, Int)> = [
   (472, 84, -12), (276, 306, 9), (160, 68, -14), (504, 304, -16), (104, 310, -8), (306, 70, 14),
   (392, 316, 20), (62, 66, 11), (296, 196, -24), (548, 196, 28), (150, 262, 32), (408, 120, -30),
   (448, 268, 6), (280, 110, 22), (48, 220, -20), (300, 290, -10), (140, 120, 15), (430, 190, -5),
 ]
+
+data Strike { x: F64, y: F64, degrees: F64, waves: Side }
+
+// A postmark that would run over the card's edge lands just far enough in to fit.
+fn strike_for(number: Int, stop: Stop, size: F64) -> Strike {
+  (x, y, turn) = landings[number % landings.size]
+  nudge = (stop.day * 7 + Int(stop.town) * 5) % 17 - 8
+  degrees = F64(turn + nudge)
+  waves: Side = if F64(x) < width / 4.0 { :right } else { :left }
+
+  (sine, cosine) = ((degrees * pi / 180.0).sin(), (degrees * pi / 180.0).cos())
+  corners = corners_of(stop.town, waves)
+  Strike {
+    x: fitted(F64(x + nudge), corners.map(it => (it.0 * cosine - it.1 * sine) * size), width),
+    y: fitted(F64(y), corners.map(it => (it.0 * sine + it.1 * cosine) * size), height),
+    degrees,
+    waves,
+  }
+}
+
+fn fitted(aim: F64, offsets: [F64], length: F64) -> F64 {
+  var center = aim
+  for offset in offsets {
+    center = max(margin - offset, min(center, length - margin - offset))
+  }
+
+  center
+}
 
 pub view StampedCard(card: Card, today: Day, month: Str) {
   live note = card.postcard.note
@@ -36,7 +70,7 @@ pub view StampedCard(card: Card, today: Day, month: Str) {
       </p>
     </div>
     <svg
-      viewBox="0 0 600 380"
+      viewBox="0 0 {width} {height}"
       role="img"
       aria-label="Postmarked {@stops.map(it => "{it.town.title} {date(it.day)}").join(", ")}"
     >
@@ -44,11 +78,12 @@ pub view StampedCard(card: Card, today: Day, month: Str) {
         <StampDrawing traveler={card.postcard.to}/>
       </g>
       for i, stop in @stops key i {
-        (x, y, turn) = landings[i % landings.size]
-        nudge = (stop.day * 7 + Int(stop.town) * 5) % 17 - 8
-        <g transform="translate({x + nudge} {y}) rotate({turn + nudge}) scale({@size})">
+        strike = strike_for(i, stop, @size)
+        <g transform="translate({strike.x} {strike.y}) rotate({strike.degrees}) scale({@size})">
           <g class="strike" style.animation-delay="{250 + i * 280}ms">
-            <g filter="url(#worn-ink)"><Postmark stop={stop} month={month}/></g>
+            <g filter="url(#worn-ink)">
+              <Postmark stop={stop} month={month} waves={strike.waves}/>
+            </g>
           </g>
         </g>
       }
