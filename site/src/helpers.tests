@@ -29,3 +29,8 @@ pub fn go_to_season(tab: BrowserTab, title: Str) {
   tab.click("Seasons")
   tab.click(title)
 }
+
+// When the bag that the rack shows for this town leaves.
+pub fn leaves(tab: BrowserTab, town: Str) -> Text {
+  tab.texts(css("[data-bag={town}] .tag span"))[0].replace("leaves ", "")
+}

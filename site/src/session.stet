@@ -5,7 +5,7 @@ import ./rules/card { Card, Order }
 import ./rules/clerk { Route, suggest }
 import ./rules/game { Move, replay }
 import ./rules/morning { News, morning_news }
-import ./rules/timetable { Bag }
+import ./rules/timetable { Bag, Line }
 import ./seasons/seasons { SeasonNumber, season_numbered }
 
 const night_length = 1500.0  // In milliseconds.
@@ -15,6 +15,9 @@ live saved = storage.slot("please-forward", Progress(), on.outside_change: catch
 // What this tab last saved or caught up with, to tell what another tab has changed.
 var known = @saved.value
 var chosen: Int? = none
+
+// The bags that "Later" and "Earlier" have put on the rack, in place of their lines' first.
+var stepped_to = Map<Line, Bag>()
 
 // How much of the night has passed, from 0 to 1. It's 0 in the daytime.
 pub var night = 0.0
@@ -44,7 +47,14 @@ pub live showing: Showing? = if @opened.first() is some(piece) {
 // The number of the card that the bags and the diary are shown for.
 pub live number_in_hand: Int? = if @game.is_over() { none } else { card_to_work_on() }
 pub live in_hand: Card? = @office.cards.get(try @number_in_hand)
-pub live bags: List<Bag> = if @in_hand is some(card) { @office.bags_for(card) } else { [] }
+live first_bags: List<Bag> = if @in_hand is some(card) { @office.bags_for(card) } else { [] }
+pub live bags = @first_bags.map(first => @stepped_to.get(first.line) else first)
+
+task go_back_to_first_bags {
+  restart on @progress.game_id(), @number_in_hand, @in_hand?.journey, @office.today
+
+  @stepped_to = Map()
+}
 
 // The clerk's route is only shown once he has been asked, but it's free to learn that he has none.
 live suggestion: Route? = suggest(@office, try @in_hand)
@@ -125,6 +135,8 @@ fn stop_work() {
 }
 
 pub fn pick_up(number: Int) { @chosen = number }
+
+pub fn step_to(bag: Bag) { @stepped_to[bag.line] = bag }
 
 pub fn give(order: Order) { give_all([order]) }
 

@@ -27,6 +27,13 @@ test "the card that's dragged is the one that's booked, to a bag or to a town" {
   expect route(tab) == ["Farthing"]
 }
 
+test "a card that's dragged goes in the later bag that's shown" {
+  tab = open_wide()
+  tab.click("Later bag to Inkle")
+  tab.drag(card(0), each("Bag to Inkle", css("[data-town=inkle]")))
+  expect tab.is_visible("Onward bags from Inkle, which the card reaches on Thu 4")
+}
+
 test "a card that's dropped anywhere else stays as it was" {
   tab = open_wide()
   tab.drag(card(0), css("[data-town=lull]"))

@@ -1,18 +1,22 @@
 .rack { grid-area: rack; min-width: 0; outline: none; }
 h2 { margin-bottom: 2px; text-align: center; }
-.hooks { display: flex; gap: 12px; align-items: center; justify-content: center; height: 138px; }
+.hooks { display: flex; gap: 12px; align-items: center; justify-content: center; height: 176px; }
 .gone { opacity: 0.35; pointer-events: none; transition: opacity 0.3s; }
 .hooks p { color: var(--chalk); font-style: italic; }
 
+.hook { flex: 0 1 140px; min-width: 0; border-radius: 4px; animation: bring-out 0.25s ease-out; }
+.hook:focus-visible, .hook :focus-visible { outline: 2px solid var(--gold); }
+.steps { display: grid; grid-template-columns: 1fr 1fr; gap: 4px; margin-top: 3px; }
+.steps button { min-width: 0; height: 34px; padding: 0; font-size: 15px; }
+
 .sack {
   position: relative;
-  flex: 0 1 140px;
-  min-width: 0;
+  display: block;
+  width: 100%;
   padding: 0;
   background: none;
   transform-origin: 50% 100%;
   transition: scale 0.12s;
-  animation: bring-out 0.25s ease-out;
 }
 
 .aimed { scale: 1.07; }
@@ -52,10 +56,19 @@ svg { display: block; width: 100%; height: auto; filter: drop-shadow(0 3px 3px r
   .hooks { gap: 3px; }
   .tag { inset-inline: 4%; font-size: 12px; }
   .tag strong { font-size: 15px; }
-  .sack { padding-bottom: 26px; max-width: 110px; }
+  .hook { max-width: 110px; }
+  .sack { padding-bottom: 26px; }
+  .steps button { font-size: 14px; }
 }
 
 @media (max-width: 760px) {
-  .hooks { height: 118px; }
-  .sack { max-width: 94px; }
+  .hooks { height: auto; min-height: 118px; }
+  .hook { max-width: 94px; }
+
+  /* Side by side they'd be too narrow for a finger. */
+  .steps { grid-template-columns: 1fr; margin-inline: 3px; }
+  .steps button { height: 44px; font-size: 16px; }
+
+  /* This keeps the focus clear of the buttons that stick to the foot of the window. */
+  .hook button { scroll-margin-bottom: 72px; }
 }

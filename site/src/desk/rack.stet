@@ -12,7 +12,7 @@ pub view Rack() {
     if session.in_hand is some(card) {
       <h2>{heading(card)}</h2>
       <div class="hooks" class.gone={session.night > 0.0}>
-        for bag in session.bags key (bag.from, bag.to, bag.leaves) { <Sack bag={bag}/> }
+        for bag in session.bags key (bag.from, bag.to) { <Hook card={card} bag={bag}/> }
         if session.bags.is_empty() { <p>"No bag from there arrives before the season ends."</p> }
       </div>
     } else {
@@ -26,6 +26,45 @@ fn heading(card: Card) -> Text {
   end = card.journey.end()
   if end.day <= session.office.today { return "Bags leaving {end.town.title}" }
   "Onward bags from {end.town.title}, which the card reaches on {date(end.day)}"
+}
+
+// One line's place on the rack.
+view Hook(card: Card, bag: Bag) {
+  live earlier = session.office.earlier_bag(card, bag)
+  live later = session.office.later_bag(card, bag)
+
+  // A button that's disabled drops the focus. The hook takes it, where one more Enter books
+  // nothing.
+  fn step(next: Bag, beyond: Bag?) {
+    session.step_to(next)
+    if beyond is none { Window.focus("hook-{bag.to.name}") }
+  }
+
+  <div
+    class="hook"
+    id="hook-{bag.to.name}"
+    role="group"
+    aria-label="Line to {bag.to.title}"
+    tabindex="-1"
+  >
+    <Sack bag={bag}/>
+    <div class="steps">
+      <button
+        aria-label="Earlier bag to {bag.to.title}"
+        disabled={@earlier is none}
+        on.click={if @earlier is some(next) { step(next, session.office.earlier_bag(card, next)) }}
+      >
+        "Earlier"
+      </button>
+      <button
+        aria-label="Later bag to {bag.to.title}"
+        disabled={@later is none}
+        on.click={if @later is some(next) { step(next, session.office.later_bag(card, next)) }}
+      >
+        "Later"
+      </button>
+    </div>
+  </div>
 }
 
 view Sack(bag: Bag) {
@@ -62,7 +101,7 @@ view Sack(bag: Bag) {
       <path class="rope" d="M 49 27 Q 70 34 91 27 q 12 0 16 8"/>
       <g transform="translate(70 60) scale(0.92)"><VehicleDrawing vehicle={bag.line.vehicle}/></g>
     </svg>
-    <span class="tag">
+    <span class="tag" aria-live="polite">
       <strong>{bag.to.title}</strong>
       <span class.tonight={bag.leaves == session.office.today}>"leaves {@leaves}"</span>
       <span>"arrives {date(bag.arrives)}"</span>

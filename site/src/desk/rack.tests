@@ -1,5 +1,5 @@
-import test_tabs { css, open_tab }
-import ../helpers { card, send, sleep_nights }
+import test_tabs { BrowserTab, css, open_tab }
+import ../helpers { card, go_to_season, leaves, pick, send, sleep_nights, sleep_once }
 
 with test_tabs
 
@@ -53,4 +53,77 @@ test "no bag is offered that would arrive after the season" {
   sleep_nights(tab, 10)
   send(tab, 0, ["Brine"])
   expect tab.is_visible("No bag from there arrives before the season ends.")
+}
+
+test "Later and Earlier step through a line's bags, stop at each end, and book nothing" {
+  tab = open_tab("/")
+  expect leaves(tab, "inkle") == "tonight" and tab.is_disabled("Earlier bag to Inkle")
+  for day in ["Wed 3", "Fri 5", "Mon 8", "Wed 10"] {
+    tab.click("Later bag to Inkle")
+    expect leaves(tab, "inkle") == day
+  }
+
+  expect tab.is_disabled("Later bag to Inkle") and leaves(tab, "marram") == "tonight"
+  expect tab.texts(css(".tag strong")) == ["Brine", "Marram", "Inkle", "Dimity"]
+  for day in ["Mon 8", "Fri 5", "Wed 3", "tonight"] {
+    tab.click("Earlier bag to Inkle")
+    expect leaves(tab, "inkle") == day
+  }
+
+  expect tab.is_disabled("Earlier bag to Inkle") and tab.stored(:local, "please-forward") is none
+}
+
+test "choosing a town takes the later bag that's shown for it" {
+  tab = open_tab("/")
+  tab.click("Later bag to Marram")
+  tab.click(css("[data-town=marram]"))
+  expect leaves(tab, "cinder") == "Thu 4" and tab.is_disabled("Earlier bag to Cinder")
+  tab.click("Bag to Cinder")
+  expect tab.texts(css(".docket .outlook")) == ["Meets Odile late in Cinder, Fri 5"]
+  sleep_nights(tab, 3)
+  sleep_once(tab)
+  expect tab.is_visible("Delivered in Cinder, Fri 5") and tab.texts(css(".score")) == ["★ 2"]
+  expect tab.attribute(css("dialog .stamped > svg"), "aria-label")
+    == "Postmarked Farthing Mon 1, Marram Thu 4, Cinder Fri 5"
+}
+
+type Change = card_in_hand | booked_bags | day | season | fresh_start
+
+test "the rack goes back to its first bags after a change, even one that's then undone" {
+  tab = open_tab("/")
+  for _ in 0..3 { tab.click("Later bag to Brine") }
+
+  expect leaves(tab, "brine") == "Thu 4"
+  match each(Change.all) {
+    :card_in_hand => for number in [1, 0] { pick(tab, number) }
+    :booked_bags => for control in ["Bag to Brine", "Undo a bag"] { tab.click(control) }
+    :day => sleep_nights(tab, 1)
+    :season => go_to_season(tab, "Blossom 1903")
+    :fresh_start => {
+      go_to_season(tab, "Start this season again")
+      tab.click("Start again")
+    }
+  }
+
+  expect tab.attribute(card(0), "aria-pressed") == "true" and leaves(tab, "brine") == "tonight"
+}
+
+test "a later bag stays out if the same card is picked up, the clerk is asked or another is booked" {
+  (tab, other) = (open_tab("/"), open_tab("/"))
+  tab.click("Later bag to Brine")
+  pick(tab, 0)
+  tab.click("Ask the clerk")
+  send(other, 1, ["Inkle"])
+  expect leaves(tab, "brine") == "Tue 2"
+}
+
+test "the keyboard keeps its place at a line's last bag, and an extra Enter books nothing" {
+  tab = open_tab("/")
+  tab.focus("Later bag to Inkle")
+  for _ in 0..5 { tab.press("enter") }
+
+  expect leaves(tab, "inkle") == "Wed 10"
+  tab.press("tab")
+  tab.press("enter")
+  expect tab.is_visible("Onward bags from Inkle, which the card reaches on Thu 11")
 }

@@ -3,7 +3,7 @@
 import ./calendar { Day }
 import ./card { Card }
 import ./plans { Forecast, Stay, Telegram, forecast, is_founded, misses_nothing }
-import ./timetable { Bag, has_bag_by, next_bags }
+import ./timetable { Bag, go_same_way, has_bag_by, next_bags }
 import ./travelers { Traveler }
 
 // A card's number is its place in `cards`.
@@ -49,6 +49,52 @@ pub fn Office.bags_for(self, card: Card) -> List<Bag> {
   if not card.is_open() { return [] }
   end = card.journey.end()
   next_bags(end.town, max(end.day, @today)).filter(bag => bag.arrives <= @last_day)
+}
+
+// The next bag after this one that goes the same way, of those that the card can catch.
+pub fn Office.later_bag(self, card: Card, shown: Bag) -> Bag? {
+  claim if result is some(bag) {
+    can_take(self, card, bag) and go_same_way(bag, shown) and bag.leaves > shown.leaves
+  }
+
+  claim every other: Bag {
+    if can_take(self, card, other) and go_same_way(other, shown) and other.leaves > shown.leaves {
+      result is some(bag) and bag.leaves <= other.leaves
+    }
+  }
+
+  for evening in shown.leaves + 1..@last_day {
+    if shown.on_evening(evening) is some(bag) and @can_catch(card, bag) { return bag }
+  }
+
+  none
+}
+
+// The last bag before this one that goes the same way, of those that the card can catch.
+pub fn Office.earlier_bag(self, card: Card, shown: Bag) -> Bag? {
+  claim if result is some(bag) {
+    can_take(self, card, bag) and go_same_way(bag, shown) and bag.leaves < shown.leaves
+  }
+
+  claim every other: Bag {
+    if can_take(self, card, other) and go_same_way(other, shown) and other.leaves < shown.leaves {
+      result is some(bag) and bag.leaves >= other.leaves
+    }
+  }
+
+  for evening in reverse @today..shown.leaves {
+    if shown.on_evening(evening) is some(bag) and @can_catch(card, bag) { return bag }
+  }
+
+  none
+}
+
+pub fn Office.can_catch(self, card: Card, bag: Bag) -> Bool {
+  claim result == can_take(self, card, bag)
+
+  end = card.journey.end()
+  if not card.is_open() or bag.from != end.town { return false }
+  end.day <= bag.leaves and @today <= bag.leaves and bag.arrives <= @last_day
 }
 
 spec fn can_take(office: Office, card: Card, bag: Bag) -> Bool {

@@ -51,6 +51,18 @@ pub data Bag { line: Line, from: Town, to: Town, leaves: Day, arrives: Day }
 
 pub Bag is Json
 
+// The bag that goes the same way on another evening, if the line runs then.
+pub fn Bag.on_evening(self, evening: Day) -> Bag? {
+  claim every bag: Bag { (result == bag) == (go_same_way(bag, self) and bag.leaves == evening) }
+
+  if not @line.leaves(@from, weekday(evening)) { return none }
+  Bag { ..self, leaves: evening, arrives: evening + @line.nights }
+}
+
+pub spec fn go_same_way(bag: Bag, other: Bag) -> Bool {
+  bag.line == other.line and bag.from == other.from
+}
+
 // The first bag on each line out of a town, from the evening of `day` on, soonest first.
 pub fn next_bags(town: Town, day: Day) -> List<Bag> {
   claim every bag in result { bag.from == town and bag.leaves >= day }
