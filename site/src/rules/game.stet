@@ -3,9 +3,10 @@ import json { Json }
 import ./calendar { Day }
 import ./card { Card, Order, Postcard }
 import ./journey { Stop }
-import ./office { Office }
+import ./office { Office, load }
 import ./plans { Telegram }
 import ./season { Season }
+import ./timetable { Bag }
 
 // `end_day` names its day, so that sending it twice can't end two.
 pub type Move = order(card: Int, order: Order) | end_day(Day)
@@ -21,6 +22,10 @@ pub type Game { season: Season, pub readonly office: Office }
   // No card is still on its way when the season ends.
   claim every card in @office.cards {
     every bag in card.journey.bags { bag.arrives <= @season.last_day }
+  }
+  // In a rush, no bag ever has more than two cards.
+  claim if @office.is_rush {
+    every bag: Bag { load(@office.cards, bag) <= 2 }
   }
 
 spec fn postcards_of(cards: [Card]) -> [Postcard] { cards.map(card => card.postcard) }
@@ -57,16 +62,16 @@ spec fn are_apart(card: Card, season: Season, day: Day) -> Bool {
     or card.journey.town_on(day) != season.town_of(card.postcard.to, day)
 }
 
-pub fn Game.new(take season: Season) -> Game {
-  claim result.season == season and result.office.today == 1
+pub fn Game.new(take season: Season, is_rush: Bool = false) -> Game {
+  claim result.season == season and result.office.today == 1 and result.office.is_rush == is_rush
   claim every card in result.office.cards { is_untouched(card) }
 
-  office = open_office(season, 1, [])
+  office = open_office(season, 1, [], is_rush)
   Game { season, office }
 }
 
 // At dawn the telegrams and the new cards come in, and then the deliveries are made.
-fn open_office(season: Season, today: Day, cards: [Card]) -> Office {
+fn open_office(season: Season, today: Day, cards: [Card], is_rush: Bool) -> Office {
   claim postcards_of(result.cards)
     == postcards_of(cards) + season.postcards.filter(postcard => postcard.posted == today)
 
@@ -76,6 +81,7 @@ fn open_office(season: Season, today: Day, cards: [Card]) -> Office {
     last_day: season.last_day,
     cards: (cards + fresh).map(card => offered(card, season, today)),
     telegrams: season.telegrams.filter(telegram => telegram.day <= today),
+    is_rush,
   }
 }
 
@@ -103,7 +109,7 @@ pub fn Game.is_over(self) -> Bool {
 pub fn Game.play(edit self, move: Move) {
   spec today = old @office.today
   spec cards = old @office.cards
-  claim @season == old @season
+  claim @season == old @season and @office.is_rush == old @office.is_rush
   claim if old @is_over() { identical(self, old self) }
 
   // A night takes exactly one day. It delivers cards and brings new ones, and alters no other.
@@ -123,12 +129,13 @@ pub fn Game.play(edit self, move: Move) {
   }
 
   // An order goes to the card that it names, and changes nothing else. Only a bag that would arrive
-  // after the season is turned away first.
+  // after the season, or that has two cards in a rush, is turned away first.
   claim if not old @is_over() and move is :order(named, order) {
-    is_too_late = order is :book(bag) and bag.arrives > @season.last_day
+    is_refused = order is :book(bag)
+      and (bag.arrives > @season.last_day or (@office.is_rush and load(cards, bag) >= 2))
     @office.today == today and @office.cards.size == cards.size and every number, card in cards {
       @office.cards[number]
-        == if number == named and not is_too_late { card.obeying(order, today) } else { card }
+        == if number == named and not is_refused { card.obeying(order, today) } else { card }
     }
   }
 
@@ -140,13 +147,13 @@ pub fn Game.play(edit self, move: Move) {
 
   if @is_over() { return }
   match move {
-    :order(_, :book(bag)) if bag.arrives > @office.last_day => {}
+    :order(_, :book(bag)) if bag.arrives > @office.last_day or @office.is_full(bag) => {}
     :order(number, order) => if 0 <= number < @office.cards.size {
       @office.cards[number].obey(order, @office.today)
     }
     :end_day(day) => if day == @office.today {
       proof one_more_day(@season.postcards, day)
-      @office = open_office(@season, day + 1, @office.cards)
+      @office = open_office(@season, day + 1, @office.cards, @office.is_rush)
     }
   }
 }
@@ -170,8 +177,10 @@ spec fn has_same_past(before: Card, after: Card, today: Day) -> Bool {
     }
 }
 
-pub fn replay(take season: Season, moves: [Move]) -> Game {
-  var game = Game(season)
+pub fn replay(take season: Season, moves: [Move], is_rush: Bool = false) -> Game {
+  claim result.office.is_rush == is_rush
+
+  var game = Game(season, is_rush: is_rush)
   for move in moves { game.play(move) }
 
   game

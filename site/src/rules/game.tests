@@ -70,3 +70,32 @@ test "the office goes by the newest telegram, whatever order the season gives th
     expect game.office.plans_of(:pim).map(stay => stay.place) == [:named(town)]
   }
 }
+
+// The towns that each card has been to or is booked to, in one line for each card.
+fn routes(game: Game) -> List<Text> {
+  game.office.cards.map(card => card.journey.bags.map(bag => bag.to.title).join(" "))
+}
+
+// Odile's and Bruno's cards are in tonight's bag to Inkle, and Pim's is in none.
+fn on_wednesday(is_rush: Bool) -> Game {
+  var game = Game(thaw(), is_rush: is_rush)
+  sleep_until(edit game, 3)
+  send(edit game, 0, [:inkle, :jetsam])
+  send(edit game, 2, [:inkle])
+  game
+}
+
+test "a bag turns a third card away, but only in a rush" {
+  (is_rush, pims) = each((true, ""), (false, "Inkle"))
+  var game = on_wednesday(is_rush)
+  send(edit game, 1, [:inkle])
+  expect routes(game) == ["Inkle Jetsam", pims, "Inkle"]
+}
+
+test "a hold gives up all of a card's places, and an undo only its last" {
+  (order, odiles, pims) = each((Order.hold, "", "Inkle"), (Order.take_back, "Inkle", ""))
+  var game = on_wednesday(true)
+  game.play(:order(0, order))
+  send(edit game, 1, [:inkle])
+  expect routes(game) == [odiles, pims, "Inkle"]
+}

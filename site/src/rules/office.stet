@@ -6,8 +6,11 @@ import ./plans { Forecast, Stay, Telegram, forecast, is_founded, misses_nothing 
 import ./timetable { Bag, go_same_way, has_bag_by, next_bags }
 import ./travelers { Traveler }
 
+// In a rush, that is. Otherwise a bag has no limit.
+pub const places_in_a_bag = 2
+
 // A card's number is its place in `cards`.
-pub data Office { today: Day, last_day: Day, cards: List<Card>, telegrams: List<Telegram> }
+pub data Office { today: Day, last_day: Day, cards: List<Card>, telegrams: List<Telegram>, is_rush: Bool = false }
 
 pub fn Office.telegrams_from(self, traveler: Traveler) -> List<Telegram> {
   @telegrams.filter(telegram => telegram.sender == traveler)
@@ -97,13 +100,23 @@ pub fn Office.can_catch(self, card: Card, bag: Bag) -> Bool {
   end.day <= bag.leaves and @today <= bag.leaves and bag.arrives <= @last_day
 }
 
-spec fn can_take(office: Office, card: Card, bag: Bag) -> Bool {
+pub spec fn can_take(office: Office, card: Card, bag: Bag) -> Bool {
   end = card.journey.end()
   card.is_open()
     and bag.from == end.town
     and bag.leaves >= max(end.day, office.today)
     and bag.arrives <= office.last_day
 }
+
+// A card's places are just the bags of its journey, so there's no other list to keep in step.
+pub fn Office.is_full(self, bag: Bag) -> Bool {
+  claim result == (@is_rush and load(@cards, bag) >= 2)
+
+  @is_rush and @cards.count(card => card.journey.bags.has(bag)) >= places_in_a_bag
+}
+
+// How many of these cards are booked into this bag, or have traveled in it.
+pub spec fn load(cards: [Card], bag: Bag) -> Int { cards.count(card => card.journey.bags.has(bag)) }
 
 pub fn Office.stars(self) -> Int { @cards.sum(card => card.stars()) }
 
