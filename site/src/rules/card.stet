@@ -78,6 +78,26 @@ spec fn bags_after(journey: Journey, order: Order, today: Day) -> [Bag] {
   }
 }
 
+// Takes the card out of a bag that hasn't left, and out of all that it had booked after it.
+pub fn Card.take_out_of(edit self, bag: Bag, today: Day) {
+  proved require @journey.bags.has(bag), bag.leaves >= today, @is_open()
+  claim is_cut_short(old self, self, bag)
+  claim every day: Day {
+    if day <= today { @journey.town_on(day) == old @journey.town_on(day) }
+  }
+
+  @journey.hold(bag.leaves)
+}
+
+// The card has just the bags that it had before this one, and is otherwise the same.
+pub spec fn is_cut_short(before: Card, after: Card, bag: Bag) -> Bool {
+  after.postcard == before.postcard
+    and after.delivered == before.delivered
+    and after.is_advised == before.is_advised
+    and before.journey.bags.get(after.journey.bags.size) == bag
+    and after.journey.bags == before.journey.bags[..after.journey.bags.size]
+}
+
 // Hands the card over, if it's in the town where its traveler is.
 pub fn Card.meet(edit self, traveler: Stop) {
   spec is_met = old @is_open() and old @journey.town_on(traveler.day) == traveler.town

@@ -1,15 +1,20 @@
 // A season in play. This is the only file that sees both the office and the truth.
 import json { Json }
 import ./calendar { Day }
-import ./card { Card, Order, Postcard }
+import ./card { Card, Order, Postcard, is_cut_short }
 import ./journey { Stop }
-import ./office { Office, load }
+import ./office { Office, can_take, load }
 import ./plans { Telegram }
 import ./season { Season }
 import ./timetable { Bag }
 
-// `end_day` names its day, so that sending it twice can't end two.
-pub type Move = order(card: Int, order: Order) | end_day(Day)
+// `end_day` names its day, so that sending it twice can't end two. `take_place` puts a card in a
+// full bag, in place of the `other`. It's one move, so that neither half can happen alone.
+pub type Move =
+  | order(card: Int, order: Order)
+  | end_day(Day)
+  | take_place(card: Int, bag: Bag, other: Int)
+
 pub Move is Json
 
 pub type Game { season: Season, pub readonly office: Office }
@@ -139,6 +144,39 @@ pub fn Game.play(edit self, move: Move) {
     }
   }
 
+  // A place is taken exactly when the card can catch the bag, which is full and has the other card.
+  // Then the one gains that bag, the other is cut short at it, and nothing else changes.
+  claim if not old @is_over() and move is :take_place(named, bag, other) {
+    if 0 <= named < cards.size
+        and 0 <= other < cards.size
+        and @office.is_rush
+        and load(cards, bag) == 2
+        and can_take(old @office, cards[named], bag)
+        and cards[other].journey.bags.has(bag) {
+      @office.today == today
+        and @office.cards.size == cards.size
+        and @office.cards[named].journey.bags == cards[named].journey.bags + [bag]
+        and @office.cards[named] == cards[named].obeying(:book(bag), today)
+        and is_cut_short(cards[other], @office.cards[other], bag)
+        and every number, card in cards {
+          number == named or number == other or @office.cards[number] == card
+        }
+    } else {
+      identical(self, old self)
+    }
+  }
+
+  // A card loses a place only by a move that names it, or by its delivery.
+  claim every number, before in cards {
+    every bag in before.journey.bags {
+      @office.cards[number].journey.bags.has(bag) or match move {
+        :order(named, order) => named == number and order is :hold | :take_back
+        :take_place(_, _, other) => other == number
+        :end_day(_) => @office.cards[number].delivered?.day == today + 1
+      }
+    }
+  }
+
   // No card is ever lost, taken back from its traveler, or given a different past.
   claim @office.cards.size >= old @office.cards.size
   claim every number, before in old @office.cards {
@@ -151,11 +189,21 @@ pub fn Game.play(edit self, move: Move) {
     :order(number, order) => if 0 <= number < @office.cards.size {
       @office.cards[number].obey(order, @office.today)
     }
+    :take_place(number, bag, other) => if can_take_place(@office, number, bag, other) {
+      @office.cards[other].take_out_of(bag, @office.today)
+      @office.cards[number].obey(:book(bag), @office.today)
+    }
     :end_day(day) => if day == @office.today {
       proof one_more_day(@season.postcards, day)
       @office = open_office(@season, day + 1, @office.cards, @office.is_rush)
     }
   }
+}
+
+fn can_take_place(office: Office, number: Int, bag: Bag, other: Int) -> Bool {
+  card = office.cards.get(number) else return false
+  holder = office.cards.get(other) else return false
+  office.is_full(bag) and office.can_catch(card, bag) and holder.journey.bags.has(bag)
 }
 
 proof fn one_more_day(postcards: [Postcard], day: Day) {

@@ -1,5 +1,6 @@
 import ../seasons/thaw { thaw }
 import ./plans { Stay }
+import ./timetable { next_bag }
 import ./towns { Town }
 
 fn send(edit game: Game, number: Int, towns: [Town]) {
@@ -98,4 +99,52 @@ test "a hold gives up all of a card's places, and an undo only its last" {
   game.play(:order(0, order))
   send(edit game, 1, [:inkle])
   expect routes(game) == [odiles, pims, "Inkle"]
+}
+
+fn bag_on(day: Day, from: Town, to: Town) -> Bag {
+  next_bag(from, to, day) else panic("there's no such line")
+}
+
+test "the card that's taken out loses that bag and the later ones, and keeps the earlier" {
+  var game = on_wednesday(true)
+  send(edit game, 0, [:kettle, :lull])
+  send(edit game, 2, [:jetsam, :kettle])
+  game.play(:take_place(1, bag_on(3, :farthing, :inkle), 2))
+  expect routes(game) == ["Inkle Jetsam Kettle Lull", "Inkle", ""]
+
+  send(edit game, 1, [:jetsam, :kettle, :lull])
+  send(edit game, 2, [:dimity, :jetsam, :kettle])
+  tuesdays = bag_on(9, :kettle, :lull)
+  for number in [0, 1] {
+    for order in [Order.take_back, :book(tuesdays)] { game.play(:order(number, order)) }
+  }
+
+  send(edit game, 0, [:hush])
+  game.play(:take_place(2, tuesdays, 0))
+  expect routes(game)
+    == ["Inkle Jetsam Kettle", "Inkle Jetsam Kettle Lull", "Dimity Jetsam Kettle Lull"]
+}
+
+test "if either half of taking a place can't happen, neither does" {
+  var game = on_wednesday(true)
+  (full, onward) = (bag_on(3, :farthing, :inkle), bag_on(4, :inkle, :jetsam))
+  (move, has_gone_elsewhere) = each(
+    (Move.take_place(1, full, 0), true),
+    (Move.take_place(1, full, 1), false),
+    (Move.take_place(0, full, 0), false),
+    (Move.take_place(2, full, 0), false),
+    (Move.take_place(3, full, 0), false),
+    (Move.take_place(1, full, -1), false),
+    (Move.take_place(2, onward, 0), false),
+  )
+  if has_gone_elsewhere { send(edit game, 1, [:brine]) }
+  before = copy game
+  game.play(move)
+  expect game == before
+}
+
+test "no place can be taken in an ordinary game" {
+  var game = on_wednesday(false)
+  game.play(:take_place(1, bag_on(3, :farthing, :inkle), 0))
+  expect game == on_wednesday(false)
 }
