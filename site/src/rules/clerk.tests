@@ -1,9 +1,11 @@
+import random
+import ../seasons/seasons { season_numbered }
 import ../seasons/thaw { thaw }
 import ./card { Note, Postcard }
 import ./game { Game }
 import ./plans { Place, Telegram }
 import ./season { Season }
-import ./timetable { Line, next_bags }
+import ./timetable { Bag, Line, next_bags }
 import ./calendar { weekday }
 import ./towns { Town }
 
@@ -38,14 +40,22 @@ test "advice is the same without the truth, and without the telegrams that are y
 }
 
 // The model sends a copy of the card on every service that it could catch, night after night.
-fn soonest_meeting(port: Stop, today: Day, stays: [Stay]) -> Day? {
+// `taken` has a bag for each place that another card holds in a rush.
+fn soonest_meeting(
+  port: Stop,
+  today: Day,
+  stays: [Stay],
+  taken: [Bag] = [],
+  last_day: Day = 30,
+) -> Day? {
   var copies: List<Stop> = [port]
-  for day in today..=30 {
+  for day in today..=last_day {
     towns = Town.all.filter(town => copies.any(it => it.town == town and it.day <= day))
     for town in towns {
       if stays.any(stay => stay.place == :named(town) and stay.covers(day)) { return day }
       for line in Line.all {
-        if line.leaves(town, weekday(day)) {
+        aboard = taken.count(it => it.line == line and it.from == town and it.leaves == day)
+        if line.leaves(town, weekday(day)) and aboard < 2 {
           copies.push(Stop { town: line.other_end(town), day: day + line.nights })
         }
       }
@@ -165,4 +175,44 @@ test "the clerk meets plans on the season's last day, but not after it" {
   )
   expect meeting_for(card, 1, [last]) == Stop { town: :brine, day: 30 }
   expect meeting_for(card, 1, [later]) is none
+}
+
+// Checks the advice for one card of a rush against the model, and takes it.
+fn check_and_follow(edit game: Game, number: Int) {
+  office = copy game.office
+  (card, today, last_day) = (office.cards[number], office.today, office.last_day)
+  var others = copy office.cards, held = copy card.journey
+  _ = others.remove(number)
+  held.hold(today)
+  (stays, taken) = (office.plans_of(card.postcard.to), others.flat_map(it => copy it.journey.bags))
+  soonest = soonest_meeting(held.end(), today, stays, taken: taken, last_day: last_day)
+  unhindered = soonest_meeting(held.end(), today, stays, last_day: last_day)
+  found = suggest(office, card)
+  expect found?.meeting.day == soonest
+  expect is_crowded_out(office, card) == (soonest is none and unhindered is not none)
+
+  route = found else return
+  for order in route.orders(today) { game.play(:order(number, order)) }
+
+  var after = copy game.office.cards
+  expect after.remove(number).journey == route.journey and after == others
+  expect suggest(game.office, game.office.cards[number]) == route
+}
+
+// The longer the cards are left to pile up, the more they get in each other's way.
+test "in a rush, his route is the soonest with room, and taking it moves no other card" {
+  set_time_limit(120s)
+  (season, first_day) = (each(4..=7), each(1, 10, 15))
+  var game = Game(season_numbered(season), is_rush: true), rng = random.new(season)
+  while not game.is_over() {
+    var numbers = List.filled_by(game.office.cards.size, it => Int(it))
+    rng.shuffle(edit numbers)
+    for number in numbers {
+      if game.office.today >= first_day and game.office.cards[number].is_open() {
+        check_and_follow(edit game, number)
+      }
+    }
+
+    game.play(:end_day(game.office.today))
+  }
 }

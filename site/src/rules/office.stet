@@ -115,6 +115,19 @@ pub fn Office.is_full(self, bag: Bag) -> Bool {
   @is_rush and @cards.count(card => card.journey.bags.has(bag)) >= places_in_a_bag
 }
 
+// The bags that have no room for this card. Its own places count as free.
+pub fn Office.full_for(self, card: Card) -> List<Bag> {
+  claim every bag: Bag { result.has(bag) == not has_room(self, card, bag) }
+
+  if not @is_rush { return [] }
+  booked = @cards.flat_map(it => copy it.journey.bags)
+  booked.filter(bag => @is_full(bag) and not card.journey.bags.has(bag))
+}
+
+pub spec fn has_room(office: Office, card: Card, bag: Bag) -> Bool {
+  not office.is_rush or load(office.cards, bag) < 2 or card.journey.bags.has(bag)
+}
+
 // How many of these cards are booked into this bag, or have traveled in it.
 pub spec fn load(cards: [Card], bag: Bag) -> Int { cards.count(card => card.journey.bags.has(bag)) }
 

@@ -1,17 +1,19 @@
 // The clerk's search of the timetable, and the proof that nothing is faster than what it finds.
 import ./calendar { Day }
 import ./journey { Journey, Stop, arrival, carries_on }
-import ./timetable { Bag, next_bags }
+import ./timetable { Bag, go_same_way, has_bag_by, next_bags }
+import ./towns { Town }
 
 // The way to reach each town soonest, by Dijkstra's search. A card can always wait, so a later
-// arrival is never more useful.
-pub fn fastest_journeys(start: Journey, today: Day) -> List<Journey> {
-  claim every journey in result { carries_on(journey, start, today) }
-  claim reaches(result, start.end()) and is_explored(result, result, [], today)
+// arrival is never more useful. It uses no bag that's `full`.
+pub fn fastest_journeys(start: Journey, today: Day, full: [Bag]) -> List<Journey> {
+  proved require avoids(start, full)
+  claim every journey in result { carries_on(journey, start, today) and avoids(journey, full) }
+  claim reaches(result, start.end()) and is_explored(result, result, [], today, full)
 
   var fastest = List<Journey>(), open: List<Journey> = [start]
   while open.min_by(it => (it.end().day, it.bags.size)) is some(nearest) {
-    invariant every it in open { carries_on(it, start, today) }
+    invariant every it in open { carries_on(it, start, today) and avoids(it, full) }
 
     // Towns are settled in the order that they're reached, so a settled one is never worth a bag.
     invariant every done in fastest {
@@ -19,7 +21,7 @@ pub fn fastest_journeys(start: Journey, today: Day) -> List<Journey> {
     }
 
     invariant reaches(fastest, start.end()) or reaches(open, start.end())
-    invariant is_explored(fastest, fastest, open, today)
+    invariant is_explored(fastest, fastest, open, today, full)
 
     journey = copy nearest
     end = journey.end()
@@ -30,9 +32,10 @@ pub fn fastest_journeys(start: Journey, today: Day) -> List<Journey> {
     }
 
     spec kept = open
-    bags = next_bags(end.town, max(end.day, today))
+    bags = next_bags_with_room(end.town, max(end.day, today), full)
     for tried, bag in bags {
       invariant every it in open { carries_on(it, start, today) and it.end().day >= end.day }
+      invariant every it in open { avoids(it, full) }
       invariant every stop: Stop {
         if reaches(kept, stop) { reaches(open, stop) }
       }
@@ -46,11 +49,38 @@ pub fn fastest_journeys(start: Journey, today: Day) -> List<Journey> {
       if longer.book(bag, today) { open.push(longer) }
     }
 
-    prove is_explored([journey], fastest, open, today)
+    prove is_explored([journey], fastest, open, today, full)
     fastest.push(journey)
   }
 
   fastest
+}
+
+fn next_bags_with_room(town: Town, day: Day, full: [Bag]) -> List<Bag> {
+  claim every bag in result { bag.from == town and bag.leaves >= day and not full.has(bag) }
+  claim every bag: Bag {
+    if bag.from == town and bag.leaves >= day and not full.has(bag) { has_bag_by(result, bag.line, bag.leaves) }
+  }
+
+  next_bags(town, day).map(bag => first_with_room(bag, full))
+}
+
+fn first_with_room(first: Bag, full: [Bag]) -> Bag {
+  claim go_same_way(result, first) and result.leaves >= first.leaves and not full.has(result)
+  claim every bag: Bag {
+    if go_same_way(bag, first) and first.leaves <= bag.leaves < result.leaves { full.has(bag) }
+  }
+
+  if not full.has(first) { return first }
+  var evening = first.leaves
+  loop {
+    evening += 1
+    if first.on_evening(evening) is some(bag) and not full.has(bag) { return bag }
+  }
+}
+
+pub spec fn avoids(journey: Journey, full: [Bag]) -> Bool {
+  every bag in journey.bags { not full.has(bag) }
 }
 
 pub spec fn ends_by(journey: Journey, stop: Stop) -> Bool {
@@ -67,10 +97,11 @@ pub spec fn is_explored(
   fastest: [Journey],
   open: [Journey],
   today: Day,
+  full: [Bag],
 ) -> Bool {
   every journey in journeys {
     every bag: Bag {
-      if bag.from == journey.end().town and bag.leaves >= max(journey.end().day, today) {
+      if bag.from == journey.end().town and bag.leaves >= max(journey.end().day, today) and not full.has(bag) {
         reaches(fastest, arrival(bag)) or reaches(open, arrival(bag))
       }
     }
@@ -83,12 +114,13 @@ pub proof fn nothing_is_faster(
   held: Journey,
   other: Journey,
   today: Day,
+  full: [Bag],
   count: Int,
 ) {
   require held.departed(today) == held.bags.size, carries_on(other, held, today)
-  require reaches(fastest, held.end()), is_explored(fastest, fastest, [], today)
-  require held.bags.size <= count <= other.bags.size
+  require reaches(fastest, held.end()), is_explored(fastest, fastest, [], today, full)
+  require held.bags.size <= count <= other.bags.size, avoids(other, full)
   claim reaches(fastest, if count == 0 { other.start } else { arrival(other.bags[count - 1]) })
 
-  if count > held.bags.size { nothing_is_faster(fastest, held, other, today, count - 1) }
+  if count > held.bags.size { nothing_is_faster(fastest, held, other, today, full, count - 1) }
 }
