@@ -13,8 +13,8 @@ import ./progress { Progress }
 import ./screens/season_list { agrees_to_start_again }
 import ./session
 
-// No handler, on any screen, starts a season again until the player has said yes to that season.
-claim before Progress.start_again(season: cleared) { agrees_to_start_again(cleared) returned true }
+// No handler, on any screen, starts a game again until the player has said yes to that game.
+claim before Progress.start_again(name: cleared) { agrees_to_start_again(cleared) returned true }
 
 // Nor can one erase the games by saving a blank Progress over them.
 claim never uses Progress.new except [session.saved]

@@ -23,6 +23,19 @@
 .today strong { font-size: 21px; }
 .today span { color: var(--chalk); font-size: 14px; }
 .score { margin: 0; color: #f3c969; font-size: 21px; font-weight: 700; white-space: nowrap; }
+.standing { display: flex; gap: 0 22px; align-items: center; }
+
+.rush {
+  margin: 0;
+  padding: 1px 12px;
+  border-radius: 3px;
+  background: var(--red);
+  color: #fff;
+  font-size: 19px;
+  font-weight: 700;
+  rotate: -3deg;
+}
+
 nav { display: flex; gap: 2px; margin-inline-start: auto; }
 nav button { color: var(--paper); }
 nav button:hover { background: rgb(255 255 255 / 0.12); }
@@ -45,6 +58,8 @@ nav button:hover { background: rgb(255 255 255 / 0.12); }
 
   .today strong { font-size: 18px; }
   .today span { font-size: 13px; }
+  .standing { flex-direction: column; line-height: 1.15; }
+  .rush { padding-inline: 4px; font-size: 14px; }
   nav { width: 100%; justify-content: space-between; }
   nav button { padding-inline: 6px; }
 }

@@ -23,7 +23,10 @@ pub view Masthead() {
         " · {@days_left.with_noun("night", "nights")} left"
       </span>
     </p>
-    <p class="score">"★ {session.office.stars()}"</p>
+    <div class="standing">
+      <p class="score">"★ {session.office.stars()}"</p>
+      if session.office.is_rush { <p class="rush">"Rush"</p> }
+    </div>
     <nav aria-label="Screens">
       <button class="ghost" on.click={@screen = :timetable}>
         <Icon name={icons.ship}/>"Timetable"

@@ -3,9 +3,9 @@
 import json { Json }
 import ./rules/game { Move }
 import ./rules/morning { News }
-import ./seasons/seasons { SeasonNumber }
+import ./seasons/seasons { SeasonNumber, title_of }
 
-// `best` is the most stars with which this season has been finished. `unread` is the news that the
+// `best` is the most stars with which this game has been finished. `unread` is the news that the
 // player hasn't closed yet, oldest first.
 pub data Sitting is Json {
   moves: List<Move> = [],
@@ -14,22 +14,40 @@ pub data Sitting is Json {
   restarts: Int = 0,
 }
 
-// A season that's started again is another game, even if it has the same moves and the same news.
-pub data GameId { season: SeasonNumber, restarts: Int }
+// One of a season's two games.
+pub data GameName { season: SeasonNumber, is_rush: Bool }
 
-// Other files can't write `sittings` or build a Progress, so the methods here are all that can
-// change a game.
-pub type Progress { pub season: SeasonNumber = 1, pub readonly sittings: Map<Int, Sitting> = Map() }
+pub fn ordinary(season: SeasonNumber) -> GameName { GameName { season, is_rush: false } }
+
+pub fn rush(season: SeasonNumber) -> GameName { GameName { season, is_rush: true } }
+
+pub fn GameName.title(self) -> Text {
+  title_of(@season) + if @is_rush { " rush" } else { "" }
+}
+
+// A season that's started again is another game, even if it has the same moves and the same news.
+pub data GameId { name: GameName, restarts: Int }
+
+// Other files can't write `sittings` or `rushes`, or build a Progress, so the methods here are all
+// that can change a game. `sittings` has the ordinary ones.
+pub type Progress {
+  pub season: SeasonNumber = 1,
+  pub is_rush: Bool = false,
+  pub readonly sittings: Map<Int, Sitting> = Map(),
+  pub readonly rushes: Map<Int, Sitting> = Map(),
+}
   // Short of starting again, every season's game keeps each move that has been made in it.
   claim every method except [start_again] {
     every number: Int {
       sitting_in(@sittings, number).moves.starts_with(sitting_in(old @sittings, number).moves)
+        and sitting_in(@rushes, number).moves.starts_with(sitting_in(old @rushes, number).moves)
     }
   }
   // Short of that or being read, every piece of news keeps its place in the line.
   claim every method except [start_again, mark_read] {
     every number: Int {
       sitting_in(@sittings, number).unread.starts_with(sitting_in(old @sittings, number).unread)
+        and sitting_in(@rushes, number).unread.starts_with(sitting_in(old @rushes, number).unread)
     }
   }
 
@@ -41,10 +59,22 @@ spec fn sitting_in(sittings: Map<Int, Sitting>, season: Int) -> Sitting {
 
 pub fn Progress.new() -> Progress { Progress {} }
 
-pub fn Progress.sitting(self, season: Int) -> Sitting { @sittings.get(season) else Sitting {} }
+pub fn Progress.sitting(self, name: GameName) -> Sitting {
+  (if name.is_rush { @rushes.get(name.season) } else { @sittings.get(name.season) }) else Sitting {}
+}
+
+// The game that's on the desk.
+pub fn Progress.game_name(self) -> GameName { GameName { season: @season, is_rush: @is_rush } }
+
+pub fn Progress.open(edit self, name: GameName) {
+  claim @game_name() == name and every other: GameName { @sitting(other) == old @sitting(other) }
+
+  @season = name.season
+  @is_rush = name.is_rush
+}
 
 pub fn Progress.game_id(self) -> GameId {
-  GameId { season: @season, restarts: @sitting(@season).restarts }
+  GameId { name: @game_name(), restarts: @sitting(@game_name()).restarts }
 }
 
 // `seen` is the game in which the player chose these moves. Another tab may have changed it since,
@@ -52,20 +82,21 @@ pub fn Progress.game_id(self) -> GameId {
 // they bring.
 pub fn Progress.add_moves(
   edit self,
-  season: SeasonNumber,
+  name: GameName,
   seen: [Move],
   moves: [Move],
   news: [News] = [],
 ) -> Bool {
-  spec was = old @sitting(season)
+  spec was = old @sitting(name)
   claim result == (was.moves == seen)
-  claim @sitting(season).moves == if result { was.moves + moves } else { was.moves }
-  claim @sitting(season).unread == if result { was.unread + news } else { was.unread }
-  claim @sitting(season).best == was.best and @sitting(season).restarts == was.restarts
-  claim keeps_other_seasons(old self, self, season)
+  claim @sitting(name).moves == if result { was.moves + moves } else { was.moves }
+  claim @sitting(name).unread == if result { was.unread + news } else { was.unread }
+  claim @sitting(name).best == was.best and @sitting(name).restarts == was.restarts
+  claim keeps_other_games(old self, self, name)
 
-  if @sitting(season).moves != seen { return false }
-  edit sitting = @sittings.get_or_insert(season, Sitting {})
+  if @sitting(name).moves != seen { return false }
+  edit games = if name.is_rush { @rushes } else { @sittings }
+  edit sitting = games.get_or_insert(name.season, Sitting {})
   sitting.moves.extend(moves)
   sitting.unread.extend(news)
   true
@@ -73,43 +104,49 @@ pub fn Progress.add_moves(
 
 // Another tab may have read this piece already, or started the season again, so this names both.
 pub fn Progress.mark_read(edit self, game: GameId, piece: News) {
-  spec was = old @sitting(game.season)
-  claim @sitting(game.season).unread
+  spec was = old @sitting(game.name)
+  claim @sitting(game.name).unread
     == if was.restarts == game.restarts { was.unread.filter(it => it != piece) } else { was.unread }
 
   // Reading changes no game and no score.
-  claim @sitting(game.season) == Sitting { ..was, unread: @sitting(game.season).unread }
-  claim keeps_other_seasons(old self, self, game.season)
+  claim @sitting(game.name) == Sitting { ..was, unread: @sitting(game.name).unread }
+  claim keeps_other_games(old self, self, game.name)
 
-  if edit @sittings.get(game.season) is some(sitting) and sitting.restarts == game.restarts {
+  edit games = if game.name.is_rush { @rushes } else { @sittings }
+  if edit games.get(game.name.season) is some(sitting) and sitting.restarts == game.restarts {
     sitting.unread.retain(it => it != piece)
   }
 }
 
-pub fn Progress.record_stars(edit self, season: SeasonNumber, stars: Int) {
-  spec was = old @sitting(season)
-  claim @sitting(season) == Sitting { ..was, best: max(was.best else 0, stars) }
-  claim keeps_other_seasons(old self, self, season)
+pub fn Progress.record_stars(edit self, name: GameName, stars: Int) {
+  spec was = old @sitting(name)
+  claim @sitting(name) == Sitting { ..was, best: max(was.best else 0, stars) }
+  claim keeps_other_games(old self, self, name)
 
-  edit sitting = @sittings.get_or_insert(season, Sitting {})
+  edit games = if name.is_rush { @rushes } else { @sittings }
+  edit sitting = games.get_or_insert(name.season, Sitting {})
   sitting.best = max(sitting.best else 0, stars)
 }
 
-pub fn Progress.start_again(edit self, season: SeasonNumber) {
-  spec was = old @sitting(season)
-  claim @sitting(season).moves.is_empty() and @sitting(season).unread.is_empty()
-  claim @sitting(season).best == was.best and @sitting(season).restarts > was.restarts
-  claim keeps_other_seasons(old self, self, season)
+pub fn Progress.start_again(edit self, name: GameName) {
+  spec was = old @sitting(name)
+  claim @sitting(name).moves.is_empty() and @sitting(name).unread.is_empty()
+  claim @sitting(name).best == was.best and @sitting(name).restarts > was.restarts
+  claim keeps_other_games(old self, self, name)
 
-  edit sitting = @sittings.get_or_insert(season, Sitting {})
+  edit games = if name.is_rush { @rushes } else { @sittings }
+  edit sitting = games.get_or_insert(name.season, Sitting {})
   sitting.moves.clear()
   sitting.unread.clear()
   sitting.restarts += 1
 }
 
-spec fn keeps_other_seasons(before: Progress, after: Progress, season: Int) -> Bool {
-  after.season == before.season and every number: Int {
-    number == season or after.sitting(number) == before.sitting(number)
+spec fn keeps_other_games(before: Progress, after: Progress, name: GameName) -> Bool {
+  after.game_name() == before.game_name() and every number: Int {
+    ((number == name.season and not name.is_rush)
+        or sitting_in(after.sittings, number) == sitting_in(before.sittings, number))
+      and ((number == name.season and name.is_rush)
+        or sitting_in(after.rushes, number) == sitting_in(before.rushes, number))
   }
 }
 
@@ -117,7 +154,8 @@ const seasons_at_first = 6
 
 // The list always goes one further than the player has.
 pub fn Progress.seasons_on_offer(self) -> List<SeasonNumber> {
-  furthest: Int = max(@sittings.keys().filter_map(it => SeasonNumber.of(it)).max() else 1, @season)
+  begun = @sittings.keys() + @rushes.keys()
+  furthest: Int = max(begun.filter_map(it => SeasonNumber.of(it)).max() else 1, @season)
   var numbers = List<SeasonNumber>()
   for number in 1..=max(furthest + 1, seasons_at_first) {
     numbers.push(SeasonNumber.of(number) else break)
@@ -128,17 +166,17 @@ pub fn Progress.seasons_on_offer(self) -> List<SeasonNumber> {
 
 test "a worse game doesn't replace the best score" {
   var progress = Progress {}
-  progress.record_stars(1, 9)
-  progress.start_again(1)
-  progress.record_stars(1, 4)
-  expect progress.sitting(1).best == 9
+  progress.record_stars(ordinary(1), 9)
+  progress.start_again(ordinary(1))
+  progress.record_stars(ordinary(1), 4)
+  expect progress.sitting(ordinary(1)).best == 9
 }
 
 expect Progress { season: 6 }.seasons_on_offer() == [1, 2, 3, 4, 5, 6, 7]
 
 test "going back to an early season keeps the later ones on the list" {
   var progress = Progress { season: 7 }
-  expect progress.add_moves(7, [], [:end_day(1)])
+  expect progress.add_moves(each(ordinary(7), rush(7)), [], [:end_day(1)])
   progress.season = 1
   expect progress.seasons_on_offer() == [1, 2, 3, 4, 5, 6, 7, 8]
 }

@@ -1,6 +1,6 @@
 // The game that's being played, and the card that the player is working on.
 import storage
-import ./progress { GameId, Progress }
+import ./progress { GameId, GameName, Progress }
 import ./rules/card { Card, Order }
 import ./rules/clerk { Route, suggest }
 import ./rules/game { Move, replay }
@@ -30,16 +30,17 @@ var opened: List<News> = []
 pub data Showing { piece: News, unread_in: GameId? }
 
 pub live progress = @saved.value
+pub live game_name = @progress.game_name()
 pub live season_number: SeasonNumber = @progress.season
 live season = season_numbered(@season_number)
-pub live game = replay(@season, @progress.sitting(@season_number).moves)
+pub live game = replay(@season, @progress.sitting(@game_name).moves, is_rush: @game_name.is_rush)
 pub live office = @game.office
 
 pub live showing: Showing? = if @opened.first() is some(piece) {
   Showing { piece, unread_in: none }
 } else {
   Showing {
-    piece: try @progress.sitting(@season_number).unread.first(),
+    piece: try @progress.sitting(@game_name).unread.first(),
     unread_in: @progress.game_id(),
   }
 }
@@ -84,25 +85,25 @@ fn first_astray() -> Int? { @office.cards.find_where(card => @office.is_astray(c
 // returns false if the desk has changed to another game instead.
 fn play(moves: [Move]) -> Bool {
   if @game.is_over() { return false }
-  number = @season_number
-  seen = copy @progress.sitting(number).moves
-  after = replay(@season, seen + moves)
+  name = @game_name
+  seen = copy @progress.sitting(name).moves
+  after = replay(@season, seen + moves, is_rush: name.is_rush)
   news: List<News> = if after.office.today > @office.today { morning_news(after) } else { [] }
   save(it => {
-    is_played = it.add_moves(number, seen, moves, news: news)
-    if is_played and after.is_over() { it.record_stars(number, after.office.stars()) }
-    is_played and it.season == number
+    is_played = it.add_moves(name, seen, moves, news: news)
+    if is_played and after.is_over() { it.record_stars(name, after.office.stars()) }
+    is_played and it.game_name() == name
   })
 }
 
-pub fn open_season(number: SeasonNumber) {
+pub fn open_game(name: GameName) {
   clear_desk()
-  save(it => it.season = number)
+  save(it => it.open(name))
 }
 
-pub fn start_again(number: SeasonNumber) {
+pub fn start_again(name: GameName) {
   clear_desk()
-  save(it => it.start_again(number))
+  save(it => it.start_again(name))
 }
 
 fn save<R: Owned>(change: pure fn(edit Progress) -> R) -> R {
@@ -115,7 +116,7 @@ fn save<R: Owned>(change: pure fn(edit Progress) -> R) -> R {
 fn catch_up() {
   if @known.game_id() != @progress.game_id() {
     clear_desk()
-  } else if @known.sitting(@season_number).moves != @progress.sitting(@season_number).moves {
+  } else if @known.sitting(@game_name).moves != @progress.sitting(@game_name).moves {
     stop_work()
   }
 

@@ -1,6 +1,7 @@
 import json
 import test_tabs { BrowserTab, css, open_blank_tab, open_tab, wait }
-import ./helpers { card, go_to_season, pick, send, sleep_nights }
+import ./helpers { card, go_to_season, pick, send, sleep_nights, sleep_once }
+import ./progress { ordinary, rush }
 
 with test_tabs
 
@@ -31,7 +32,7 @@ test "each season keeps its own game" {
   go_to_season(tab, "Blossom 1903")
   expect date_and_tally(tab) == ["Monday 1 Blossom", "0 of 7 delivered · 14 nights left", "★ 0"]
   tab.click("Seasons")
-  expect tab.texts(css(".seasons span"))[..3] == ["5 cards, begun", "7 cards", "9 cards"]
+  expect tab.texts(css(".seasons .ordinary span"))[..3] == ["5 cards, begun", "7 cards", "9 cards"]
   tab.click("Thaw 1903")
   expect tab.is_visible("Wednesday 3 Thaw")
 }
@@ -214,12 +215,12 @@ test "whatever a tab has missed, its move goes to the game that it shows or to n
   missed = each(Missed.all)
   (tab, alone) = (open_with_slip("laptop"), open_with_slip("phone"))
   var newer = saved_in(tab)
-  seen = copy newer.sitting(1).moves
+  seen = copy newer.sitting(ordinary(1)).moves
   match missed {
     :change_of_season => newer.season = 2
-    :night => expect newer.add_moves(1, seen, [:end_day(1)])
-    :order => expect newer.add_moves(1, seen, [:order(0, :take_back)])
-    :fresh_start => newer.start_again(1)
+    :night => expect newer.add_moves(ordinary(1), seen, [:end_day(1)])
+    :order => expect newer.add_moves(ordinary(1), seen, [:order(0, :take_back)])
+    :fresh_start => newer.start_again(ordinary(1))
   }
 
   tab.store(:local, "please-forward", json.encode(newer), is_heard: false)
@@ -238,5 +239,55 @@ test "a tab that missed a change of season still gets its score when its own sea
   tab.store(:local, "please-forward", json.encode(newer), is_heard: false)
   sleep_nights(tab, 1)
   tab.click("Seasons")
-  expect tab.texts(css(".seasons span"))[..2] == ["★ 3 of 15", "7 cards"]
+  expect tab.texts(css(".seasons .ordinary span"))[..2] == ["★ 3 of 15", "7 cards"]
+}
+
+fn is_rush(tab: BrowserTab) -> Bool { tab.texts(css(".masthead .rush")) == ["Rush"] }
+
+test "a rush is played, left and started again, and an old ordinary game stays as it was" {
+  tab = open_with_saved(`{"season":1,"sittings":[[1,{"moves":[{"end_day":1}],"best":9}]]}`)
+  expect tab.is_visible("Tuesday 2 Thaw") and not is_rush(tab)
+  go_to_season(tab, "Thaw 1903 rush")
+  expect tab.is_visible("Monday 1 Thaw") and is_rush(tab)
+  send(tab, 0, ["Marram", "Amble"])
+  sleep_nights(tab, 11)
+  expect tab.is_visible("The end of Thaw 1903 rush") and tab.has_text(css(".verdict"), "★ 3 of 15.")
+  tab.click(css("dialog button", text: "On to Blossom"))
+  tab.reload()
+  expect tab.is_visible("Monday 1 Blossom") and is_rush(tab)
+
+  go_to_season(tab, "Thaw 1903 rush")
+  go_to_season(tab, "Start this season again")
+  expect tab.is_visible("Start Thaw 1903 rush again?")
+  tab.click("Start again")
+  expect tab.is_visible("Monday 1 Thaw") and is_rush(tab)
+  tab.click("Seasons")
+  expect tab.texts(css(".seasons button > *"))[..4]
+    == ["Thaw 1903", "★ 9 of 15", "Thaw 1903 rush", "★ 3 of 15"]
+  expect tab.texts(css(".seasons [aria-pressed=true] strong")) == ["Thaw 1903 rush"]
+  tab.click("Thaw 1903")
+  expect tab.is_visible("Tuesday 2 Thaw") and not is_rush(tab)
+}
+
+test "a rush keeps its own unread news, and outlasts a fresh start of the ordinary game" {
+  tab = open_with_saved(`{"is_rush":true}`)
+  sleep_once(tab)
+  var newer = saved_in(tab)
+  newer.open(ordinary(1))
+  tab.store(:local, "please-forward", json.encode(newer))
+  expect tab.count(css("dialog")) == 0
+  sleep_nights(tab, 1)
+  go_to_season(tab, "Start this season again")
+  tab.click("Start again")
+  go_to_season(tab, "Thaw 1903 rush")
+  expect tab.is_visible("Tuesday 2 Thaw") and tab.is_visible("from Professor Pim Okoro")
+}
+
+test "a tab that missed a change to the season's other game moves in the one that it shows" {
+  (shown, missed) = each((ordinary(1), rush(1)), (rush(1), ordinary(1)))
+  tab = open_with_saved("\{\"is_rush\":{shown.is_rush}\}")
+  tab.store(:local, "please-forward", "\{\"is_rush\":{missed.is_rush}\}", is_heard: false)
+  tab.click("Bag to Marram")
+  expect [shown, missed].map(name => saved_in(tab).sitting(name).moves.size) == [1, 0]
+  expect is_rush(tab) == missed.is_rush and tab.is_visible("Bags leaving Farthing")
 }

@@ -55,7 +55,11 @@ pub view Postmark(stop: Stop, month: Str, waves: Side) {
         <circle r="58"/>
         <circle class="thin" r="54"/>
         for row in -2..=2 {
-          <path class="thin" transform="scale({waves.sign} 1)" d="M 62 {row * 13} q 11 -8 22 0 t 22 0 t 22 0"/>
+          <path
+            class="thin"
+            transform="scale({waves.sign} 1)"
+            d="M 62 {row * 13} q 11 -8 22 0 t 22 0 t 22 0"
+          />
         }
       }
       :cog => {

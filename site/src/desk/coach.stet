@@ -1,10 +1,11 @@
-// A line of advice above the map, all through the first season.
+// A line of advice above the map, all through the first season's ordinary game.
+import ../progress { ordinary }
 import ../rules/card { Card }
 import ../rules/office { Office }
 import ../session
 
 pub view Coach() {
-  if session.season_number == 1 {
+  if session.game_name == ordinary(1) {
     <p class="coach" role="status">{next_step()}</p>
   }
 }

@@ -34,9 +34,9 @@ test "the coach explains Bruno's hint while there's time to act on it, and says 
   expect says(tab, "That was the quiet season")
 }
 
-test "there's no coach after the first season" {
+test "there's no coach after the first season, or in a rush" {
   tab = open_tab("/")
   tab.click("Seasons")
-  tab.click("Haze 1903")
+  tab.click(each("Haze 1903", "Thaw 1903 rush"))
   expect tab.count(css(".coach")) == 0
 }

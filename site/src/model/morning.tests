@@ -20,7 +20,7 @@ fn interrupt(tab: BrowserTab, edit model: Model, interruption: Interruption?) {
   var saved = json.decode<Progress>(tab.stored(:local, "please-forward") else panic("no save"))
   if kind == :move_in_another_tab {
     // There's no day 0, so the game stays as the model has it.
-    expect saved.add_moves(model.number, saved.sitting(model.number).moves, [:end_day(0)])
+    expect saved.add_moves(saved.game_name(), saved.sitting(saved.game_name()).moves, [:end_day(0)])
   } else {
     saved.season = if model.number == 1 { 2 } else { 1 }
   }

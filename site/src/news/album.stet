@@ -1,6 +1,7 @@
 // The delivered cards in small, and the reckoning at the end of a season.
+import ../progress { GameName }
 import ../rules/card { Card, stars_a_card }
-import ../seasons/seasons { SeasonNumber, month_of, title_of }
+import ../seasons/seasons { SeasonNumber, month_of }
 import ../session
 import ./stamped_card { StampedCard }
 
@@ -38,7 +39,7 @@ pub view Album() {
   live most = session.game.card_count() * stars_a_card
   live lost = session.office.cards.filter(card => card.is_open())
 
-  <h2>"The end of {title_of(session.season_number)}"</h2>
+  <h2>"The end of {session.game_name.title()}"</h2>
   <p class="verdict">
     "★ {@stars} of {@most}. You are appointed " <strong>{rank(@stars * 100 / @most)}</strong> "."
   </p>
@@ -53,13 +54,16 @@ fn lost_cards(cards: [Card]) -> Text {
 }
 
 pub view NextSeasonButton(on.leave) {
-  fn go_on(next: SeasonNumber) {
+  fn go_on(next: GameName) {
     on.leave()
-    session.open_season(next)
+    session.open_game(next)
   }
 
   if SeasonNumber.of(session.season_number + 1) is some(next) {
-    <button class="primary" on.click={if event.click_count <= 1 { go_on(next) }}>
+    <button
+      class="primary"
+      on.click={if event.click_count <= 1 { go_on(GameName { ..session.game_name, season: next }) }}
+    >
       "On to {month_of(next)}"
     </button>
   }

@@ -37,7 +37,7 @@ test "a perfect season ends with its last delivery, and leads on to the next" {
   tab.click(css("dialog button", text: "On to Blossom"))
   expect tab.is_visible("Monday 1 Blossom")
   tab.click("Seasons")
-  expect tab.texts(css(".seasons span"))[0] == "★ 15 of 15"
+  expect tab.texts(css(".seasons .ordinary span"))[0] == "★ 15 of 15"
 }
 
 test "cards that are left when time runs out are dead letters" {

@@ -84,7 +84,7 @@ test "a game that was saved before its news was has read all of it so far" {
   tab.visit("/")
   expect tab.is_visible("Tuesday 2 Thaw") and news(tab) == ""
   tab.click("Seasons")
-  expect tab.texts(css(".seasons span"))[0] == "★ 9 of 15"
+  expect tab.texts(css(".seasons .ordinary span"))[0] == "★ 9 of 15"
   tab.click("Back to the desk")
   for _ in 0..5 { sleep_once(tab) }
 

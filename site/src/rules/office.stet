@@ -10,7 +10,13 @@ import ./travelers { Traveler }
 pub const places_in_a_bag = 2
 
 // A card's number is its place in `cards`.
-pub data Office { today: Day, last_day: Day, cards: List<Card>, telegrams: List<Telegram>, is_rush: Bool = false }
+pub data Office {
+  today: Day,
+  last_day: Day,
+  cards: List<Card>,
+  telegrams: List<Telegram>,
+  is_rush: Bool = false,
+}
 
 pub fn Office.telegrams_from(self, traveler: Traveler) -> List<Telegram> {
   @telegrams.filter(telegram => telegram.sender == traveler)

@@ -59,7 +59,9 @@ pub fn fastest_journeys(start: Journey, today: Day, full: [Bag]) -> List<Journey
 fn next_bags_with_room(town: Town, day: Day, full: [Bag]) -> List<Bag> {
   claim every bag in result { bag.from == town and bag.leaves >= day and not full.has(bag) }
   claim every bag: Bag {
-    if bag.from == town and bag.leaves >= day and not full.has(bag) { has_bag_by(result, bag.line, bag.leaves) }
+    if bag.from == town and bag.leaves >= day and not full.has(bag) {
+      has_bag_by(result, bag.line, bag.leaves)
+    }
   }
 
   next_bags(town, day).map(bag => first_with_room(bag, full))
@@ -101,7 +103,9 @@ pub spec fn is_explored(
 ) -> Bool {
   every journey in journeys {
     every bag: Bag {
-      if bag.from == journey.end().town and bag.leaves >= max(journey.end().day, today) and not full.has(bag) {
+      if bag.from == journey.end().town
+          and bag.leaves >= max(journey.end().day, today)
+          and not full.has(bag) {
         reaches(fastest, arrival(bag)) or reaches(open, arrival(bag))
       }
     }
@@ -122,5 +126,7 @@ pub proof fn nothing_is_faster(
   require held.bags.size <= count <= other.bags.size, avoids(other, full)
   claim reaches(fastest, if count == 0 { other.start } else { arrival(other.bags[count - 1]) })
 
-  if count > held.bags.size { nothing_is_faster(fastest, held, other, today, full, count - 1) }
+  if count > held.bags.size {
+    nothing_is_faster(fastest, held, other, today, full, count - 1)
+  }
 }

@@ -53,7 +53,9 @@ pub Bag is Json
 
 // The bag that goes the same way on another evening, if the line runs then.
 pub fn Bag.on_evening(self, evening: Day) -> Bag? {
-  claim every bag: Bag { (result == bag) == (go_same_way(bag, self) and bag.leaves == evening) }
+  claim every bag: Bag {
+    (result == bag) == (go_same_way(bag, self) and bag.leaves == evening)
+  }
 
   if not @line.leaves(@from, weekday(evening)) { return none }
   Bag { ..self, leaves: evening, arrives: evening + @line.nights }

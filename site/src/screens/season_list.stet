@@ -1,6 +1,8 @@
-// Choosing a season. Each keeps its own game, so only starting again loses anything.
+// Choosing a season's ordinary game or its rush. Each is kept, so only starting again loses
+// anything.
 import widgets/dialog { Dialog }
-import ../seasons/seasons { SeasonNumber, card_count_of, title_of }
+import ../progress { GameName, ordinary, rush }
+import ../seasons/seasons { card_count_of }
 import ../rules/card { stars_a_card }
 import ../session
 
@@ -8,10 +10,10 @@ pub view SeasonList(on.close) {
   action start_again() {
     skip if running
 
-    // Another tab may open a different season while the question is up.
-    number = session.season_number
-    if await agrees_to_start_again(number) {
-      session.start_again(number)
+    // Another tab may open a different game while the question is up.
+    name = session.game_name
+    if await agrees_to_start_again(name) {
+      session.start_again(name)
       await on.close()
     }
   }
@@ -20,18 +22,21 @@ pub view SeasonList(on.close) {
     <h2>"Seasons"</h2>
     <div class="seasons">
       for number in session.progress.seasons_on_offer() {
-        <button
-          aria-label={title_of(number)}
-          aria-description={standing(number)}
-          aria-pressed={number == session.season_number}
-          on.click={
-            session.open_season(number)
-            on.close()
-          }
-        >
-          <strong>{title_of(number)}</strong>
-          <span>{standing(number)}</span>
-        </button>
+        for name in [ordinary(number), rush(number)] key name {
+          <button
+            class={if name.is_rush { "rush" } else { "ordinary" }}
+            aria-label={name.title()}
+            aria-description={standing(name)}
+            aria-pressed={name == session.game_name}
+            on.click={
+              session.open_game(name)
+              on.close()
+            }
+          >
+            <strong>{name.title()}</strong>
+            <span>{standing(name)}</span>
+          </button>
+        }
       }
     </div>
     <footer>
@@ -41,20 +46,20 @@ pub view SeasonList(on.close) {
   </Dialog>
 }
 
-pub fn agrees_to_start_again(number: SeasonNumber) -> Bool {
-  // The yes was to a question that names this season.
+pub fn agrees_to_start_again(name: GameName) -> Bool {
+  // The yes was to a question that names this game.
   claim if result {
-    dialog.confirm(title: "Start {title_of(number)} again?") returned true
+    dialog.confirm(title: "Start {name.title()} again?") returned true
   }
 
-  question = "Start {title_of(number)} again?"
+  question = "Start {name.title()} again?"
   detail = "Its cards go back to the beginning. Your best score stays."
   await dialog.confirm(question, detail: detail, accept: "Start again", is_destructive: true)
 }
 
-fn standing(number: SeasonNumber) -> Text {
-  sitting = session.progress.sitting(number)
-  cards = card_count_of(number)
+fn standing(name: GameName) -> Text {
+  sitting = session.progress.sitting(name)
+  cards = card_count_of(name.season)
   if sitting.best is some(best) { return "★ {best} of {cards * stars_a_card}" }
   if sitting.moves.is_empty() { "{cards} cards" } else { "{cards} cards, begun" }
 }

@@ -4,7 +4,7 @@
 import codec
 import json
 import sha256 { sha256 }
-import ../progress { Progress }
+import ../progress { Progress, ordinary }
 import ../rules/game { replay }
 import ../rules/journey { Stop }
 import ../rules/plans { Stay }
@@ -94,8 +94,8 @@ const saved_game = concat([
 
 test "a game that was saved by the first release comes back as it was left" {
   progress = json.decode<Progress>(saved_game)
-  expect progress.season == 4 and progress.sitting(1).best == 9
-  office = replay(season_numbered(4), progress.sitting(4).moves).office
+  expect progress.game_name() == ordinary(4) and progress.sitting(ordinary(1)).best == 9
+  office = replay(season_numbered(4), progress.sitting(ordinary(4)).moves).office
   expect office.today == 3 and office.stars() == 2
   expect office.cards[0].delivered == Stop { town: :amble, day: 3 }
   expect office.cards.map(card => card.journey.end().town.title)
