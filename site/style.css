@@ -31,7 +31,7 @@ body { background: var(--blotter); }
   grid-template:
     "masthead masthead masthead" auto
     "pile map docket" minmax(0, 1fr)
-    "pile rack docket" 142px
+    "pile rack docket" auto
     "pile rack dispatch" 48px
     / 268px minmax(0, 1fr) 310px;
   gap: 10px 18px;
@@ -89,7 +89,7 @@ button:not(.primary, .danger, .plain, .ghost, th *):enabled:hover { background: 
       "masthead masthead" auto
       "pile pile" auto
       "map docket" minmax(300px, 1fr)
-      "rack docket" 142px
+      "rack docket" auto
       "rack dispatch" 48px
       / minmax(0, 1fr) 300px;
     min-height: 758px;

@@ -34,3 +34,17 @@ pub fn go_to_season(tab: BrowserTab, title: Str) {
 pub fn leaves(tab: BrowserTab, town: Str) -> Text {
   tab.texts(css("[data-bag={town}] .tag span"))[0].replace("leaves ", "")
 }
+
+// What the bag that the rack shows for this town says of its room, and of whose cards it has.
+pub fn room(tab: BrowserTab, town: Str) -> Text {
+  tab.texts(css("[data-bag={town}] :is(.room, .holders)")).join(": ")
+}
+
+// On Wednesday, Odile's and Bruno's cards are in tonight's bag to Inkle, and Pim's is in hand.
+pub fn crowd_the_inkle_bag(tab: BrowserTab, title: Str = "Thaw 1903 rush") {
+  go_to_season(tab, title)
+  sleep_nights(tab, 2)
+  send(tab, 0, ["Inkle", "Jetsam"])
+  send(tab, 2, ["Inkle"])
+  pick(tab, 1)
+}

@@ -36,7 +36,7 @@ svg { display: block; width: 100%; height: auto; filter: drop-shadow(0 3px 3px r
 
 .tag {
   position: absolute;
-  inset: auto 13% 7%;
+  inset: auto 13% 9px;
   display: grid;
   padding: 3px 0;
   border-radius: 2px;
@@ -52,6 +52,12 @@ svg { display: block; width: 100%; height: auto; filter: drop-shadow(0 3px 3px r
 .tag strong { font-size: 17px; }
 .tonight { color: var(--red); font-weight: 700; }
 
+/* In a rush the tag is two lines longer, and hangs below its bag. */
+.rush .hooks { min-height: 212px; }
+.rush svg { margin-bottom: 36px; }
+.room { margin-block: 2px 1px; background: var(--green); color: #fff; font-weight: 700; }
+.room.full { background: var(--red); }
+
 @media (max-width: 900px) {
   .hooks { gap: 3px; }
   .tag { inset-inline: 4%; font-size: 12px; }
@@ -64,6 +70,7 @@ svg { display: block; width: 100%; height: auto; filter: drop-shadow(0 3px 3px r
 @media (max-width: 760px) {
   .hooks { height: auto; min-height: 118px; }
   .hook { max-width: 94px; }
+  .rush svg { margin-bottom: 29px; }
 
   /* Side by side they'd be too narrow for a finger. */
   .steps { grid-template-columns: 1fr; margin-inline: 3px; }

@@ -2,13 +2,14 @@
 import ../art/sights { VehicleDrawing }
 import ../rules/calendar { date }
 import ../rules/card { Card }
+import ../rules/office { places_in_a_bag }
 import ../rules/timetable { Bag }
 import ../session
 import ./carrying
 import ../wording { evening }
 
 pub view Rack() {
-  <section class="rack" aria-label="Bags" tabindex="-1">
+  <section class="rack" class.rush={session.office.is_rush} aria-label="Bags" tabindex="-1">
     if session.in_hand is some(card) {
       <h2>{heading(card)}</h2>
       <div class="hooks" class.gone={session.night > 0.0}>
@@ -69,6 +70,20 @@ view Hook(card: Card, bag: Bag) {
 
 view Sack(bag: Bag) {
   live leaves = evening(bag.leaves, session.office.today)
+  live names = session.office.cards_in(bag).map(card => copy card.postcard.to.short)
+  live is_full = session.office.is_full(bag)
+  live room = if @is_full {
+    "Full"
+  } else {
+    (places_in_a_bag - @names.size).with_noun("place", "places")
+  }
+
+  fn description() -> Text {
+    service = "By {bag.line.vehicle.name}. Leaves {@leaves}, arrives {date(bag.arrives)}."
+    if not session.office.is_rush { return service }
+    cards = @names.map(name => "{name}'s card").join(" and ")
+    "{service} {@room}{if cards.is_empty() { "" } else { ", with {cards}" }}."
+  }
 
   // The next town's bags take the place of these. So a double click would book two, and this one
   // never hears the pointer leave.
@@ -83,7 +98,7 @@ view Sack(bag: Bag) {
     class.aimed={carrying.aimed == bag}
     data-bag={bag.to.name}
     aria-label="Bag to {bag.to.title}"
-    aria-description="By {bag.line.vehicle.name}. Leaves {@leaves}, arrives {date(bag.arrives)}."
+    aria-description={description()}
     on.click={choose(event)}
     on.pointerenter={if not event.touch { carrying.hover(bag) }}
     on.pointerleave={carrying.hover(none)}
@@ -105,6 +120,12 @@ view Sack(bag: Bag) {
       <strong>{bag.to.title}</strong>
       <span class.tonight={bag.leaves == session.office.today}>"leaves {@leaves}"</span>
       <span>"arrives {date(bag.arrives)}"</span>
+      if session.office.is_rush {
+        <span class="room" class.full={@is_full}>{@room}</span>
+        <span class="holders">
+          if @names.is_empty() { "empty" } else { {@names.join(", ")} }
+        </span>
+      }
     </span>
   </button>
 }

@@ -1,5 +1,7 @@
 import test_tabs { BrowserTab, css, open_tab }
-import ../helpers { card, go_to_season, leaves, pick, send, sleep_nights, sleep_once }
+import ../helpers {
+  card, crowd_the_inkle_bag, go_to_season, leaves, pick, room, send, sleep_nights, sleep_once,
+}
 
 with test_tabs
 
@@ -87,7 +89,7 @@ test "choosing a town takes the later bag that's shown for it" {
     == "Postmarked Farthing Mon 1, Marram Thu 4, Cinder Fri 5"
 }
 
-type Change = card_in_hand | booked_bags | day | season | fresh_start
+type Change = card_in_hand | booked_bags | day | season | other_game | fresh_start
 
 test "the rack goes back to its first bags after a change, even one that's then undone" {
   tab = open_tab("/")
@@ -99,6 +101,7 @@ test "the rack goes back to its first bags after a change, even one that's then 
     :booked_bags => for control in ["Bag to Brine", "Undo a bag"] { tab.click(control) }
     :day => sleep_nights(tab, 1)
     :season => go_to_season(tab, "Blossom 1903")
+    :other_game => go_to_season(tab, "Thaw 1903 rush")
     :fresh_start => {
       go_to_season(tab, "Start this season again")
       tab.click("Start again")
@@ -126,4 +129,36 @@ test "the keyboard keeps its place at a line's last bag, and an extra Enter book
   tab.press("tab")
   tab.press("enter")
   expect tab.is_visible("Onward bags from Inkle, which the card reaches on Thu 11")
+}
+
+test "in a rush, each bag says how much room it has, and whose cards are in it" {
+  tab = open_tab("/")
+  crowd_the_inkle_bag(tab)
+  expect room(tab, "inkle") == "Full: Odile, Bruno" and room(tab, "brine") == "2 places: empty"
+  expect tab.attribute("Bag to Inkle", "aria-description")
+    == "By ship. Leaves tonight, arrives Thu 4. Full, with Odile's card and Bruno's card."
+  tab.click("Later bag to Inkle")
+  expect leaves(tab, "inkle") == "Fri 5" and room(tab, "inkle") == "2 places: empty"
+}
+
+test "in an ordinary game, three cards go in one bag with no question" {
+  tab = open_tab("/")
+  crowd_the_inkle_bag(tab, title: "Thaw 1903")
+  expect room(tab, "inkle") == ""
+  tab.click("Bag to Inkle")
+  expect tab.count(css("dialog")) == 0
+  sleep_nights(tab, 1)
+  expect tab.texts(css(".where"))[..3] == ["In Inkle", "In Inkle", "In Inkle"]
+}
+
+test "a card has its place however far ahead it's booked, and gives it up when it's delivered" {
+  tab = open_tab("/")
+  go_to_season(tab, "Thaw 1903 rush")
+  send(tab, 0, ["Marram", "Amble", "Cinder"])
+  send(tab, 1, ["Marram", "Amble"])
+  expect leaves(tab, "cinder") == "Thu 4" and room(tab, "cinder") == "1 place: Odile"
+  sleep_nights(tab, 2)
+  pick(tab, 1)
+  expect tab.texts(css(".score")) == ["★ 3"]
+  expect leaves(tab, "cinder") == "Thu 4" and room(tab, "cinder") == "2 places: empty"
 }

@@ -115,6 +115,10 @@ pub spec fn can_take(office: Office, card: Card, bag: Bag) -> Bool {
 }
 
 // A card's places are just the bags of its journey, so there's no other list to keep in step.
+pub fn Office.cards_in(self, bag: Bag) -> List<Card> {
+  @cards.filter(card => card.journey.bags.has(bag))
+}
+
 pub fn Office.is_full(self, bag: Bag) -> Bool {
   claim result == (@is_rush and load(@cards, bag) >= 2)
 
