@@ -3,6 +3,7 @@ import widgets/dialog { ConfirmDialog }
 import ./desk/carrying { CarriedCard }
 import ./desk/dispatch { Dispatch }
 import ./desk/docket { Docket }
+import ./desk/full_bag { FullBagQuestion }
 import ./desk/pile { Pile }
 import ./desk/rack { Rack }
 import ./map/map { IslandMap }
@@ -22,6 +23,9 @@ claim never uses Progress.new except [session.saved]
 // Only the dialog that shows a piece of news can mark it as read.
 claim never uses Progress.mark_read except [NewsDialog]
 
+// Only an answer to the question about a full bag takes a card out of it.
+claim never uses session.take_out except [FullBagQuestion]
+
 view Page() {
   <main class="office light" on.keydown.escape={carrying.put_back()}>
     <Masthead/>
@@ -31,6 +35,7 @@ view Page() {
     <Docket/>
     <Dispatch/>
     <CarriedCard/>
+    <FullBagQuestion/>
     <NewsDialog/>
     <ConfirmDialog/>
     <WornInk/>

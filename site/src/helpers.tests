@@ -1,5 +1,5 @@
 // Steps that the page tests share.
-import test_tabs { BrowserTab, css, wait }
+import test_tabs { BrowserTab, css, open_blank_tab, wait }
 
 pub fn card(number: Int) -> Text { css("[data-card='{number}']") }
 
@@ -47,4 +47,16 @@ pub fn crowd_the_inkle_bag(tab: BrowserTab, title: Str = "Thaw 1903 rush") {
   send(tab, 0, ["Inkle", "Jetsam"])
   send(tab, 2, ["Inkle"])
   pick(tab, 1)
+}
+
+// A tab that shows what `tab` shows now, and hears nothing more from it.
+pub fn frozen_copy(tab: BrowserTab) -> BrowserTab {
+  frozen = open_blank_tab(browser: "frozen")
+  share_save(tab, frozen)
+  frozen.visit("/")
+  frozen
+}
+
+pub fn share_save(from: BrowserTab, to: BrowserTab) {
+  to.store(:local, "please-forward", from.stored(:local, "please-forward"), is_heard: false)
 }

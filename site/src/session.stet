@@ -19,6 +19,9 @@ var chosen: Int? = none
 // The bags that "Later" and "Earlier" have put on the rack, in place of their lines' first.
 var stepped_to = Map<Line, Bag>()
 
+// The full bag that has been chosen for the card in hand, while the question about it is up.
+pub var full_bag: Bag? = none
+
 // How much of the night has passed, from 0 to 1. It's 0 in the daytime.
 pub var night = 0.0
 
@@ -133,11 +136,27 @@ fn stop_work() {
   send_night_mail.stop()
   @night = 0.0
   @chosen = none
+  @full_bag = none
 }
 
 pub fn pick_up(number: Int) { @chosen = number }
 
 pub fn step_to(bag: Bag) { @stepped_to[bag.line] = bag }
+
+pub fn choose(bag: Bag) {
+  if send_night_mail.running { return }
+  if @office.is_full(bag) { @full_bag = bag } else { give(:book(bag)) }
+}
+
+// Gives this card's place in the full bag to the card in hand.
+pub fn take_out(other: Int) {
+  bag = @full_bag.take() else return
+  number = @number_in_hand else return
+  @chosen = number
+  _ = play([:take_place(number, bag, other)])
+}
+
+pub fn take_neither_out() { @full_bag = none }
 
 pub fn give(order: Order) { give_all([order]) }
 

@@ -47,7 +47,7 @@ fn follow() {
 
 fn drop() {
   follow()
-  if @under_card.take() is some(bag) and @can_drop { session.give(:book(bag)) }
+  if @under_card.take() is some(bag) and @can_drop { session.choose(bag) }
 }
 
 fn is_over(selector: Str) -> Bool {

@@ -90,7 +90,7 @@ view Sack(bag: Bag) {
   fn choose(event: PointerEvent) {
     if event.click_count > 1 { return }
     carrying.hover(none)
-    session.give(:book(bag))
+    session.choose(bag)
   }
 
   <button

@@ -53,7 +53,7 @@ view TownMarker(town: Town) {
     class.reachable={@bag is not none}
     data-town={town.name}
     transform="translate({spot(town).text()})"
-    on.click={if @bag is some(bag) and event.click_count <= 1 { session.give(:book(bag)) }}
+    on.click={if @bag is some(bag) and event.click_count <= 1 { session.choose(bag) }}
   >
     <circle class="target" cy="4" r="38"/>
     <circle class="halo" r="15"/>

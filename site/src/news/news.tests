@@ -1,5 +1,5 @@
 import test_tabs { BrowserTab, css, open_blank_tab, open_tab, wait }
-import ../helpers { card, go_to_season, send, sleep_nights, sleep_once }
+import ../helpers { card, frozen_copy, go_to_season, send, share_save, sleep_nights, sleep_once }
 
 with test_tabs
 
@@ -131,18 +131,6 @@ test "reading the news in one tab leaves the card in hand in another" {
   tab.click(css("dialog button", text: "Hold in Inkle"))
   other.click("Carry on")
   expect news(tab) == "" and tab.attribute(card(1), "aria-pressed") == "true"
-}
-
-// A tab that shows what `tab` shows now, and hears nothing more from it.
-fn frozen_copy(tab: BrowserTab) -> BrowserTab {
-  frozen = open_blank_tab(browser: "frozen")
-  share_save(tab, frozen)
-  frozen.visit("/")
-  frozen
-}
-
-fn share_save(from: BrowserTab, to: BrowserTab) {
-  to.store(:local, "please-forward", from.stored(:local, "please-forward"), is_heard: false)
 }
 
 test "a tab that missed the closing of a piece doesn't close the next one unseen" {

@@ -1,0 +1,41 @@
+// The question that a full bag asks: which of its two cards to take out, or neither.
+import widgets/dialog { Dialog }
+import ../art/portraits { Stamp }
+import ../rules/calendar { date }
+import ../rules/card { Postcard }
+import ../session
+import ../wording { evening }
+
+pub view FullBagQuestion() {
+  if session.full_bag is some(bag) and session.in_hand is some(in_hand) {
+    <Dialog class="baize" aria-labelledby="full-bag" on.close={session.take_neither_out()}>
+      <h2 id="full-bag">"The bag to {bag.to.title} is full"</h2>
+      <p class="question">
+        "It leaves {bag.from.title} {evening(bag.leaves, session.office.today)}. "
+        "Which card will you take out, to make room for {in_hand.postcard.to.short}'s?"
+      </p>
+      <div class="rivals">
+        for number, card in session.office.cards key number {
+          if card.journey.bags.has(bag) {
+            <Rival postcard={card.postcard} on.choose={session.take_out(number)}/>
+          }
+        }
+      </div>
+      <p class="cost">"That card loses this bag, and any that it has booked after it."</p>
+      <footer><button autofocus on.click={session.take_neither_out()}>"Neither"</button></footer>
+    </Dialog>
+  }
+}
+
+view Rival(postcard: Postcard, on.choose) {
+  // The question comes up under the pointer, so a double click on the bag would answer it unread.
+  <button class="plain rival" on.click={if event.click_count <= 1 { on.choose() }}>
+    <span class="particulars">
+      <strong>"Take out {postcard.to.short}'s card"</strong>
+      <span>"To {postcard.to.name_in_full}"</span>
+      <span>"From {postcard.note.signed}"</span>
+      <span>"Due by {date(postcard.due)}"</span>
+    </span>
+    <Stamp traveler={postcard.to}/>
+  </button>
+}
