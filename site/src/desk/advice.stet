@@ -2,12 +2,14 @@
 import icons { Icon }
 import ../rules/calendar { Day, date }
 import ../rules/card { Card }
-import ../rules/clerk { Route }
+import ../rules/clerk { Route, is_crowded_out }
 import ../session
 
 pub view Advice(card: Card) {
   <div class="advice">
-    if session.is_clerk_stumped {
+    if session.is_clerk_stumped and is_crowded_out(session.office, card) {
+      <p>"The clerk finds no room in the bags that would get there."</p>
+    } else if session.is_clerk_stumped {
       <p>"The clerk finds no way to meet the plans that we've been told. He doesn't guess."</p>
     } else if session.advice is some(route) {
       <p>{in_words(route, session.office.today)}</p>
