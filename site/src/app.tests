@@ -1,4 +1,5 @@
 import test_tabs { BrowserTab, css, open_blank_tab, open_tab, wait }
+import ./helpers { crowd_the_inkle_bag }
 
 with test_tabs
 
@@ -9,6 +10,33 @@ test "the page fits a phone, a tablet and a laptop" {
   expect not tab.overflows_horizontally(css("html"))
   expect not tab.overflows_horizontally(css(".docket"))
   expect not tab.bounding_box(css(".map")).overlaps(tab.bounding_box("Bag to Brine"))
+}
+
+// Each of these is big enough to press, is within the window's width, and covers none of the
+// others.
+fn check_controls(tab: BrowserTab, selector: Str, count: Int, width: Int, least: F64) {
+  boxes = tab.bounding_boxes(css(selector))
+  expect boxes.size == count
+  for box in boxes {
+    expect box.width >= least and box.height >= least
+    expect 0.0 <= box.x and box.x + box.width <= F64(width)
+    expect boxes.count(other => other.overlaps(box)) == 1
+  }
+}
+
+test "a rush's rack and its question are easy to press, on a phone and a laptop" {
+  (width, height, least) = each((360, 740, 40.0), (1366, 768, 32.0))
+  tab = open_tab("/")
+  tab.resize(width, height)
+  tab.set_reduced_motion(true)
+  crowd_the_inkle_bag(tab)
+  expect not tab.overflows_horizontally(css("html"))
+  expect not tab.overflows_horizontally(css("[data-bag=inkle] .tag"))
+  check_controls(tab, ".rack button", 12, width, least)
+  tab.click("Bag to Inkle")
+  wait(1s)
+  check_controls(tab, "dialog button", 3, width, least)
+  expect tab.bounding_boxes(css("dialog button")).all(box => box.y + box.height <= F64(height))
 }
 
 test "clicking about at random breaks nothing" {

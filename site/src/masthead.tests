@@ -31,7 +31,14 @@ test "the timetable says which crossings take two nights, and which trains run e
 test "the instructions open and close" {
   tab = open_tab("/")
   tab.click("How to play")
-  expect tab.is_visible("Aim ahead.")
+  expect tab.is_visible("Aim ahead.") and tab.has_text(css("dl"), "a bag holds only two cards")
   tab.press("escape")
   expect not tab.is_visible("Aim ahead.")
+}
+
+test "the instructions open at their top, though they're longer than a phone" {
+  tab = open_tab("/")
+  tab.resize(360, 740)
+  tab.click("How to play")
+  expect tab.bounding_box(css("dialog h2")).y >= 0.0
 }

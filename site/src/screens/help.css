@@ -1,3 +1,5 @@
+dialog.baize.instructions { width: min(940px, 100vw - 16px); }
+
 dl {
   display: grid;
   grid-template-columns: auto 1fr;
@@ -9,6 +11,7 @@ dl {
   line-height: 1.35;
 }
 
+h2 { outline: none; }
 dt { margin: 0; color: var(--red); font-weight: 700; }
 dd { margin: 0; }
 

@@ -2,8 +2,9 @@
 import widgets/dialog { Dialog }
 
 pub view Help(on.close) {
-  <Dialog class="baize" aria-label="How to play" on.close={on.close()}>
-    <h2>"Instructions to new staff"</h2>
+  <Dialog class="baize instructions" aria-label="How to play" on.close={on.close()}>
+    // The focus would otherwise start on the button, and scroll past the first instructions.
+    <h2 tabindex="-1" autofocus>"Instructions to new staff"</h2>
     <dl>
       <dt>"Aim ahead."</dt>
       <dd>
@@ -12,6 +13,10 @@ pub view Help(on.close) {
       <dt>"Fill the bags."</dt>
       <dd>
         "Drag a card into a bag, or click the bag or its town. The next town's bags then come out, so you can book the whole way. Bags leave at dusk and arrive at dawn. A card with no next bag waits where it is."
+      </dd>
+      <dt>"Wait for a later bag."</dt>
+      <dd>
+        "Later and Earlier step through a line's departures, and book nothing. Choosing the bag or its town takes the one that's shown."
       </dd>
       <dt>"Read the map."</dt>
       <dd>
@@ -28,6 +33,14 @@ pub view Help(on.close) {
       <dt>"Earn your stars."</dt>
       <dd>
         "A card earns one for being delivered, one for being on time, and one if you didn't ask the clerk. He knows only what the office has been told, and he doesn't take hints."
+      </dd>
+      <dt>"Brave the rush."</dt>
+      <dd>
+        "Every season has a second game, its rush, which you'll find under Seasons. There a bag holds only two cards, so you may not be able to win every star. A card takes its place when it's booked, and gives it up if it's held or delivered first, or you undo that bag."
+      </dd>
+      <dt>"Choose who waits."</dt>
+      <dd>
+        "Choose a full bag, and you can take out either of its cards, or neither. That card loses the bag and all that it had booked after it. It costs no star, but Undo a bag won't put it back. The clerk only uses bags with room, and never takes a card out. It's free to learn that he finds none."
       </dd>
     </dl>
     <footer><button class="primary" on.click={on.close()}>"Back to the desk"</button></footer>
