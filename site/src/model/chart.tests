@@ -19,11 +19,7 @@ pub fn check_map(tab: BrowserTab, model: Model) {
   expect_just(tab, ".token.chosen[data-piece]", ["[data-piece='{number}']"])
   addressee = "[data-traveler={card.postcard.to.name}]"
   expect tab.count(css("{addressee}:not(.chosen), .chosen[data-traveler]:not({addressee})")) == 0
-  expect_just(
-    tab,
-    ".reachable",
-    model.office().bags_for(card).map(it => "[data-town={it.to.name}]"),
-  )
+  expect_just(tab, ".reachable", model.rack(card).map(it => "[data-town={it.to.name}]"))
   check_dates(tab, model, card)
   check_trails(tab, model, card)
 }

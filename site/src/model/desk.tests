@@ -2,6 +2,7 @@
 import test_tabs { BrowserTab, css }
 import ../rules/card { Card }
 import ../rules/clerk { suggest }
+import ../rules/office { Office }
 import ../rules/plans { Stay }
 import ./model { Model, as_wired, counted, days_of, long_date, name_of, only_if, short_date }
 
@@ -27,6 +28,7 @@ pub fn check_desk(tab: BrowserTab, model: Model) {
 fn check_masthead(tab: BrowserTab, model: Model) {
   office = model.office()
   delivered = office.cards.size - model.open_numbers().size
+  expect tab.texts(css(".masthead .rush")) == only_if(model.is_rush, "Rush")
   nights = counted(office.last_day - office.today, "night")
   expect tab.texts(css(".today > *, .score")) == [
     "{long_date(office.today)} {model.month()}",
@@ -72,17 +74,37 @@ fn check_rack(tab: BrowserTab, model: Model, card: Card) {
   }
 
   expect tab.texts(css(".rack h2")) == [heading]
-  bags = model.office().bags_for(card)
+  bags = model.rack(card)
   expect tab.count(css(".tag .tonight")) == bags.count(bag => bag.leaves == model.today())
   var tags = List<Text>()
   for bag in bags {
     leaves = if bag.leaves == model.today() { "tonight" } else { short_date(bag.leaves) }
     tags.extend([bag.to.title, "leaves {leaves}", "arrives {short_date(bag.arrives)}"])
-    expect tab.attribute(css("[data-bag={bag.to.name}]"), "aria-description")
-      == "By {bag.line.vehicle.name}. Leaves {leaves}, arrives {short_date(bag.arrives)}."
+    var description =
+      "By {bag.line.vehicle.name}. Leaves {leaves}, arrives {short_date(bag.arrives)}."
+    if model.is_rush {
+      (room, names, spoken) =
+        room_of(model.holders(bag).map(it => copy model.card(it).postcard.to.short))
+      tags.extend([room, names])
+      description.add(" {room}{spoken}.")
+    }
+
+    expect tab.attribute(css("[data-bag={bag.to.name}]"), "aria-description") == description
+    departures = model.departures(card, bag.line)
+    expect tab.texts(css("#hook-{bag.to.name} .steps :disabled"))
+      == only_if(departures.first() == bag, "Earlier") + only_if(departures.last() == bag, "Later")
   }
 
   expect tab.texts(css(".tag > *")) == tags
+}
+
+fn room_of(names: [Text]) -> (Text, Text, Text) {
+  match names {
+    [] => ("2 places", "empty", "")
+    [one] => ("1 place", one, ", with {one}'s card")
+    [one, other] => ("Full", "{one}, {other}", ", with {one}'s card and {other}'s card")
+    else => panic("a bag has more than two cards")
+  }
 }
 
 fn check_docket(tab: BrowserTab, model: Model, card: Card) {
@@ -155,8 +177,13 @@ fn check_diary(tab: BrowserTab, model: Model, card: Card) {
 fn check_advice(tab: BrowserTab, model: Model, card: Card) {
   shown = tab.texts(css(".advice > *"))
   route = suggest(model.office(), card) else {
-    expect shown
-      == ["The clerk finds no way to meet the plans that we've been told. He doesn't guess."]
+    excuse = if suggest(Office { ..model.office(), is_rush: false }, card) is none {
+      "no way to meet the plans that we've been told. He doesn't guess."
+    } else {
+      "no room in the bags that would get there."
+    }
+
+    expect shown == ["The clerk finds {excuse}"]
     return
   }
 

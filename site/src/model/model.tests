@@ -1,18 +1,26 @@
 // A plain model of the page, to compare it with in any season. It asks the proved rules what has
 // happened, and works out what should be shown without the page's own helpers.
-import ../rules/calendar { Day }
+import ../rules/calendar { Day, weekday }
 import ../rules/card { Card, Order }
 import ../rules/game { Game }
 import ../rules/office { Office }
 import ../rules/plans { Place, Stay }
+import ../rules/timetable { Bag, Line }
 import ../rules/travelers { Traveler }
 import ../seasons/seasons { SeasonNumber, season_numbered }
 
-// `chosen` is the card that was last picked up.
-pub data Model { number: SeasonNumber, game: Game, chosen: Int? = none }
+// `chosen` is the card that was last picked up. `steps` says how far past its first bag each line
+// is.
+pub data Model {
+  number: SeasonNumber,
+  is_rush: Bool,
+  game: Game,
+  chosen: Int? = none,
+  steps: Map<Line, Int> = Map(),
+}
 
-pub fn Model.new(number: SeasonNumber) -> Model {
-  Model { number, game: Game(season_numbered(number)) }
+pub fn Model.new(number: SeasonNumber, is_rush: Bool = false) -> Model {
+  Model { number, is_rush, game: Game(season_numbered(number), is_rush: is_rush) }
 }
 
 pub fn Model.office(self) -> read Office { @game.office }
@@ -50,6 +58,37 @@ pub fn Model.give(edit self, order: Order) {
 pub fn Model.sleep(edit self) {
   @game.play(:end_day(@today()))
   if @astray_numbers().first() is some(number) { @chosen = number }
+}
+
+// Every bag of a line that the card can catch, in order.
+pub fn Model.departures(self, card: Card, line: Line) -> List<Bag> {
+  end = card.journey.end()
+  var bags = List<Bag>()
+  for leaves in max(end.day, @today())..=@office().last_day - line.nights {
+    if not line.leaves(end.town, weekday(leaves)) { continue }
+    to = line.other_end(end.town)
+    bags.push(Bag { line, from: end.town, to, leaves, arrives: leaves + line.nights })
+  }
+
+  bags
+}
+
+pub fn Model.rack(self, card: Card) -> List<Bag> {
+  @office().bags_for(card).map(it => @departures(card, it.line)[@steps.get(it.line) else 0])
+}
+
+// The rack goes back to its first bags whenever this changes.
+pub fn Model.rack_is_for(self) -> (Int, List<Bag>, Day)? {
+  number = try @in_hand()
+  (number, @card(number).journey.bags, @today())
+}
+
+// The numbers of the cards that go by this line, in this direction, on this evening.
+pub fn Model.holders(self, bag: Bag) -> List<Int> {
+  @open_numbers().filter(
+    number => @card(number).journey.bags
+      .any(it => it.line == bag.line and it.to == bag.to and it.leaves == bag.leaves)
+  )
 }
 
 pub fn Model.month(self) -> Text {

@@ -1,12 +1,14 @@
 // Plays whole seasons through the page at random, and compares it with the model after every step.
+import json
 import random { Rng }
 import test_tabs { BrowserTab, css, open_blank_tab }
 import ../helpers { pick, sleep_once }
 import ../rules/clerk { suggest }
+import ../rules/timetable { Bag }
 import ../seasons/seasons { SeasonNumber }
 import ./chart { check_map }
 import ./desk { check_desk }
-import ./model { Model }
+import ./model { Model, short_date }
 import ./morning { Interruption, read_news }
 
 with test_tabs
@@ -16,6 +18,9 @@ table Step | weight: F64 {
   pick     | 2.0
   next     | 2.0
   bag      | 3.0
+  later    | 1.0
+  earlier  | 1.0
+  crowd    | 3.0
   hold     | 0.5
   undo     | 1.0
   ask      | 2.0
@@ -55,12 +60,24 @@ fn take_step(tab: BrowserTab, edit model: Model, step: Step, edit rng: Rng) -> B
 fn give_order(tab: BrowserTab, edit model: Model, step: Step, edit rng: Rng) -> Bool {
   card = copy model.card(model.in_hand() else return false)
   has_slip = not card.journey.slip(model.today()).is_empty()
-  route = suggest(model.office(), card)
+  (route, bags) = (suggest(model.office(), card), model.rack(card))
   match step {
-    :bag => {
-      bag = rng.choice(model.office().bags_for(card)) else return false
-      tab.click("Bag to {bag.to.title}")
-      model.give(:book(bag))
+    :bag => choose(tab, edit model, rng.choice(bags) else return false, edit rng)
+    :crowd if model.is_rush => {
+      fullest = bags.max_by(bag => model.holders(bag).size) else return false
+      choose(tab, edit model, fullest, edit rng)
+    }
+    :later => {
+      bag = rng.choice(bags.filter(it => model.departures(card, it.line).last() != it))
+        else return false
+      tab.click("Later bag to {bag.to.title}")
+      model.steps.get_or_insert(bag.line, 0) += 1
+    }
+    :earlier => {
+      bag = rng.choice(bags.filter(it => model.departures(card, it.line).first() != it))
+        else return false
+      tab.click("Earlier bag to {bag.to.title}")
+      model.steps.get_or_insert(bag.line, 0) -= 1
     }
     :hold if has_slip => {
       tab.click(css(".orders button", showing: "Hold in"))
@@ -84,26 +101,50 @@ fn give_order(tab: BrowserTab, edit model: Model, step: Step, edit rng: Rng) -> 
   true
 }
 
+// If the bag is full, this takes out one of its cards or neither.
+fn choose(tab: BrowserTab, edit model: Model, bag: Bag, edit rng: Rng) {
+  tab.click("Bag to {bag.to.title}")
+  holders = model.holders(bag)
+  if not model.is_rush or holders.size < 2 { return model.give(:book(bag)) }
+
+  postcards = holders.map(number => copy model.card(number).postcard)
+  expect tab.texts(css(".particulars span")) == postcards.flat_map(it => [
+    "To {it.to.name_in_full}",
+    "From {it.note.signed}",
+    "Due by {short_date(it.due)}",
+  ])
+
+  answer = rng.below(3)
+  other = holders.get(answer) else return tab.click("Neither")
+  tab.click(css(".rival:nth-child({answer + 1})"))
+  number = model.in_hand() else panic("no card is in hand")
+  model.chosen = number
+  model.game.play(:take_place(number, bag, other))
+}
+
 fn check_page(tab: BrowserTab, model: Model) {
   check_desk(tab, model)
   check_map(tab, model)
 }
 
-fn open_in_season(number: SeasonNumber) -> BrowserTab {
+fn open_in_season(number: SeasonNumber, is_rush: Bool = false) -> BrowserTab {
   tab = open_blank_tab()
-  tab.store(:local, "please-forward", `{"season":` + "{number}" + `}`)
+  tab.store(:local, "please-forward", json.fill(`{"season":?,"is_rush":?}`, number, is_rush))
   tab.visit("/")
   tab
 }
 
-fn play_at_random(number: SeasonNumber, seed: Int) {
-  tab = open_in_season(number)
-  var model = Model(number), rng = random.new(seed)
+fn play_at_random(number: SeasonNumber, seed: Int, is_rush: Bool = false) -> BrowserTab {
+  tab = open_in_season(number, is_rush: is_rush)
+  var model = Model(number, is_rush: is_rush), rng = random.new(seed)
   weights = Step.all.map(step => step.weight)
   check_page(tab, model)
   while not model.game.is_over() {
     step = Step.all[rng.weighted(weights) else panic("no step has any weight")]
-    if take_step(tab, edit model, step, edit rng) { check_page(tab, model) }
+    before = model.rack_is_for()
+    if not take_step(tab, edit model, step, edit rng) { continue }
+    if step == :reload or model.rack_is_for() != before { model.steps = Map() }
+    check_page(tab, model)
   }
 
   tab.reload()
@@ -111,12 +152,19 @@ fn play_at_random(number: SeasonNumber, seed: Int) {
   tab.click("Seasons")
   expect tab.texts(css(".seasons [aria-pressed=true] span"))
     == ["★ {model.office().stars()} of {3 * model.office().cards.size}"]
+  tab
 }
 
 test "the page agrees with the model all through a season" {
   set_time_limit(4m)
   number = each(1, 2, 4)
-  play_at_random(number, number)
+  _ = play_at_random(number, number)
+}
+
+test "the page agrees with the model all through a rush, in which places are taken" {
+  set_time_limit(4m)
+  tab = play_at_random(5, 5, is_rush: true)
+  expect tab.stored(:local, "please-forward")?.contains("take_place") == true
 }
 
 // The clerk's advice is taken each day, so that there are deliveries as well as telegrams.
