@@ -56,9 +56,7 @@ pub fn is_crowded_out(office: Office, card: Card) -> Bool {
 
   claim office.is_rush or not result
 
-  office.is_rush
-    and suggest(office, card) is none
-    and suggest(Office { ..office, is_rush: false }, card) is not none
+  suggest(office, card) is none and suggest(Office { ..office, is_rush: false }, card) is not none
 }
 
 spec fn could_meet(office: Office, card: Card, journey: Journey, meeting: Stop) -> Bool {

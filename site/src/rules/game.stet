@@ -79,19 +79,40 @@ pub fn Game.new(take season: Season, is_rush: Bool = false) -> Game {
 fn open_office(season: Season, today: Day, cards: [Card], is_rush: Bool) -> Office {
   claim postcards_of(result.cards)
     == postcards_of(cards) + season.postcards.filter(postcard => postcard.posted == today)
+  claim every bag: Bag { load(result.cards, bag) <= load(cards, bag) }
 
   fresh = season.postcards.filter(postcard => postcard.posted == today).map(it => Card(it))
+  before = cards + fresh
+  after = before.map(card => offered(card, season, today))
+  prove every bag: Bag { load(after, bag) <= load(cards, bag) } by {
+    prove load(before, bag) == load(cards, bag)
+    is_no_fuller(before, after, bag)
+  }
+
   Office {
     today,
     last_day: season.last_day,
-    cards: (cards + fresh).map(card => offered(card, season, today)),
+    cards: after,
     telegrams: season.telegrams.filter(telegram => telegram.day <= today),
     is_rush,
   }
 }
 
+proof fn is_no_fuller(before: [Card], after: [Card], bag: Bag) {
+  require before.size == after.size
+  require every i, card in after {
+    before[i].journey.bags.has(bag) or not card.journey.bags.has(bag)
+  }
+
+  claim load(after, bag) <= load(before, bag)
+
+  if before.size > 0 { is_no_fuller(before[1..], after[1..], bag) }
+}
+
 // The card, once its traveler has called at the post office of the town that they're in.
 fn offered(take card: Card, season: Season, today: Day) -> Card {
+  claim every bag in result.journey.bags { (old card).journey.bags.has(bag) }
+
   if season.town_of(card.postcard.to, today) is some(town) { card.meet(Stop { town, day: today }) }
   card
 }
