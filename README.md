@@ -28,7 +28,7 @@ It's written in Stet, whose pages are experimental. It has only been tried in Ch
   such things, but the clerk never uses them.
 
 The first season is written by hand, and coaches you. The rest are made up from their numbers, so
-they're the same for everyone. Each season's game is saved in the browser.
+they're the same for everyone. Each game is saved in the browser.
 
 ## The rush
 
@@ -77,18 +77,32 @@ These are **proved**, for any season and any moves, in site/src/rules:
 
 - **A card travels only on a service that leaves after it has arrived.** Each of its bags leaves from
   the town that it last came to, at dusk on the day that it came or later. A bag is accepted exactly
-  when that holds, it hasn't left yet and it arrives within the season (journey.stet, game.stet). Every
-  bag that the office offers is one of those, and it leaves out no line that has one (office.stet).
+  when that holds, it hasn't left yet, it arrives within the season and, in a rush, it has room
+  (journey.stet, game.stet).
+- The card can catch every bag that the office offers, and no line that has such a bag is left out. The
+  office's later and earlier bags are the nearest on that line that the card can catch, and there's one
+  whenever it can catch any (office.stet). When the rack goes back to its first bags is only tested.
+- **In a rush, no bag ever has more than two cards.** That's a claim on the game's type, and a saved game
+  is only ever replayed through it (game.stet).
+- **A card loses a place only by its delivery, or by a hold, an undo or a taking out that names it**
+  (game.stet). Only the question about a full bag calls `session.take_out` (app.stet).
+- A place is taken exactly when the card can catch the bag, which is full and has the other card. Then the
+  one gains that bag, the other keeps just its earlier bags, and no other card or star changes. Otherwise
+  nothing changes (game.stet).
 - **Its postmarks list its stops exactly.** There's one for each morning so far on which it came to a
   town, starting with the office, in order, and no others (journey.stet).
 - **Delivery requires card and traveler to be in the same town.** A card is delivered on the first
   day when both are there, and never otherwise (game.stet).
 - **Suggested routes use only the plans that the office has been told.** The office has the telegrams
   sent so far and no others, and goes by each traveler's newest (game.stet, season.stet). The clerk's
-  advice depends only on those plans, the calendar and the card's journey (clerk.stet).
-- The clerk's route keeps the card's past, and reaches a town that the plans name on one of its days,
-  within the season. He finds one whenever there is one, none meets sooner, and it has no bag beyond the
-  meeting. Giving its orders, as "Do that" does, puts the card on just that route (clerk.stet, search.stet).
+  advice depends only on those plans, the calendar, the card's journey and, in a rush, which bags are full
+  (clerk.stet).
+- The clerk's route keeps the card's past, uses only bags that have room or already have the card, and
+  reaches a town that the plans name on one of its days, within the season. He finds one whenever there is
+  one, none meets sooner, and it has no bag beyond the meeting. He finds "no room" exactly when he has no
+  route, but would if bags had no limit (clerk.stet, search.stet).
+- Giving his route's orders, as "Do that" does, puts the card on just that route, and changes no other
+  card (following.stet).
 - A night takes exactly one day, and changes no slip unless it delivers the card. Each card comes in
   once, on the day that it's posted. The season ends on its last day, or with its last card (game.stet).
 - An order does just what it says, to the card that it names. No move loses a card, undoes a delivery
@@ -102,20 +116,22 @@ These are **proved**, for any season and any moves, in site/src/rules:
 
 These are **proved** about saving, in progress.stet and app.stet:
 
-- Saving a move, a score or the reading of news, or starting again, changes only the season that it names
-  and never lowers a best score. Moves and their news are saved exactly when that season's moves are
-  still those that the player saw.
-- **Nothing erases a game but a yes to a question that names its season.** Only `Progress.start_again`
+- Saving a move, a score or the reading of news, or starting again, changes only the game that it names
+  and never lowers a best score. So **nothing that's saved for a rush changes an ordinary game**, or the
+  other way round. Moves and their news are saved exactly when that game's moves are still those that the
+  player saw. That the page names the game which it shows is only tested.
+- **Nothing erases a game but a yes to a question that names it.** Only `Progress.start_again`
   can take a move out of a game, and no handler calls it until the player has said yes to a question with
-  that season's title in it (season_list.stet).
-- **Saved news stays until it's read,** or its season is started again. Only the news dialog marks a piece
-  as read. That takes out just the piece that it names, and only if the season hasn't been started again
+  that game's title in it (season_list.stet).
+- **Saved news stays until it's read,** or its game is started again. Only the news dialog marks a piece
+  as read. That takes out just the piece that it names, and only if the game hasn't been started again
   since. Saving each night's news, and naming the piece that's shown, are only tested.
 - **Reading the news changes no move and no score,** and so no card, day or star. "Redirect from" also
   holds its card, which is a move of its own.
 
 What these say of handlers rests on Stet's experimental model of a page. They don't cover new code that
-writes over the whole save with an older copy or with text of its own.
+writes over the whole save with an older copy or with text of its own. A tab that's still running
+a build from before the rush does that: when it saves, it keeps the ordinary games and drops the rushes.
 
 The proofs are about calls that return, so they don't rule out a panic or an endless loop. They take
 the timetable and each season's script as given, and they don't cover what a view draws or which order
@@ -132,8 +148,8 @@ These are only **tested**:
 - In the first 12 seasons, travelers keep to the timetable and the clerk can deliver every card. In
   the first 40, what the office has been told about today is true, and each hint has one answer.
 - In seasons 2 to 40, a card is due one day after it's delivered by someone who sees only the office
-  and works out its hints, or on the last day if that's sooner. So every star can be won. The first
-  season is played for every star too.
+  and works out its hints, or on the last day if that's sooner. So every star of an ordinary game can be
+  won. The first season is played for every star too.
 - Seasons 1 to 100 and three later ones, the timetable and a saved game are as they were at the first
   release (seasons/pinned.tests).
 - A saved game is replayed as it was played, and two tabs share it. If a tab has missed another's save,
@@ -143,10 +159,13 @@ These are only **tested**:
   tabs that have missed a save, and games saved before news was kept have examples.
 - A drop books the card that was lifted or none. A double click makes the same moves as one click,
   except on "Undo a bag", where each press counts.
+- Each way of choosing a full bag asks the question, and Escape or another tab's change means neither.
+- No postmark runs over its card's edge, on a card with ten and on five with eighteen. At 1366 by 768, the
+  diary shows all 18 days of Gale. In a window that's too short for that, it scrolls.
 - With the whole map shown, the zoom buttons cover no part of it, in 33 sizes of window.
-- All that the page does and shows. Seasons 1, 2 and 4 are played through it at random, and after each
-  step the desk, the map, the news and the postmarks are compared with a plain model (model/). Dragging,
-  the night, the coach, the other screens and the layout have only examples.
+- All that the page does and shows. Seasons 1, 2 and 4 and the rush of 5 are played through it at random,
+  and after each step the desk, the map, the news and the postmarks are compared with a plain model
+  (model/). Dragging, the night, the coach, the other screens and the layout have only examples.
 
 To check it, run `stet prove --thorough` and `stet test --thorough --scripts`.
 
