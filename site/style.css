@@ -88,7 +88,7 @@ button:not(.primary, .danger, .plain, .ghost, th *):enabled:hover { background: 
     grid-template:
       "masthead masthead" auto
       "pile pile" auto
-      "map docket" minmax(300px, 1fr)
+      "map docket" minmax(270px, 1fr)
       "rack docket" auto
       "rack dispatch" 48px
       / minmax(0, 1fr) 300px;

@@ -40,6 +40,11 @@ nav { display: flex; gap: 2px; margin-inline-start: auto; }
 nav button { color: var(--paper); }
 nav button:hover { background: rgb(255 255 255 / 0.12); }
 
+@media (max-width: 1100px) {
+  .standing { flex-direction: column; line-height: 1.15; }
+  .rush { padding-inline: 4px; font-size: 14px; }
+}
+
 @media (max-width: 980px) {
   .masthead { flex-wrap: wrap; gap: 6px 16px; }
 }
@@ -58,8 +63,6 @@ nav button:hover { background: rgb(255 255 255 / 0.12); }
 
   .today strong { font-size: 18px; }
   .today span { font-size: 13px; }
-  .standing { flex-direction: column; line-height: 1.15; }
-  .rush { padding-inline: 4px; font-size: 14px; }
   nav { width: 100%; justify-content: space-between; }
   nav button { padding-inline: 6px; }
 }

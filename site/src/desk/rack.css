@@ -64,6 +64,7 @@ svg { display: block; width: 100%; height: auto; filter: drop-shadow(0 3px 3px r
   .tag strong { font-size: 15px; }
   .hook { max-width: 110px; }
   .sack { padding-bottom: 26px; }
+  .steps { gap: 2px; margin-inline: 3px; }
   .steps button { font-size: 14px; }
 }
 
@@ -73,7 +74,7 @@ svg { display: block; width: 100%; height: auto; filter: drop-shadow(0 3px 3px r
   .rush svg { margin-bottom: 29px; }
 
   /* Side by side they'd be too narrow for a finger. */
-  .steps { grid-template-columns: 1fr; margin-inline: 3px; }
+  .steps { grid-template-columns: 1fr; gap: 4px; }
   .steps button { height: 44px; font-size: 16px; }
 
   /* This keeps the focus clear of the buttons that stick to the foot of the window. */
