@@ -144,7 +144,7 @@ These are **checked at run time**:
 
 These are only **tested**:
 
-- The timetable is read rightly, and each date has the right weekday. No two seasons have the same title.
+- The timetable is read rightly, and each date has the right weekday. No two games have the same title.
 - In the first 12 seasons, travelers keep to the timetable and the clerk can deliver every card. In
   the first 40, what the office has been told about today is true, and each hint has one answer.
 - In seasons 2 to 40, a card is due one day after it's delivered by someone who sees only the office

@@ -1,3 +1,4 @@
+import ../progress { ordinary, rush }
 import ../rules/office { Office }
 import ../rules/plans { Stay }
 import ../rules/timetable { line_between, next_bag }
@@ -101,10 +102,12 @@ expect [1, 2, 3, 4, 9999].map(number => season_numbered(number).postcards.size) 
 expect [1, 2, 3, 4, 9999].map(number => card_count_of(number)) == [5, 7, 9, 12, 12]
 expect title_of(1) == "Thaw 1903" and title_of(6) == "Frost 1903" and title_of(8) == "Blossom 1904"
 
-// The question before starting again names a season by its title.
-test "no two seasons have the same title" {
+// The question before starting again names a game by its title.
+test "no two games have the same title" {
   var titles = Set<Text>()
-  for number in 1..=9999 { titles.add(title_of(number)) }
+  for number in 1..=9999 {
+    for name in [ordinary(number), rush(number)] { titles.add(name.title()) }
+  }
 
-  expect titles.size == 9999
+  expect titles.size == 2 * 9999
 }
