@@ -17,6 +17,7 @@ It's written in Stet, whose pages are experimental. It has only been tried in Ch
   stop at the first bag that the card can catch, and the last that arrives within the season. Choosing a
   town takes the bag that's shown for it. The rack goes back to its first bags when the card in hand,
   its booked bags or the day changes.
+- **Put it off** moves the card in hand to the next bag on its line, and keeps the rest of its way.
 - **Send the night mail** ends the day. Bags leave at dusk, and arrive at dawn one or two days later.
 - When a telegram changes someone's plans, hold or redirect their card at its next port.
 - Some plans only say "by a windmill". Two towns have one, and only one of them is a single ride
@@ -57,6 +58,26 @@ These must always hold:
 - In a rush, no bag has more than two cards, whatever is pressed, in any tab, and whatever has been saved.
 - A card loses a place only by the player's order or by its delivery, and where it has been never changes.
 - Every ordinary game comes out as it did before there were rushes, and nothing in a rush changes one.
+
+## Putting a card off
+
+"Put it off" moves the card in hand from the first of its bags that hasn't left to the next bag that goes
+the same way on that line. For a card at sea, that's its bag out of the next port.
+
+- The card goes by the same towns, in the same order. It keeps each onward bag that it can still catch,
+  and otherwise takes the first on that line that it can.
+- **In a rush it passes over full bags,** so one press may put the card off by more than one. It asks no
+  question, and the card's own places count as free.
+- It's disabled when the card has no bag that's yet to leave, or when **any** bag of the new route would
+  arrive after the season. It never drops a town to make the rest fit.
+- Each press puts the card off once more, and a double click is one press. The card stays in hand.
+- Like any order it's saved, other tabs see it, and it's too late once the night mail has gone. "Undo a bag"
+  still takes off the card's last bag, and doesn't bring back the earlier one.
+
+These must always hold:
+
+- Putting a card off costs no star, and changes no other card.
+- Games that were saved before there was such an order open as they were.
 
 ## The morning's news
 
