@@ -39,6 +39,17 @@ test "a rush's rack and its question are easy to press, on a phone and a laptop"
   expect tab.bounding_boxes(css("dialog button")).all(box => box.y + box.height <= F64(height))
 }
 
+test "the orders are easy to press, on a phone and a laptop" {
+  (width, height, least) = each((360, 740, 40.0), (1366, 768, 32.0))
+  tab = open_tab("/")
+  tab.resize(width, height)
+  tab.click("Bag to Brine")
+  check_controls(tab, ".orders button", 3, width, least)
+  tab.click("Put it off")
+  expect tab.is_visible("Onward bags from Brine, which the card reaches on Wed 3")
+  expect not tab.bounding_box("Put it off").overlaps(tab.bounding_box(css(".dispatch")))
+}
+
 test "clicking about at random breaks nothing" {
   set_time_limit(120s)
   tab = open_tab("/")
@@ -65,6 +76,7 @@ test "a double click makes the same moves as one click, with or without motion" 
     "Bag to Eider",
     css("[data-town=eider] .dot"),
     "Hold in Farthing",
+    "Put it off",
     "Ask the clerk",
     "Do that",
     "Send the night mail",

@@ -1,10 +1,12 @@
 // The game that's being played, and the card that the player is working on.
 import storage
 import ./progress { GameId, GameName, Progress }
-import ./rules/card { Card, Order }
+import ./rules/card { Card, Order, orders_for }
 import ./rules/clerk { Route, suggest }
 import ./rules/game { Move, replay }
+import ./rules/journey { Journey }
 import ./rules/morning { News, morning_news }
+import ./rules/putting_off { put_off }
 import ./rules/timetable { Bag, Line }
 import ./seasons/seasons { SeasonNumber, season_numbered }
 
@@ -64,6 +66,10 @@ task go_back_to_first_bags {
 live suggestion: Route? = suggest(@office, try @in_hand)
 pub live is_clerk_stumped = @suggestion is none
 pub live advice: Route? = if @in_hand?.is_advised == true { @suggestion } else { none }
+
+// The journey that "Put it off" would give the card in hand.
+live later_journey: Journey? = put_off(@office, try @in_hand)
+pub live can_put_off = @later_journey is not none
 
 // The next card after the one in hand that needs attention, going round to the start.
 pub live next_astray: Int? = astray_after(try @number_in_hand)
@@ -162,6 +168,10 @@ pub fn give(order: Order) { give_all([order]) }
 
 pub fn take_advice() {
   if @advice is some(route) { give_all(route.orders(@office.today)) }
+}
+
+pub fn put_it_off() {
+  if @later_journey is some(journey) { give_all(orders_for(journey, @office.today)) }
 }
 
 // Gives orders for the card in hand, which then stays in hand. Once the night mail has gone, it's

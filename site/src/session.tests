@@ -211,7 +211,14 @@ fn use_control(tab: BrowserTab, control: Str) {
 type Missed = change_of_season | night | order | fresh_start
 
 test "whatever a tab has missed, its move goes to the game that it shows or to none" {
-  control = each("Bag to Eider", "Hold in Farthing", "Undo a bag", "Do that", "Send the night mail")
+  control = each(
+    "Bag to Eider",
+    "Hold in Farthing",
+    "Undo a bag",
+    "Put it off",
+    "Do that",
+    "Send the night mail",
+  )
   missed = each(Missed.all)
   (tab, alone) = (open_with_slip("laptop"), open_with_slip("phone"))
   var newer = saved_in(tab)

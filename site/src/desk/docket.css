@@ -30,3 +30,9 @@ header p, .idle p { color: var(--faded); font-size: 14px; font-style: italic; }
 .outlook { margin-top: auto; padding-top: 8px; border-top: 3px double #cfc4a5; font-size: 16px; }
 .orders { display: grid; grid-template-columns: auto auto; gap: 6px; }
 .orders button { padding-inline: 6px; font-size: 15px; }
+.put-off { grid-column: 1 / -1; }
+
+@media (max-width: 760px) {
+  /* The margin keeps the focus clear of the buttons that stick to the foot of the window. */
+  .orders button { height: 44px; scroll-margin-bottom: 72px; }
+}

@@ -45,7 +45,15 @@ view Orders(card: Card) {
   live today = session.office.today
   live has_slip = not card.journey.slip(@today).is_empty()
 
-  <div class="orders">
+  // A button that's disabled drops the focus. The group takes it, where one more Enter does
+  // nothing.
+  fn put_off(event: PointerEvent) {
+    if event.click_count > 1 { return }
+    session.put_it_off()
+    if not session.can_put_off { Window.focus("orders") }
+  }
+
+  <div class="orders" id="orders" role="group" aria-label="Orders" tabindex="-1">
     <button disabled={not @has_slip} on.click={session.give(:hold)}>
       <Icon name={icons.hand}/>
       "Hold in {card.journey.next_port(@today).title}"
@@ -53,6 +61,10 @@ view Orders(card: Card) {
     <button disabled={not @has_slip} on.click={session.give(:take_back)}>
       <Icon name={icons.undo_2}/>
       "Undo a bag"
+    </button>
+    <button class="put-off" disabled={not session.can_put_off} on.click={put_off(event)}>
+      <Icon name={icons.calendar_clock}/>
+      "Put it off"
     </button>
   </div>
 }

@@ -70,6 +70,19 @@ test "a laptop shows every day of the longest diary, with or without the clerk's
   }
 }
 
+test "a laptop shows Put it off below the longest diary, without scrolling" {
+  tab = open_tab("/")
+  tab.resize(1366, 768)
+  go_to_season(tab, each("Gale 1903", "Gale 1903 rush"))
+  for control in ["Ask the clerk", "Do that", "Put it off"] {
+    (button, diary) = (tab.bounding_box("Put it off"), tab.bounding_box(css(".diary")))
+    expect diary.y >= 0.0 and diary.y + diary.height <= button.y
+    expect button.y + button.height <= 768.0
+    tab.press_in(control, "enter")
+    expect days_in_sight(tab) == 18
+  }
+}
+
 test "a hint is shown as a hint, and a route to either of its towns only may meet" {
   tab = open_tab("/")
   sleep_nights(tab, 2)

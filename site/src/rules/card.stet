@@ -37,6 +37,11 @@ pub fn Card.is_open(self) -> Bool { @delivered is none }
 pub type Order = book(Bag) | hold | take_back | ask_clerk
 pub Order is Json
 
+// The orders that replace a card's slip with this journey's.
+pub fn orders_for(journey: Journey, today: Day) -> List<Order> {
+  [Order.hold] + journey.slip(today).map(bag => Order.book(bag))
+}
+
 // An order that can't be carried out changes nothing.
 pub fn Card.obey(edit self, order: Order, today: Day) {
   // No order delivers a card, or rewrites where it has been.

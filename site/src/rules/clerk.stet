@@ -1,7 +1,7 @@
 // The clerk suggests routes. He's given only an Office, so he can't know more than it was told, and
 // he never guesses at a hint.
 import ./calendar { Day }
-import ./card { Card, Order }
+import ./card { Card, Order, orders_for }
 import ./journey { Journey, Stop, carries_on }
 import ./office { Office, has_room }
 import ./plans { Stay }
@@ -122,9 +122,7 @@ pub proof fn advice_is_only_from_plans(office: Office, card: Card, elsewhere: Of
 }
 
 // The orders that put a card on this route.
-pub fn Route.orders(self, today: Day) -> List<Order> {
-  [Order.hold] + @journey.slip(today).map(bag => Order.book(bag))
-}
+pub fn Route.orders(self, today: Day) -> List<Order> { orders_for(@journey, today) }
 
 // "Do that" gives the route's orders one by one, and that leaves the card on just that route. This
 // is here for its claim, and the page doesn't call it.
