@@ -32,6 +32,7 @@ test "the instructions open and close" {
   tab = open_tab("/")
   tab.click("How to play")
   expect tab.is_visible("Aim ahead.") and tab.has_text(css("dl"), "a bag holds only two cards")
+  expect tab.is_visible("Put it off.")
   tab.press("escape")
   expect not tab.is_visible("Aim ahead.")
 }

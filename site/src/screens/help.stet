@@ -18,6 +18,10 @@ pub view Help(on.close) {
       <dd>
         "Later and Earlier step through a line's departures, and book nothing. Choosing the bag or its town takes the one that's shown."
       </dd>
+      <dt>"Put it off."</dt>
+      <dd>
+        "This moves a card from its first bag that hasn't left to the next on that line, and costs no star. It goes by the same towns, taking later bags where it would miss one, and in a rush it passes over full bags. It can't be put off unless the whole way still fits in the season."
+      </dd>
       <dt>"Read the map."</dt>
       <dd>
         "The tag under a town has the dates when the traveler means to be there. A red dot has the date when the card arrives."
