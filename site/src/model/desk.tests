@@ -133,6 +133,7 @@ fn check_docket(tab: BrowserTab, model: Model, card: Card) {
     css(".orders button", text: "Hold in {card.journey.next_port(today).title}")
   ) == has_slip
   expect tab.is_enabled("Undo a bag") == has_slip
+  expect tab.is_enabled("Put it off") == (model.slip_put_off() is not none)
 }
 
 // The card's stays from today on, found by asking where it is on each day.

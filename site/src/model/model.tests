@@ -91,6 +91,33 @@ pub fn Model.holders(self, bag: Bag) -> List<Int> {
   )
 }
 
+// The slip that the card in hand has once it's put off. Each of its bags slides an evening at a time,
+// until the line runs, the card is there to catch it, and there's room.
+pub fn Model.slip_put_off(self) -> List<Bag>? {
+  number = try @in_hand()
+  booked = @card(number).journey.bags.filter(bag => bag.leaves >= @today())
+  var slip = List<Bag>(), ready = (try booked.first()).leaves + 1
+  for was in booked {
+    var leaves = was.leaves
+    loop {
+      arrives = leaves + was.line.nights
+      if arrives > @office().last_day { return none }
+      if leaves >= ready and was.line.leaves(was.from, weekday(leaves)) {
+        bag = Bag { ..was, leaves, arrives }
+        if not @is_rush or @holders(bag).count(it => it != number) < 2 {
+          slip.push(bag)
+          ready = arrives
+          break
+        }
+      }
+
+      leaves += 1
+    }
+  }
+
+  slip
+}
+
 pub fn Model.month(self) -> Text {
   ["Frost", "Thaw", "Blossom", "Haze", "Harvest", "Gale"][@number % 6]
 }

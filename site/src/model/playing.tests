@@ -4,6 +4,7 @@ import random { Rng }
 import test_tabs { BrowserTab, css, open_blank_tab }
 import ../helpers { pick, sleep_once }
 import ../rules/clerk { suggest }
+import ../rules/putting_off { put_off }
 import ../rules/timetable { Bag }
 import ../seasons/seasons { SeasonNumber }
 import ./chart { check_map }
@@ -23,6 +24,7 @@ table Step | weight: F64 {
   crowd    | 3.0
   hold     | 0.5
   undo     | 1.0
+  put_off  | 1.5
   ask      | 2.0
   advised  | 3.0
   night    | 2.0
@@ -86,6 +88,12 @@ fn give_order(tab: BrowserTab, edit model: Model, step: Step, edit rng: Rng) -> 
     :undo if has_slip => {
       tab.click("Undo a bag")
       model.give(:take_back)
+    }
+    :put_off => {
+      slip = model.slip_put_off() else return false
+      tab.click("Put it off")
+      model.give(:hold)
+      for bag in slip { model.give(:book(bag)) }
     }
     :ask if route is not none and not card.is_advised => {
       tab.click("Ask the clerk")
@@ -163,8 +171,31 @@ test "the page agrees with the model all through a season" {
 
 test "the page agrees with the model all through a rush, in which places are taken" {
   set_time_limit(4m)
-  tab = play_at_random(5, 5, is_rush: true)
+  tab = play_at_random(5, 4, is_rush: true)
   expect tab.stored(:local, "please-forward")?.contains("take_place") == true
+}
+
+// Without the page, there's time to put off many more cards, by longer ways and among fuller bags.
+test "a card is put off as the model says, all through a busy season" {
+  var model = Model(6, is_rush: each(false, true)), rng = random.new(each(0..4)), count = 0
+  while not model.game.is_over() {
+    for _ in 0..30 {
+      number = rng.choice(model.open_numbers()) else break
+      model.chosen = number
+      if rng.choice(model.rack(model.card(number))) is some(bag) { model.give(:book(bag)) }
+      expected = model.slip_put_off()
+      found = put_off(model.office(), model.card(number))
+      expect found.map(it => it.bags.filter(bag => bag.leaves >= model.today())) == expected
+      if expected is not none and rng.below(3) > 0 { continue }
+      model.give(:hold)
+      for bag in expected else [] { model.give(:book(bag)) }
+      if expected is not none { count += 1 }
+    }
+
+    model.sleep()
+  }
+
+  expect count >= 50
 }
 
 // The clerk's advice is taken each day, so that there are deliveries as well as telegrams.
