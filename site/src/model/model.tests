@@ -91,8 +91,8 @@ pub fn Model.holders(self, bag: Bag) -> List<Int> {
   )
 }
 
-// The slip that the card in hand has once it's put off. Each of its bags slides an evening at a time,
-// until the line runs, the card is there to catch it, and there's room.
+// The slip that the card in hand has once it's put off. Each of its bags slides an evening at a
+// time, until the line runs, the card is there to catch it, and there's room.
 pub fn Model.slip_put_off(self) -> List<Bag>? {
   number = try @in_hand()
   booked = @card(number).journey.bags.filter(bag => bag.leaves >= @today())
