@@ -20,7 +20,7 @@ pub view Help(on.close) {
       </dd>
       <dt>"Put it off."</dt>
       <dd>
-        "This moves a card from its first bag that hasn't left to the next on that line, and costs no star. It goes by the same towns, taking later bags where it would miss one, and in a rush it passes over full bags. It can't be put off unless the whole way still fits in the season."
+        "The card moves to the next bag on its line, and goes on by the same towns, later where it must. In a rush it passes over full bags. It costs no star, but the whole way has to fit in the season."
       </dd>
       <dt>"Read the map."</dt>
       <dd>
