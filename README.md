@@ -77,7 +77,8 @@ the same way on that line. For a card at sea, that's its bag out of the next por
 These must always hold:
 
 - Putting a card off costs no star, and changes no other card.
-- Games that were saved before there was such an order open as they were.
+- Games that were saved before there was such an order open as they were. It's saved as a hold and the new
+  bookings, as "Do that" is, so it adds nothing to the saved format.
 
 ## The morning's news
 
@@ -124,6 +125,13 @@ These are **proved**, for any season and any moves, in site/src/rules:
   route, but would if bags had no limit (clerk.stet, search.stet).
 - Giving his route's orders, as "Do that" does, puts the card on just that route, and changes no other
   card (following.stet).
+- **A card that's put off goes by the same towns and lines, in the same order,** and keeps the bags that
+  have left. Its next bag is a later one and none is earlier. Each has room and arrives within the season,
+  and none is later than it need be. It's refused exactly when the card is delivered, has no bag that's
+  yet to leave, or has no such route (putting_off.stet).
+- **Putting a card off costs no star, and changes no other card.** Its orders all go through, put the card on
+  just that route, and don't count as asking the clerk (following.stet). A card that then comes late still
+  loses the star for being on time. That the button gives those orders, all at once, is only tested.
 - A night takes exactly one day, and changes no slip unless it delivers the card. Each card comes in
   once, on the day that it's posted. The season ends on its last day, or with its last card (game.stet).
 - An order does just what it says, to the card that it names. No move loses a card, undoes a delivery
@@ -180,9 +188,11 @@ These are only **tested**:
   tabs that have missed a save, and games saved before news was kept have examples.
 - A drop books the card that was lifted or none. A double click makes the same moves as one click,
   except on "Undo a bag", where each press counts.
+- Putting off agrees with a plain model all through both games of season 6. The button's keys and size, the
+  night, and a tab that has missed a save have examples.
 - Each way of choosing a full bag asks the question, and Escape or another tab's change means neither.
 - No postmark runs over its card's edge, on a card with ten and on five with eighteen. At 1366 by 768, the
-  diary shows all 18 days of Gale. In a window that's too short for that, it scrolls.
+  diary shows all 18 days of Gale, with "Put it off" in view. In a window that's too short for that, it scrolls.
 - With the whole map shown, the zoom buttons cover no part of it, in 33 sizes of window.
 - All that the page does and shows. Seasons 1, 2 and 4 and the rush of 5 are played through it at random,
   and after each step the desk, the map, the news and the postmarks are compared with a plain model
@@ -194,7 +204,7 @@ To check it, run `stet prove --thorough` and `stet test --thorough --scripts`.
 
 | In site/src | |
 |-|-|
-| rules/ | The timetable, journeys, cards, the office, the clerk, the game and its news. It has no vars or views |
+| rules/ | The timetable, journeys, cards, the office, the clerk, putting off, the game and its news. It has no vars or views |
 | seasons/ | The first season, the maker of the others, and what everyone writes |
 | session.stet, progress.stet | The state of the page. A game is saved as its moves, which are replayed, and its unread news |
 | desk/, map/, news/, screens/ | The views, each with its style sheet |
