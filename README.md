@@ -98,20 +98,18 @@ The news is the morning's deliveries, then its telegrams, and at the season's en
 These are **proved**, for any season and any moves, in site/src/rules:
 
 - **A card travels only on a service that leaves after it has arrived.** Each of its bags leaves from
-  the town that it last came to, at dusk on the day that it came or later. A bag is accepted exactly
-  when that holds, it hasn't left yet, it arrives within the season and, in a rush, it has room
-  (journey.stet, game.stet).
-- The card can catch every bag that the office offers, and no line that has such a bag is left out. The
-  office's later and earlier bags are the nearest on that line that the card can catch, and there's one
-  whenever it can catch any (office.stet). When the rack goes back to its first bags is only tested.
-- **In a rush, no bag ever has more than two cards.** That's a claim on the game's type, and a saved game
-  is only ever replayed through it (game.stet).
-- **A card loses a place only by its delivery, or by a hold, an undo or a taking out that names it**
-  (game.stet). Only the question about a full bag calls `session.take_out` (app.stet).
-- A place is taken exactly when the card can catch the bag, which is full and has the other card. Then the
-  one gains that bag, the other keeps just its earlier bags, and no other card or star changes. Otherwise
-  nothing changes (game.stet).
-- **Its postmarks list its stops exactly.** There's one for each morning so far on which it came to a
+  the town that it last came to, at dusk on the day that it came or later. Such a bag can be booked exactly
+  when it hasn't left yet, arrives within the season and, in a rush, has room (journey.stet, game.stet).
+- The card can catch every bag that the office offers, and no line that has such a bag is left out.
+  "Later" and "Earlier" find the nearest bag on the line that it can catch, if there's any (office.stet).
+- **In a rush, no bag ever has more than two cards,** even in a game that's loaded from a save (game.stet).
+- **A card loses a place only when it's delivered, held or taken out, or its last bag is undone** (game.stet).
+  "Put it off", "Do that" and "Redirect from" each begin by holding it. Only the question about a full bag
+  takes a card out (app.stet).
+- A card can take another's place exactly when it can catch the bag, and the bag is full and has that other
+  card. The other keeps just its earlier bags, and no star or third card changes. If the place can't be
+  taken, nothing changes (game.stet).
+- **A card's postmarks list its stops exactly.** There's one for each morning so far on which it came to a
   town, starting with the office, in order, and no others (journey.stet).
 - **Delivery requires card and traveler to be in the same town.** A card is delivered on the first
   day when both are there, and never otherwise (game.stet).
@@ -119,52 +117,51 @@ These are **proved**, for any season and any moves, in site/src/rules:
   sent so far and no others, and goes by each traveler's newest (game.stet, season.stet). The clerk's
   advice depends only on those plans, the calendar, the card's journey and, in a rush, which bags are full
   (clerk.stet).
-- The clerk's route keeps the card's past, uses only bags that have room or already have the card, and
-  reaches a town that the plans name on one of its days, within the season. He finds one whenever there is
-  one, none meets sooner, and it has no bag beyond the meeting. He finds "no room" exactly when he has no
-  route, but would if bags had no limit (clerk.stet, search.stet).
-- Giving his route's orders, as "Do that" does, puts the card on just that route, and changes no other
-  card (following.stet).
+- The clerk's route keeps the bags that have left, and adds only bags with room for the card. It ends in a
+  town that the plans name, in time to meet the traveler there within the season. He finds a route whenever
+  there is one, and none meets sooner. He finds "no room" exactly when only full bags keep him from one
+  (clerk.stet, search.stet).
 - **A card that's put off goes by the same towns and lines, in the same order,** and keeps the bags that
-  have left. Its next bag is a later one and none is earlier. Each has room and arrives within the season,
-  and none is later than it need be. It's refused exactly when the card is delivered, has no bag that's
-  yet to leave, or has no such route (putting_off.stet).
-- **Putting a card off costs no star, and changes no other card.** Its orders all go through, put the card on
-  just that route, and don't count as asking the clerk (following.stet). A card that then comes late still
-  loses the star for being on time. That the button gives those orders, all at once, is only tested.
-- A night takes exactly one day, and changes no slip unless it delivers the card. Each card comes in
-  once, on the day that it's posted. The season ends on its last day, or with its last card (game.stet).
-- An order does just what it says, to the card that it names. No move loses a card, undoes a delivery
-  or changes where a card has been. A card's stars are as described above (game.stet, card.stet).
-- A forecast of "meets" is of a town and a day that the plans name, and "may meet" of one that they
-  hint at. It passes over no meeting, except in a stay that has begun while the card is in that town
-  today, since the card would have been delivered (plans.stet, office.stet).
+  have left. Its next bag moves later, and no bag moves earlier, or later than it has to. Each has room and
+  arrives within the season. An undelivered card can be put off exactly when it has a bag that's yet to
+  leave, and there's such a route (putting_off.stet).
+- **Putting a card off costs no star, and changes no other card.** The same goes for following the clerk's
+  route once he has been asked, and both book the whole route (following.stet). A card that then comes late
+  still loses the star for being on time.
+- A night takes exactly one day, and changes a card's bookings only if it delivers the card. Each card comes
+  in once, on the day that it's posted. The season ends on its last day, or when its last card is delivered
+  (game.stet).
+- An order changes only the card that it's given for. No move loses a card, undoes a delivery or changes
+  where a card has been. Each card earns its stars as "How to play" says (game.stet, card.stet).
+- A card's outlook is "meets" only for a town and a day that the plans name, and "may meet" only for one that
+  they hint at. It gives the first such meeting. It leaves out a stay that has already begun in the town
+  where the card is today, since the card would have been delivered (plans.stet, office.stet).
 - A morning's news has each card delivered that day, each of that day's telegrams from someone who has a
-  card still to get, the album if the season is over, and nothing else (morning.stet). Their order is
-  only tested.
+  card still to get, the album if the season is over, and nothing else (morning.stet).
 
-These are **proved** about saving, in progress.stet and app.stet:
+These are **proved** about what the page saves, in progress.stet and app.stet:
 
-- Saving a move, a score or the reading of news, or starting again, changes only the game that it names
-  and never lowers a best score. So **nothing that's saved for a rush changes an ordinary game**, or the
-  other way round. Moves and their news are saved exactly when that game's moves are still those that the
-  player saw. That the page names the game which it shows is only tested.
-- **Nothing erases a game but a yes to a question that names it.** Only `Progress.start_again`
-  can take a move out of a game, and no handler calls it until the player has said yes to a question with
-  that game's title in it (season_list.stet).
+- **Nothing that's saved for one game changes another,** so a rush never changes an ordinary game. No best
+  score is ever lowered.
+- A move and its news are added to a saved game exactly when that game still has just the moves that the
+  player saw.
+- **Nothing erases a game but a yes to a question that names it** (season_list.stet).
 - **Saved news stays until it's read,** or its game is started again. Only the news dialog marks a piece
-  as read. That takes out just the piece that it names, and only if the game hasn't been started again
-  since. Saving each night's news, and naming the piece that's shown, are only tested.
-- **Reading the news changes no move and no score,** and so no card, day or star. "Redirect from" also
-  holds its card, which is a move of its own.
+  as read. That takes out just the one piece, and only if the game hasn't been started again since.
+- **Marking news as read changes no move and no score,** and so no card, day or star.
 
-What these say of handlers rests on Stet's experimental model of a page. They don't cover new code that
-writes over the whole save with an older copy or with text of its own. A tab that's still running
-a build from before the rush does that: when it saves, it keeps the ordinary games and drops the rushes.
+The proofs stop short of these:
 
-The proofs are about calls that return, so they don't rule out a panic or an endless loop. They take
-the timetable and each season's script as given, and they don't cover what a view draws or which order
-a button gives.
+- **What the page shows, and what each button does, are only tested.** That includes the total of stars, the
+  order of the news, saving each night's news, and that a move or a piece of news is saved for the game on
+  the desk. The rules on which button may take a card out, erase a game or mark news as read rest on Stet's
+  experimental model of a page.
+- **The browser has to keep the save.** If its storage is full, the page says so, and later moves aren't saved
+  until there's room. If the save is damaged, the page opens with no games or scores, and gives no warning.
+- **Other code could write over the whole save.** If the site goes back to a build from before the rush, that
+  build drops the rushes the first time that it saves.
+- The proofs take the timetable and each season's script as given, and don't rule out a panic or an
+  endless loop.
 
 These are **checked at run time**:
 
