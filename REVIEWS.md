@@ -50,3 +50,59 @@ All of it but the seasons was done to the built site, in Chromium.
 - Two tabs booking at the same instant: one booking is kept, and both tabs show the same.
 - A save that puts three cards in a rush's bag: the third is turned away. Full storage: the page says so,
   and saves everything once there's room. A save of 300 long games: a move takes a quarter of a second.
+
+## 2027-01-09, a second review, of 639f676
+
+Two small bugs, both mostly on phones. Neither loses a game or a score. The code hasn't changed since the
+review above, so its bug and its questions still stand.
+
+### Bug: a card that's dropped on "Send the night mail" goes into a bag that's hidden behind it
+
+- **Input.** Use a touch screen of 360 by 640, with nothing saved, and don't scroll. The coach says to drag
+  Odile's card into the bag for Marram, and no bag is in view. Rest a finger on her card, drag it down, and
+  let go in the middle of "Send the night mail".
+- **Right answer.** The card still says "Needs a bag". A card is booked by a drop on a bag or its town
+  (README.md), and this was neither. A drop on a town that has been zoomed out of sight is refused.
+- **What it did.** It booked the card into tonight's ship to Inkle, away from Odile, and saved that. "Undo a
+  bag" takes it back until the night mail goes. A drop on "Next card" books it to Brine.
+- It happens at 360 by 740 too, where the buttons hide only the foot of each bag. At 1366 by 768, with the map
+  zoomed in and Brine's dot moved up behind the coach's line, a drop on the coach's words books Brine.
+
+### Bug: on a phone, the album opens with the season's result out of sight
+
+- **Input.** At 360 by 740, play ordinary Thaw to its end, taking the clerk's advice on every card each day.
+- **Right answer.** The album opens at its top, with "The end of Thaw 1903" and "★ 9 of 15. You are appointed
+  Senior Sorter." That's the result of the game, and the rank is shown nowhere else.
+- **What it did.** It opened scrolled to its foot, showing only the last four cards and the buttons. The result
+  was 132 pixels above the window, so a player who presses "On to Blossom" never sees it. Scrolling up finds it.
+- "Open the album" does the same. So do each of the first four seasons at 360 by 740 and 390 by 844, and
+  Harvest at 1366 by 657. In Harvest on a phone, the result is over 1,000 pixels up. At 1366 by 768 it's in view.
+
+### For the owner to decide
+
+1. **Should a double click on the map book a bag?** A double click zooms the map. On a town that the card can
+   reach, it zooms in and also books the card there. Try Inkle on Monday 1 of Thaw.
+2. **Should the orders look disabled during the night?** For the second and a half after "Send the night mail",
+   the bags fade, but "Hold in", "Undo a bag", "Put it off" and "Ask the clerk" stay enabled. An order given
+   then is too late, as README.md says, and is dropped without a word.
+3. **Should a night count if it's interrupted?** Reload during it, or choose any game under "Seasons", even the
+   same one. The day hasn't ended, and its bags haven't left. No booking is lost.
+
+### What was tried
+
+All of it but the pinned seasons was done to the built site, in Chromium, with touch emulated.
+
+- Double clicks and double taps on "Carry on" and "Redirect from", where another telegram or "Ask the clerk"
+  comes under the pointer. The second press does nothing.
+- Dragging by finger, a drag that the browser cancels, and panning and pinching the map from a town.
+- Seasons 1 to 30, for their first 12 days, at 360 by 740 and 1366 by 768. No tag on the map is cut off or hides
+  another tag or a town's name, and each telegram opens with its sender in view.
+- Some 4,300 random clicks, taps, keys and turns of the screen, in four sizes of window. The page raised no
+  error, lost no move or best score, and showed the same cards after each of 86 reloads.
+- Going back to the page after another tab has played, storage that's blocked or cleared, a save with no
+  news or rushes in it, and news that comes up over the timetable.
+- The timetable's search, dark mode, forced colors, and a phone on its side. Three blemishes: a scroll bar
+  clips the timetable's "Nights", dark forced colors make the postmarks faint, and on a phone the bottom
+  buttons dip by 37 pixels for a quarter of a second when four new bags come out.
+- The pinned seasons come out the same as JavaScript (`stet test --js`). With the processor slowed six times,
+  seasons 4, 50, 777 and 9,999 each open in under a second.
