@@ -1,6 +1,13 @@
 // Steps that the page tests share.
 import test_tabs { BrowserTab, css, open_blank_tab, wait }
 
+pub fn open_with_saved(text: Str, browser: Str = "tab") -> BrowserTab {
+  tab = open_blank_tab(browser: browser)
+  tab.store(:local, "please-forward", text)
+  tab.visit("/")
+  tab
+}
+
 pub fn card(number: Int) -> Text { css("[data-card='{number}']") }
 
 // This uses the keyboard, since a pointer on a card needs the slower, real browser.

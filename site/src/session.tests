@@ -1,6 +1,6 @@
 import json
-import test_tabs { BrowserTab, css, open_blank_tab, open_tab, wait }
-import ./helpers { card, go_to_season, pick, send, sleep_nights, sleep_once }
+import test_tabs { BrowserTab, css, open_tab, wait }
+import ./helpers { card, go_to_season, open_with_saved, pick, send, sleep_nights, sleep_once }
 import ./progress { ordinary, rush }
 
 with test_tabs
@@ -77,13 +77,6 @@ test "the question names the season that will be cleared" {
   tab = open_with_saved("\{\"season\":{number}\}")
   go_to_season(tab, "Start this season again")
   expect tab.is_visible("Start {title} again?")
-}
-
-fn open_with_saved(text: Str) -> BrowserTab {
-  tab = open_blank_tab()
-  tab.store(:local, "please-forward", text)
-  tab.visit("/")
-  tab
 }
 
 test "damaged saved text starts a new game" {
