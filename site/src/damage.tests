@@ -49,3 +49,76 @@ test "a save that's cut short starts afresh, with a notice that can be dismissed
   tab.reload()
   expect notices(tab) == []
 }
+
+// A move of each kind, which each of these games has: two ordinary ones and a rush.
+const sound_moves: List<Text> = [
+  `{"order":[0,{"book":{"line":"upland","from":"farthing","to":"marram","leaves":1,"arrives":2}}]}`,
+  `{"end_day":1}`,
+  `{"take_place":[1,{"line":"penny","from":"farthing","to":"inkle","leaves":3,"arrives":4},0]}`,
+  `{"order":[0,"ask_clerk"]}`,
+]
+
+// Each game's moves are followed by something different, as they are in one release or another.
+fn save_of(games: [List<Text>]) -> Text {
+  `{"season":1,"is_rush":true,"sittings":[[1,{"moves":[`
+    + games[0].join(",")
+    + `],"best":9,"unread":[],"restarts":1}],[2,{"moves":[`
+    + games[1].join(",")
+    + `]}]],"rushes":[[1,{"moves":[`
+    + games[2].join(",")
+    + `],"unread":[],"restarts":0}]]}`
+}
+
+// The save with something else in place of one move, or with that move left out.
+fn save_with(game: Int, place: Int, text: Str?) -> Text {
+  var games = List.filled(3, sound_moves)
+  if text is some(it) { games[game][place] = it } else { games[game].remove(place) }
+  save_of(games)
+}
+
+fn saved_after_a_move(tab: BrowserTab) -> Text? {
+  tab.click(css(".hook:first-child .sack"))
+  tab.stored(:local, "please-forward")
+}
+
+test "whatever has become of a move, the page goes on as if it had never been made, and says so" {
+  set_time_limit(120s)
+  (game, place) = each((0, 0), (0, 3), (1, 1), (1, 3), (2, 0), (2, 2))
+  damaged = each(
+    "null",
+    `{"fly":[[1],{"moves":[]}]}`,
+    `{"end_day":"1"}`,
+    sound_moves[0].replace("marram", "amble"),
+    sound_moves[place][1..],
+    sound_moves[place][..9],
+  )
+  tab = open_with_saved(save_with(game, place, damaged))
+  sound = open_with_saved(save_with(game, place, none), browser: "sound")
+  expect notices(tab) == [some_lost] and notices(sound) == []
+  expect saved_after_a_move(tab) == saved_after_a_move(sound)
+  tab.reload()
+  expect notices(tab) == []
+}
+
+type Discovery = on_opening | from_another_tab | on_the_next_move
+
+test "wherever a save is damaged, and whenever the page finds out, it says so once" {
+  sound = save_of(List.filled(3, sound_moves))
+  (damaged, notice) = each(
+    (sound.replace("penny", "pony"), some_lost),
+    (sound.replace("best", "bets"), some_lost),
+    (sound.replace(`"best":9`, `"best":"9"`), all_lost),
+    (sound.replace(`"season":1`, `"season":0`), all_lost),
+    (sound[..sound.size - 1], all_lost),
+    ("", all_lost),
+  )
+  discovery = each(Discovery.all)
+  tab = open_with_saved(if discovery == :on_opening { damaged } else { sound })
+  if discovery != :on_opening {
+    tab.store(:local, "please-forward", damaged, is_heard: discovery == :from_another_tab)
+  }
+
+  if discovery != :on_the_next_move { expect notices(tab) == [notice] }
+  _ = saved_after_a_move(tab)
+  expect notices(tab) == [notice]
+}
