@@ -93,6 +93,17 @@ The news is the morning's deliveries, then its telegrams, and at the season's en
 - Starting a season again forgets its news. A game that was saved before news was kept has read all of
   its news so far.
 
+## A damaged save
+
+- **A saved move that can't be read is passed over,** like one that breaks the rules. Every other move, game,
+  best score and piece of unread news is kept. Later moves that needed it then do nothing, so if it was a night,
+  that game is back on that day.
+- **That's the limit.** If the damage is anywhere but in a move, as when the text is cut short, the page may
+  start afresh, and the next move replaces the save.
+- Either way, a notice says that some or all of the save couldn't be read. It comes on opening, or when an open
+  page finds the damage, and stays until it's dismissed. It doesn't come back once a move has been saved. A
+  sound save, or none, gets no notice.
+
 ## The rules that it keeps
 
 These are **proved**, for any season and any moves, in site/src/rules:
@@ -157,7 +168,7 @@ The proofs stop short of these:
   the desk. The rules on which button may take a card out, erase a game or mark news as read rest on Stet's
   experimental model of a page.
 - **The browser has to keep the save.** If its storage is full, the page says so, and later moves aren't saved
-  until there's room. If the save is damaged, the page opens with no games or scores, and gives no warning.
+  until there's room. Reading a damaged save is only tested.
 - **Other code could write over the whole save.** If the site goes back to a build from before the rush, that
   build drops the rushes the first time that it saves.
 - The proofs take the timetable and each season's script as given, and don't rule out a panic or an
@@ -180,6 +191,8 @@ These are only **tested**:
   release (seasons/pinned.tests).
 - A saved game is replayed as it was played, and two tabs share it. If a tab has missed another's save,
   its next move goes to the game that it shows, or is dropped if that game has changed.
+- A damaged move costs only itself. That's tried with each kind of move, and eight slips at each of its
+  characters. Damage gets one notice, whether it's found on opening, from another tab or by the next move.
 - All through seasons 1 and 2, each piece of news comes up in its turn and none comes back, whether a
   reload, another tab's move or a visit to another season interrupts it. Each way of closing a piece,
   tabs that have missed a save, and games saved before news was kept have examples.
@@ -204,6 +217,7 @@ To check it, run `stet prove --thorough` and `stet test --thorough --scripts`.
 | rules/ | The timetable, journeys, cards, the office, the clerk, putting off, the game and its news. It has no vars or views |
 | seasons/ | The first season, the maker of the others, and what everyone writes |
 | session.stet, progress.stet | The state of the page. A game is saved as its moves, which are replayed, and its unread news |
+| salvage.stet | Reading a save that may be damaged |
 | desk/, map/, news/, screens/ | The views, each with its style sheet |
 | art/ | Portraits, stamps, sights and postmarks, in SVG |
 | model/ | Only tests: what the page should show in any game, and a player who clicks at random |
@@ -212,12 +226,12 @@ A saved game depends on its season coming out the same, so a change to seasons/ 
 changes the games that people have saved. So can a change to the clerk or to Stet's `random`, since
 both help to make the seasons. seasons/pinned.tests is there to notice.
 
-It uses Stet's look, icons, dialogs, `data_table` for the timetable, `zoomable` for the map, and
-`sortable/dragging` for the cards. It leaves out these parts:
+It uses Stet's look, icons, dialogs, a toast for a damaged save, `data_table` for the timetable,
+`zoomable` for the map, and `sortable/dragging` for the cards. It leaves out these parts:
 
 - `sortable`'s board, since a card isn't moved between lists. It stays in the pile, and can be
   dropped on a town too.
 - `data_table` for the diary, which is a calendar whose bars span several days.
-- Toasts, since a telegram needs an answer and a delivery deserves a look.
+- Toasts for the news, since a telegram needs an answer and a delivery deserves a look.
 - `shortcuts` and tooltips, since every control is a labeled button that Tab reaches.
 - `undo`, since undoing a bag is one of the game's own orders, and a night can't be undone.

@@ -74,6 +74,10 @@ dialog.baize h2 { font-size: 24px; text-align: center; }
 dialog.baize footer { display: flex; flex-wrap: wrap; gap: 10px; justify-content: center; }
 dialog.baize footer button { min-width: 150px; height: 42px; font-size: 17px; }
 
+/* A notice lies over the title, where it hides no button. */
+.toasts { --toasts-inset: 0 auto auto 10px; }
+.toast { width: 290px; padding: 8px; border: 2px solid var(--red); font-size: 15px; }
+
 button:not(.primary, .danger, .plain, .ghost, th *) {
   border: 1px solid #b7a679;
   background: var(--manila);
@@ -104,6 +108,8 @@ button:not(.primary, .danger, .plain, .ghost, th *):enabled:hover { background: 
     min-height: 100dvh;
     padding: 10px 10px 0;
   }
+
+  .toast { width: calc(100vw - 20px); }
 }
 
 @media (prefers-reduced-motion: reduce) {

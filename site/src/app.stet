@@ -1,5 +1,6 @@
 // Please Forward: a game of routing postcards to people who won't keep still.
 import widgets/dialog { ConfirmDialog }
+import widgets/toasts { ToastList }
 import ./desk/carrying { CarriedCard }
 import ./desk/dispatch { Dispatch }
 import ./desk/docket { Docket }
@@ -38,6 +39,7 @@ view Page() {
     <FullBagQuestion/>
     <NewsDialog/>
     <ConfirmDialog/>
+    <ToastList/>
     <WornInk/>
   </main>
 }

@@ -1,9 +1,10 @@
+import json
 import test_tabs { BrowserTab, css, open_tab }
-import ./helpers { open_with_saved }
+import ./helpers { open_with_saved, sleep_once }
+import ./progress { Progress }
+import ./salvage { is_sound, read_save }
 
-with test_tabs
-
-const some_lost = "Some of your save couldn't be read. The rest was kept."
+const some_lost = "Some of your save couldn't be read."
 const all_lost = "Your save couldn't be read."
 
 fn notices(tab: BrowserTab) -> List<Text> {
@@ -18,7 +19,8 @@ fn two_games(line: Str, arrives: Int) -> Text {
     + `}}]},{"end_day":1}]}]]}`
 }
 
-test "a bag that isn't in the timetable is passed over with a notice, and the rest is kept" {
+test "a bag that isn't in the timetable is passed over with a notice, and the rest is kept"
+    with test_tabs {
   tab = open_with_saved(each(two_games("upland", 3), two_games("uplnd", 2)))
   expect tab.is_visible("Tuesday 2 Thaw") and tab.is_visible("Rush")
   expect tab.texts(css(".where"))[0] == "At the office" and notices(tab) == [some_lost]
@@ -32,14 +34,14 @@ test "a bag that isn't in the timetable is passed over with a notice, and the re
   expect tab.is_visible("Wednesday 3 Thaw")
 }
 
-test "a sound save, or none, gets no notice" {
+test "a sound save, or none, gets no notice" with test_tabs {
   tab = open_with_saved(two_games("upland", 2))
   expect tab.is_visible("Tuesday 2 Thaw") and tab.is_visible("Rush")
   expect tab.texts(css(".where"))[0] == "In Marram" and notices(tab) == []
   expect notices(open_tab("/", browser: "new")) == []
 }
 
-test "a save that's cut short starts afresh, with a notice that can be dismissed" {
+test "a save that's cut short starts afresh, with a notice that can be dismissed" with test_tabs {
   tab = open_with_saved(two_games("upland", 2)[..100])
   expect tab.is_visible("Monday 1 Thaw") and tab.count(css(".masthead .rush")) == 0
   expect notices(tab) == [all_lost]
@@ -81,7 +83,8 @@ fn saved_after_a_move(tab: BrowserTab) -> Text? {
   tab.stored(:local, "please-forward")
 }
 
-test "whatever has become of a move, the page goes on as if it had never been made, and says so" {
+test "whatever has become of a move, the page goes on as if it had never been made, and says so"
+    with test_tabs {
   set_time_limit(120s)
   (game, place) = each((0, 0), (0, 3), (1, 1), (1, 3), (2, 0), (2, 2))
   damaged = each(
@@ -102,7 +105,7 @@ test "whatever has become of a move, the page goes on as if it had never been ma
 
 type Discovery = on_opening | from_another_tab | on_the_next_move
 
-test "wherever a save is damaged, and whenever the page finds out, it says so once" {
+test "wherever a save is damaged, and whenever the page finds out, it says so once" with test_tabs {
   sound = save_of(List.filled(3, sound_moves))
   (damaged, notice) = each(
     (sound.replace("penny", "pony"), some_lost),
@@ -121,4 +124,51 @@ test "wherever a save is damaged, and whenever the page finds out, it says so on
   if discovery != :on_the_next_move { expect notices(tab) == [notice] }
   _ = saved_after_a_move(tab)
   expect notices(tab) == [notice]
+}
+
+test "a slip in any one character of a move costs that move and nothing else" {
+  (game, place, slip) = (each(0..3), each(0..4), each("", "x", "\"", ",", "[", "]", "\{", "}"))
+  move = sound_moves[place]
+  expected = json.decode<Progress>(save_with(game, place, none))
+  for i in 0..move.size {
+    damaged = save_with(game, place, move[..i] + slip + move[i + 1..])
+    if move[i..=i] != slip {
+      expect not is_sound(damaged) and read_save(damaged) == expected
+    }
+  }
+}
+
+test "a save that's cut short is never taken for a whole one" {
+  text = save_of(List.filled(3, sound_moves))
+  expect is_sound(text)
+  for size in 0..text.size {
+    expect not is_sound(text[..size]) and read_save(text[..size]) is none
+  }
+}
+
+test "damaged moves in several games are all passed over, however the text is spaced" {
+  damaged = save_of([["7", sound_moves[1], "[]"], ["null"], [sound_moves[3], `{"end_day":[]}`]])
+  expect read_save(each(damaged, json.pretty(damaged), damaged.replace("null", "nul")))
+    == json.decode<Progress>(save_of([[sound_moves[1]], [], [sound_moves[3]]]))
+}
+
+test "unread news is kept, and it and the notice are each closed alone" with test_tabs {
+  played = open_tab("/", browser: "played")
+  sleep_once(played)
+  text = played.stored(:local, "please-forward") else panic("nothing is saved")
+  tab = open_with_saved(text.replace(`"moves":[`, `"moves":["lost",`))
+  button = each("Carry on", "Dismiss")
+  tab.click(button)
+  expect tab.is_visible("from Professor Pim Okoro") == (button == "Dismiss")
+  expect notices(tab).has(some_lost) == (button == "Carry on")
+}
+
+test "the notice is in view and hides no control, on a phone and a laptop" with test_tabs {
+  (width, height) = each((360, 640), (740, 360), (1366, 768))
+  tab = open_with_saved(two_games("upland", 3))
+  tab.resize(width, height)
+  notice = tab.bounding_box(css(".toast"))
+  expect notice.x >= 0.0 and notice.x + notice.width <= F64(width)
+  expect notice.y >= 0.0 and notice.y + notice.height <= F64(height)
+  expect not tab.bounding_boxes(css("button:not(.toast *)")).any(box => box.overlaps(notice))
 }

@@ -1,5 +1,6 @@
 // The game that's being played, and the card that the player is working on.
 import storage
+import widgets/toasts
 import ./progress { GameId, GameName, Progress }
 import ./rules/card { Card, Order, orders_for }
 import ./rules/clerk { Route, suggest }
@@ -8,11 +9,22 @@ import ./rules/journey { Journey }
 import ./rules/morning { News, morning_news }
 import ./rules/putting_off { put_off }
 import ./rules/timetable { Bag, Line }
+import ./salvage { is_sound, read_save }
 import ./seasons/seasons { SeasonNumber, season_numbered }
 
 const night_length = 1500.0  // In milliseconds.
 
-live saved = storage.slot("please-forward", Progress(), on.outside_change: catch_up())
+const save_key = "please-forward"
+
+live saved = storage.slot(save_key, Progress(), from_text: read_save, on.outside_change: catch_up())
+
+// The slot doesn't tell of another tab's text if it can't read it.
+live other_tabs = storage.watch(save_key, on.outside_change: tell_of_damage())
+
+task check_save_on_opening { tell_of_damage() }
+
+// The saved text that this tab last wrote or looked over, so that it tells of any damage once.
+var checked_text: Text? = none
 
 // What this tab last saved or caught up with, to tell what another tab has changed.
 var known = @saved.value
@@ -116,9 +128,25 @@ pub fn start_again(name: GameName) {
 }
 
 fn save<R: Owned>(change: pure fn(edit Progress) -> R) -> R {
+  tell_of_damage()  // This tab may have missed the text that it's about to replace.
   answer = @saved.change(change)
   @known = @progress
+  @checked_text = Storage.get(:local, save_key)
   answer
+}
+
+fn tell_of_damage() {
+  text = Storage.get(:local, save_key) else return
+  if text == @checked_text { return }
+  @checked_text = text
+  if is_sound(text) { return }
+  notice = if read_save(text) is none {
+    "Your save couldn't be read."
+  } else {
+    "Some of your save couldn't be read."
+  }
+
+  toasts.show(notice, kind: :warning, duration: 0s)
 }
 
 // If the other tab has only read some news, this one carries on as it was.
