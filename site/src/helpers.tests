@@ -67,3 +67,18 @@ pub fn frozen_copy(tab: BrowserTab) -> BrowserTab {
 pub fn share_save(from: BrowserTab, to: BrowserTab) {
   to.store(:local, "please-forward", from.stored(:local, "please-forward"), is_heard: false)
 }
+
+pub fn open_on_touch_screen(width: Int, height: Int, saved: Str? = none) -> BrowserTab {
+  tab = open_blank_tab()
+  tab.add_touch_screen()
+  tab.resize(width, height)
+  tab.store(:local, "please-forward", saved)
+  tab.visit("/")
+  tab
+}
+
+// A save of ordinary Thaw in which nothing has been booked before this day.
+pub fn idle_until(day: Int) -> Text {
+  nights = List.filled_by(day - 1, i => "\{\"end_day\":{i + 1}\}")
+  `{"sittings":[[1,{"moves":[` + nights.join(",") + "]}]]}"
+}
