@@ -1,10 +1,12 @@
 // All about the card in hand: who it's for, how its route compares with their plans, and the orders
 // that can be given for it.
+import browser
 import icons { Icon }
+import page
 import ../art/portraits { Medallion }
 import ../news/album { NextSeasonButton }
 import ../rules/calendar { date }
-import ../rules/card { Card }
+import ../rules/card { Card, Order }
 import ../session
 import ../wording { introduction, outlook, telegraphese }
 import ./advice { Advice }
@@ -45,20 +47,38 @@ view Orders(card: Card) {
   live today = session.office.today
   live has_slip = not card.journey.slip(@today).is_empty()
 
+  // On a phone or a tablet, an order can change the height of what's above these. The page scrolls
+  // to make up for that, so that one more tap finds the same button.
+  action keep_in_place() {
+    skip if running
+
+    if not Window.matches_media("(max-width: 1100px)") { return }
+    before = page.rect("#orders") else return
+    await next_draw()
+    after = page.rect("#orders") else return
+    window.scroll_by(0, after.y - before.y)
+  }
+
+  fn give(order: Order) {
+    keep_in_place()
+    session.give(order)
+  }
+
   // A button that's disabled drops the focus. The group takes it, where one more Enter does
   // nothing.
   fn put_off(event: PointerEvent) {
     if event.click_count > 1 { return }
+    keep_in_place()
     session.put_it_off()
     if not session.can_put_off { Window.focus("orders") }
   }
 
   <div class="orders" id="orders" role="group" aria-label="Orders" tabindex="-1">
-    <button disabled={not @has_slip} on.click={session.give(:hold)}>
+    <button disabled={not @has_slip} on.click={give(:hold)}>
       <Icon name={icons.hand}/>
       "Hold in {card.journey.next_port(@today).title}"
     </button>
-    <button disabled={not @has_slip} on.click={session.give(:take_back)}>
+    <button disabled={not @has_slip} on.click={give(:take_back)}>
       <Icon name={icons.undo_2}/>
       "Undo a bag"
     </button>

@@ -69,6 +69,8 @@ svg { display: block; width: 100%; height: auto; filter: drop-shadow(0 3px 3px r
 }
 
 @media (max-width: 760px) {
+  /* A phone would make room for a bag that slides in from past its edge, and so move the orders. */
+  .rack { margin-inline: -10px; padding-inline: 10px; overflow-x: clip; }
   .hooks { height: auto; min-height: 118px; }
   .hook { max-width: 94px; }
   .rush svg { margin-bottom: 29px; }
