@@ -1,5 +1,5 @@
-import test_tabs { BrowserTab, css, open_blank_tab, open_tab, wait }
-import ../helpers { card, sleep_nights }
+import test_tabs { BoundingBox, BrowserTab, css, open_blank_tab, open_tab, wait }
+import ../helpers { card, open_on_touch_screen, sleep_nights }
 
 with test_tabs
 
@@ -120,4 +120,58 @@ test "whatever happens during a drag, the drop books the card that was lifted or
   expected: List<Text> = if is_still_held { ["Madame Odile Varga"] } else { [] }
   expect carried == expected
   expect booked_cards(other) == expected
+}
+
+fn middle(box: BoundingBox) -> (F64, F64) { (box.x + box.width / 2.0, box.y + box.height / 2.0) }
+
+fn lift_by_finger(tab: BrowserTab) {
+  tab.finger_down(card(0), 40.0, 40.0)
+  wait(1s)
+}
+
+test "on a phone, a card that's dropped on a button isn't booked into the bag behind it" {
+  tab = open_on_touch_screen(360, 640)
+  (x, y) = middle(tab.bounding_box(each("Send the night mail", "Next card")))
+  lift_by_finger(tab)
+  tab.finger_move(css(".office"), x, y)
+  expect tab.count(css(".carried")) == 1 and tab.count(css(".aim, .aimed, .over-bag")) == 0
+  tab.finger_up()
+  expect booked_cards(tab) == [] and tab.is_visible("Monday 1 Thaw")
+}
+
+test "on a phone, a card that's dropped on the part of a bag that's in view is booked" {
+  tab = open_on_touch_screen(360, 740)
+  bag = tab.bounding_box("Bag to Marram")
+  expect bag.overlaps(tab.bounding_box(css(".dispatch")))
+  lift_by_finger(tab)
+  tab.finger_move(css(".office"), middle(bag).0, bag.y + 10.0)
+  tab.finger_up()
+  expect route(tab) == ["Farthing", "Marram"]
+}
+
+// Zooms in, and drags the map until Brine's dot is at this spot.
+fn pan_brine_to(tab: BrowserTab, spot: (F64, F64)) {
+  for _ in 0..2 { tab.click("Zoom in") }
+
+  wait(1s)
+  (from, dot) = (middle(tab.bounding_box(css(".map"))), middle(brines_dot(tab)))
+  tab.point_at(css(".office"), from.0, from.1)
+  tab.pointer_down()
+  tab.point_at(css(".office"), from.0 + spot.0 - dot.0, from.1 + spot.1 - dot.1)
+  wait(1s)
+  tab.pointer_up()
+  wait(1s)
+  expect brines_dot(tab).overlaps(BoundingBox { x: spot.0, y: spot.1, width: 1.0, height: 1.0 })
+}
+
+fn brines_dot(tab: BrowserTab) -> BoundingBox { tab.bounding_box(css("[data-town=brine] .dot")) }
+
+test "a card that's dropped on the coach's words isn't booked to the town behind them" {
+  tab = open_wide()
+  spot = middle(tab.bounding_box(css(".coach")))
+  pan_brine_to(tab, spot)
+  carry(tab, 0, css(".map"))
+  tab.point_at(css(".office"), spot.0, spot.1)
+  tab.pointer_up()
+  expect booked_cards(tab) == []
 }
