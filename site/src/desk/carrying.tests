@@ -149,29 +149,72 @@ test "on a phone, a card that's dropped on the part of a bag that's in view is b
   expect route(tab) == ["Farthing", "Marram"]
 }
 
-// Zooms in, and drags the map until Brine's dot is at this spot.
-fn pan_brine_to(tab: BrowserTab, spot: (F64, F64)) {
+fn covers(box: BoundingBox, spot: (F64, F64)) -> Bool {
+  box.x <= spot.0 <= box.x + box.width and box.y <= spot.1 <= box.y + box.height
+}
+
+// Zooms in, and drags the map until this town's dot is at this spot.
+fn pan_to(tab: BrowserTab, town: Str, spot: (F64, F64)) {
+  marker = css("[data-town={town}] .dot")
   for _ in 0..2 { tab.click("Zoom in") }
 
   wait(1s)
-  (from, dot) = (middle(tab.bounding_box(css(".map"))), middle(brines_dot(tab)))
+  (from, dot) = (middle(tab.bounding_box(css(".map"))), middle(tab.bounding_box(marker)))
   tab.point_at(css(".office"), from.0, from.1)
   tab.pointer_down()
   tab.point_at(css(".office"), from.0 + spot.0 - dot.0, from.1 + spot.1 - dot.1)
   wait(1s)
   tab.pointer_up()
   wait(1s)
-  expect brines_dot(tab).overlaps(BoundingBox { x: spot.0, y: spot.1, width: 1.0, height: 1.0 })
+  expect covers(tab.bounding_box(marker), spot)
 }
-
-fn brines_dot(tab: BrowserTab) -> BoundingBox { tab.bounding_box(css("[data-town=brine] .dot")) }
 
 test "a card that's dropped on the coach's words isn't booked to the town behind them" {
   tab = open_wide()
   spot = middle(tab.bounding_box(css(".coach")))
-  pan_brine_to(tab, spot)
+  pan_to(tab, "brine", spot)
   carry(tab, 0, css(".map"))
   tab.point_at(css(".office"), spot.0, spot.1)
   tab.pointer_up()
   expect booked_cards(tab) == []
+}
+
+// Carries Odile's card over 25 spots of a bag or a town. It should light up at just those that are
+// in its frame and under nothing. This returns how many those are.
+fn spots_in_view(tab: BrowserTab, target: Str, frame: Str) -> Int {
+  (box, window) = (tab.bounding_box(css(target)), tab.bounding_box(css(frame)))
+  in_front = tab.bounding_boxes(css(".dispatch, .zoomable-buttons, .toast"))
+  carry(tab, 0, css(".masthead"))
+  var count = 0
+  for i in 0..25 {
+    spot =
+      (box.x + box.width * (0.1 + 0.2 * F64(i % 5)), box.y + box.height * (0.1 + 0.2 * F64(i / 5)))
+    tab.point_at(css(".office"), spot.0, spot.1)
+    is_in_view = covers(window, spot) and not in_front.any(it => covers(it, spot))
+    expect (spot, tab.count(css(".aim"))) == (spot, if is_in_view { 1 } else { 0 })
+    if is_in_view { count += 1 }
+  }
+
+  count
+}
+
+test "a town is a target just where it's in view, whatever the map has moved it behind" {
+  set_time_limit(120s)
+  (town, cover) = each(("brine", css(".coach")), ("inkle", "Zoom in"), ("inkle", "Show all"))
+  tab = open_wide()
+  pan_to(tab, town, middle(tab.bounding_box(cover)))
+  expect 0 < spots_in_view(tab, "[data-town={town}]", ".chart") < 25
+}
+
+test "a bag is a target just where it's in view" {
+  tab = open_tab("/")
+  tab.resize(360, 720)
+  expect 0 < spots_in_view(tab, "[data-bag={each("brine", "inkle")}]", ".rack") < 25
+}
+
+test "all of a town is a target, even where the map draws a traveler, a card or a tag" {
+  tab = open_wide()
+  tab.click("Bag to Brine")
+  town = each("farthing", "amble", "eider")
+  expect spots_in_view(tab, "[data-town={town}]", ".chart") == 25
 }
