@@ -13,6 +13,8 @@ It's written in Stet, whose pages are experimental. It has only been tried in Ch
 
 - Drag a card into a bag, or click the bag or its town. The next town's bags then come out, so you
   can book the whole way. The map and the diary set the card's dates beside the traveler's.
+- A drop counts only on the part of a bag or a town that's in view. A button or the coach's words can hide
+  one, but what the map itself draws on a town doesn't.
 - **Later** and **Earlier**, under each bag, step through its line's departures and book nothing. They
   stop at the first bag that the card can catch, and the last that arrives within the season. Choosing a
   town takes the bag that's shown for it. The rack goes back to its first bags when the card in hand,
@@ -200,6 +202,7 @@ These are only **tested**:
   tabs that have missed a save, and games saved before news was kept have examples.
 - A drop books the card that was lifted or none. A double click makes the same moves as one click,
   except on "Undo a bag", where each press counts.
+- A bag or a town is a target just where it's in view, behind a phone's buttons, the coach or the zoom buttons.
 - Putting off agrees with a plain model all through both games of season 6. The button's keys and size, the
   night, and a tab that has missed a save have examples.
 - On a phone, each order stays where it is for as long as it's tapped, at the top or the foot of the window.

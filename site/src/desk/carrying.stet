@@ -1,4 +1,5 @@
 // Dragging a card to a bag, or to the town on the map that the bag goes to.
+import browser
 import page
 import extra/sortable/dragging
 import ../art/portraits { Stamp }
@@ -38,10 +39,23 @@ fn lift(number: Int) {
   session.pick_up(number)
 }
 
+// What's under a pointer that keeps still can change too, at dawn or as the page scrolls.
+task keep_following {
+  run while @drag.is_lifted
+
+  loop {
+    _ = await Window.next_frame()
+    follow()
+  }
+}
+
+// Only what's in front counts. A town has all of its box, whatever the map draws there.
 fn follow() {
+  front = document.element_from_point(@drag.pointer.x, @drag.pointer.y)
+  is_on_map = front?.closest("#islands") is not none
   @under_card = session.bags.first_where(
-    bag => is_over("[data-bag={bag.to.name}]")
-      or (is_over(".map") and is_over("[data-town={bag.to.name}]"))
+    bag => front?.closest("[data-bag={bag.to.name}]") is not none
+      or (is_on_map and is_over("[data-town={bag.to.name}]"))
   )
 }
 

@@ -181,9 +181,9 @@ test "a card that's dropped on the coach's words isn't booked to the town behind
 
 // Carries Odile's card over 25 spots of a bag or a town. It should light up at just those that are
 // in its frame and under nothing. This returns how many those are.
-fn spots_in_view(tab: BrowserTab, target: Str, frame: Str) -> Int {
-  (box, window) = (tab.bounding_box(css(target)), tab.bounding_box(css(frame)))
-  in_front = tab.bounding_boxes(css(".dispatch, .zoomable-buttons, .toast"))
+fn spots_in_view(tab: BrowserTab, kind: Str, town: Str, frame: Str) -> Int {
+  (box, window) = (tab.bounding_box(css("[data-{kind}={town}]")), tab.bounding_box(css(frame)))
+  in_front = tab.bounding_boxes(css(".dispatch, .zoomable-buttons"))
   carry(tab, 0, css(".masthead"))
   var count = 0
   for i in 0..25 {
@@ -191,7 +191,7 @@ fn spots_in_view(tab: BrowserTab, target: Str, frame: Str) -> Int {
       (box.x + box.width * (0.1 + 0.2 * F64(i % 5)), box.y + box.height * (0.1 + 0.2 * F64(i / 5)))
     tab.point_at(css(".office"), spot.0, spot.1)
     is_in_view = covers(window, spot) and not in_front.any(it => covers(it, spot))
-    expect (spot, tab.count(css(".aim"))) == (spot, if is_in_view { 1 } else { 0 })
+    expect tab.count(css(".aimed[data-bag={town}]")) == if is_in_view { 1 } else { 0 }
     if is_in_view { count += 1 }
   }
 
@@ -203,18 +203,30 @@ test "a town is a target just where it's in view, whatever the map has moved it 
   (town, cover) = each(("brine", css(".coach")), ("inkle", "Zoom in"), ("inkle", "Show all"))
   tab = open_wide()
   pan_to(tab, town, middle(tab.bounding_box(cover)))
-  expect 0 < spots_in_view(tab, "[data-town={town}]", ".chart") < 25
+  expect 0 < spots_in_view(tab, "town", town, ".chart") < 25
 }
 
 test "a bag is a target just where it's in view" {
   tab = open_tab("/")
   tab.resize(360, 720)
-  expect 0 < spots_in_view(tab, "[data-bag={each("brine", "inkle")}]", ".rack") < 25
+  expect 0 < spots_in_view(tab, "bag", each("brine", "inkle"), ".rack") < 25
 }
 
 test "all of a town is a target, even where the map draws a traveler, a card or a tag" {
   tab = open_wide()
   tab.click("Bag to Brine")
   town = each("farthing", "amble", "eider")
-  expect spots_in_view(tab, "[data-town={town}]", ".chart") == 25
+  expect spots_in_view(tab, "town", town, ".chart") == 25
+}
+
+test "a bag that a button comes to cover stops lighting up, though the card keeps still" {
+  tab = open_tab("/")
+  tab.resize(360, 740)
+  tab.scroll_by(css(".masthead"), 0.0, 90.0)
+  wait(1s)
+  carry(tab, 0, "Bag to Marram")
+  expect tab.count(css(".aim")) == 1
+  tab.resize(360, 560)
+  wait(100ms)
+  expect tab.count(css(".carried")) == 1 and tab.count(css(".aim")) == 0
 }
