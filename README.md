@@ -88,6 +88,7 @@ These must always hold:
 
 The news is the morning's deliveries, then its telegrams, and at the season's end the album.
 
+- **Each piece opens at its top,** and scrolls if it's taller than the window. Enter and Escape close it.
 - **Unread news outlasts a reload.** Whenever a season's game is opened, its unread pieces come up in
   order. A piece is read once it's closed, in any way, and "Hold in" doesn't close it.
 - Tabs share what has been read, and a move in one closes nothing in another. A tab that has missed a
@@ -200,6 +201,8 @@ These are only **tested**:
 - All through seasons 1 and 2, each piece of news comes up in its turn and none comes back, whether a
   reload, another tab's move or a visit to another season interrupts it. Each way of closing a piece,
   tabs that have missed a save, and games saved before news was kept have examples.
+- On a phone that's on its side, each piece of Thaw's news opens at its top, as do the other screens and the
+  question about a full bag.
 - A drop books the card that was lifted or none. A double click makes the same moves as one click,
   except on "Undo a bag", where each press counts.
 - A bag or a town is a target just where it's in view, behind a phone's buttons, the coach or the zoom buttons.

@@ -8,7 +8,12 @@ import ../wording { evening }
 
 pub view FullBagQuestion() {
   if session.full_bag is some(bag) and session.in_hand is some(in_hand) {
-    <Dialog class="baize" aria-labelledby="full-bag" on.close={session.take_neither_out()}>
+    <Dialog
+      id="full-bag-question"
+      class="baize"
+      aria-labelledby="full-bag"
+      on.close={session.take_neither_out()}
+    >
       <h2 id="full-bag">"The bag to {bag.to.title} is full"</h2>
       <p class="question">
         "It leaves {bag.from.title} {evening(bag.leaves, session.office.today)}. "
@@ -22,7 +27,10 @@ pub view FullBagQuestion() {
         }
       </div>
       <p class="cost">"That card loses this bag, and any that it has booked after it."</p>
-      <footer><button autofocus on.click={session.take_neither_out()}>"Neither"</button></footer>
+      // The focus starts here, and the browser would scroll to it.
+      <footer on.mount={Window.scroll("full-bag-question", 0, 0)}>
+        <button autofocus on.click={session.take_neither_out()}>"Neither"</button>
+      </footer>
     </Dialog>
   }
 }

@@ -14,9 +14,16 @@ pub view NewsDialog() {
   }
 
   if session.showing is some(showing) {
-    <Dialog key={showing} class="baize" aria-label="News" on.close={session.close(showing)}>
+    <Dialog
+      key={showing}
+      id="news"
+      class="baize"
+      aria-label="News"
+      on.close={session.close(showing)}
+    >
       <Story item={showing.piece} on.close={session.close(showing)}/>
-      <footer>
+      // The focus starts here, so that Enter closes the news, and the browser would scroll to it.
+      <footer on.mount={Window.scroll("news", 0, 0)}>
         if showing.piece == :album {
           <button autofocus on.click={dismiss(showing, event)}>"Back to the desk"</button>
           <NextSeasonButton on.leave={session.close(showing)}/>
