@@ -1,5 +1,5 @@
 import test_tabs { css, open_tab, wait }
-import ../helpers { card, send, sleep_nights }
+import ../helpers { card, pick, send, sleep_nights }
 
 with test_tabs
 
@@ -47,4 +47,21 @@ test "Next card is offered while another card needs attention" {
   tab.click("Next card")
   expect tab.attribute(card(1), "aria-pressed") == "true"
   expect tab.is_disabled("Next card")
+}
+
+test "the orders are disabled during the night, and enabled in the morning" {
+  tab = open_tab("/")
+  send(tab, 0, ["Marram", "Amble"])
+  tab.click("Send the night mail")
+  wait(500ms)
+  for order in ["Hold in Farthing", "Undo a bag", "Put it off", "Ask the clerk"] {
+    expect tab.is_disabled(order)
+  }
+
+  wait(2s)
+  tab.click("Carry on")
+  pick(tab, 0)
+  for order in ["Hold in Marram", "Undo a bag", "Put it off", "Ask the clerk"] {
+    expect tab.is_enabled(order)
+  }
 }
