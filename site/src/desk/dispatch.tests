@@ -1,5 +1,5 @@
 import test_tabs { css, open_tab, wait }
-import ../helpers { card, pick, send, sleep_nights }
+import ../helpers { card, go_to_season, pick, send, sleep_nights }
 
 with test_tabs
 
@@ -64,4 +64,34 @@ test "the orders are disabled during the night, and enabled in the morning" {
   for order in ["Hold in Marram", "Undo a bag", "Put it off", "Ask the clerk"] {
     expect tab.is_enabled(order)
   }
+}
+
+type Interruption = reload | choice_of_game | other_tab
+
+test "no order for any card is enabled from dusk on, until the night is interrupted" {
+  (is_advised, interruption) = (each(false, true), each(Interruption.all))
+  (tab, other) = (open_tab("/"), open_tab("/"))
+  for number in [1, 0] {
+    send(tab, number, ["Inkle"])
+    if is_advised { tab.click("Ask the clerk") }
+  }
+
+  orders = css(".docket button:enabled")
+  expect tab.count(orders) == 4
+  tab.click("Send the night mail")
+  for number in [0, 1] {
+    pick(tab, number)
+    expect tab.count(orders) == 0
+    wait(500ms)
+  }
+
+  match interruption {
+    :reload => tab.reload()
+    :choice_of_game => go_to_season(tab, "Thaw 1903")
+    :other_tab => send(other, 1, ["Eider"])
+  }
+
+  expect tab.count(orders) == 4
+  wait(3s)
+  expect tab.is_visible("Monday 1 Thaw")
 }
