@@ -22,7 +22,9 @@ It's written in Stet, whose pages are experimental. It has only been tried in Ch
 - **Put it off** moves the card in hand to the next bag on its line, and keeps the rest of its way.
 - **Put it off**, **Undo a bag** and **Hold in** stay under the finger, so another tap on the same spot gives
   the same order, or none.
-- **Send the night mail** ends the day. Bags leave at dusk, and arrive at dawn one or two days later.
+- **Send the night mail** ends the day. Bags leave at dusk, and arrive at dawn one or two days later. The
+  orders are disabled until the morning, or until the night is interrupted. A night doesn't count if a reload
+  or a choice of game interrupts it.
 - When a telegram changes someone's plans, hold or redirect their card at its next port.
 - Some plans only say "by a windmill". Two towns have one, and only one of them is a single ride
   from where the traveler was.
@@ -210,6 +212,8 @@ These are only **tested**:
   night, and a tab that has missed a save have examples.
 - On a phone, each order stays where it is for as long as it's tapped, at the top or the foot of the window.
   That the bags don't nudge it as they slide in was only checked by hand.
+- No order is enabled during the night. They come back in the morning, and after a reload, a choice of game or
+  another tab's move.
 - Each way of choosing a full bag asks the question, and Escape or another tab's change means neither.
 - No postmark runs over its card's edge, on a card with ten and on five with eighteen. At 1366 by 768, the
   diary shows all 18 days of Gale, with "Put it off" in view. In a window that's too short for that, it scrolls.

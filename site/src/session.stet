@@ -39,6 +39,9 @@ pub var full_bag: Bag? = none
 // How much of the night has passed, from 0 to 1. It's 0 in the daytime.
 pub var night = 0.0
 
+// Once the night mail has gone, it's too late for any order.
+pub live takes_orders = not send_night_mail.running
+
 // The cards and the album that have been opened by hand, the latest first.
 var opened: List<News> = []
 
@@ -81,7 +84,7 @@ pub live advice: Route? = if @in_hand?.is_advised == true { @suggestion } else {
 
 // The journey that "Put it off" would give the card in hand.
 live later_journey: Journey? = put_off(@office, try @in_hand)
-pub live can_put_off = @later_journey is not none
+pub live can_put_off = @takes_orders and @later_journey is not none
 
 // The next card after the one in hand that needs attention, going round to the start.
 pub live next_astray: Int? = astray_after(try @number_in_hand)
@@ -178,7 +181,7 @@ pub fn pick_up(number: Int) { @chosen = number }
 pub fn step_to(bag: Bag) { @stepped_to[bag.line] = bag }
 
 pub fn choose(bag: Bag) {
-  if send_night_mail.running { return }
+  if not @takes_orders { return }
   if @office.is_full(bag) { @full_bag = bag } else { give(:book(bag)) }
 }
 
@@ -202,10 +205,9 @@ pub fn put_it_off() {
   if @later_journey is some(journey) { give_all(orders_for(journey, @office.today)) }
 }
 
-// Gives orders for the card in hand, which then stays in hand. Once the night mail has gone, it's
-// too late.
+// Gives orders for the card in hand, which then stays in hand.
 fn give_all(orders: [Order]) {
-  if send_night_mail.running { return }
+  if not @takes_orders { return }
   number = @number_in_hand else return
   @chosen = number
   _ = play(orders.map(order => Move.order(number, order)))

@@ -13,11 +13,14 @@ pub view Advice(card: Card) {
       <p>"The clerk finds no way to meet the plans that we've been told. He doesn't guess."</p>
     } else if session.advice is some(route) {
       <p>{in_words(route, session.office.today)}</p>
-      <button disabled={route.journey == card.journey} on.click={session.take_advice()}>
+      <button
+        disabled={not session.takes_orders or route.journey == card.journey}
+        on.click={session.take_advice()}
+      >
         "Do that"
       </button>
     } else {
-      <button on.click={session.give(:ask_clerk)}>
+      <button disabled={not session.takes_orders} on.click={session.give(:ask_clerk)}>
         <Icon name={icons.glasses}/>"Ask the clerk"
       </button>
       <small>"It costs this card a star."</small>

@@ -45,7 +45,7 @@ pub view Docket() {
 
 view Orders(card: Card) {
   live today = session.office.today
-  live has_slip = not card.journey.slip(@today).is_empty()
+  live can_change_slip = session.takes_orders and not card.journey.slip(@today).is_empty()
 
   // On a phone or a tablet, an order can change the height of what's above these. The page scrolls
   // to make up for that, so that one more tap finds the same button.
@@ -74,11 +74,11 @@ view Orders(card: Card) {
   }
 
   <div class="orders" id="orders" role="group" aria-label="Orders" tabindex="-1">
-    <button disabled={not @has_slip} on.click={give(:hold)}>
+    <button disabled={not @can_change_slip} on.click={give(:hold)}>
       <Icon name={icons.hand}/>
       "Hold in {card.journey.next_port(@today).title}"
     </button>
-    <button disabled={not @has_slip} on.click={give(:take_back)}>
+    <button disabled={not @can_change_slip} on.click={give(:take_back)}>
       <Icon name={icons.undo_2}/>
       "Undo a bag"
     </button>

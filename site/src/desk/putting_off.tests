@@ -140,7 +140,7 @@ test "it's too late once the night mail has gone" {
   send(tab, 0, ["Brine"])
   tab.click("Send the night mail")
   wait(500ms)
-  tab.click("Put it off")
+  expect tab.is_disabled("Put it off")
   wait(5s)
   expect where_is(tab, 0) == "In Brine"
 }
