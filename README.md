@@ -104,7 +104,8 @@ The news is the morning's deliveries, then its telegrams, and at the season's en
 
 - **A saved move that can't be read is passed over,** like one that breaks the rules. Every other move, game,
   best score and piece of unread news is kept. Later moves that needed it then do nothing, so if it was a night,
-  that game is back on that day.
+  that game is back on that day. Its unread news still comes up, and is blank if it tells of a card or a
+  telegram that now hasn't come.
 - **That's the limit.** If the damage is anywhere but in a move, as when the text is cut short, the page may
   start afresh, and the next move replaces the save.
 - Either way, a notice says that some or all of the save couldn't be read. It comes on opening, or when an open
@@ -207,11 +208,12 @@ These are only **tested**:
   question about a full bag.
 - A drop books the card that was lifted or none. A double click makes the same moves as one click,
   except on "Undo a bag", where each press counts.
-- A bag or a town is a target just where it's in view, behind a phone's buttons, the coach or the zoom buttons.
+- A bag or a town that's partly behind a phone's buttons, the coach or the zoom buttons is a target just where
+  it's in view.
 - Putting off agrees with a plain model all through both games of season 6. The button's keys and size, the
   night, and a tab that has missed a save have examples.
 - On a phone, each order stays where it is for as long as it's tapped, at the top or the foot of the window.
-  That the bags don't nudge it as they slide in was only checked by hand.
+  No test sees whether the bags nudge it as they slide in. That was only tried in Chromium's phone emulation.
 - No order is enabled during the night. They come back in the morning, and after a reload, a choice of game or
   another tab's move.
 - Each way of choosing a full bag asks the question, and Escape or another tab's change means neither.
