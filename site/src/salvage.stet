@@ -1,4 +1,5 @@
-// Reading a save that may be damaged. A move that can't be read is passed over, and the rest is kept.
+// Reading a save that may be damaged. A move that can't be read is passed over, and the rest is
+// kept.
 import json { Tree }
 import ./progress { Progress }
 import ./rules/game { Move }
@@ -27,8 +28,8 @@ pub fn read_save(text: Str) -> Progress? {
 
 fn is_move(text: Str) -> Bool { json.try_decode<Move>(text) is not none }
 
-// If a move has lost a quote or a bracket, the whole text is no longer JSON. So this finds each list
-// of moves by what the page writes on either side of it, and leaves only whole moves there.
+// If a move has lost a quote or a bracket, the whole text is no longer JSON. So this finds each
+// list of moves by what the page writes on either side of it, and leaves only whole moves there.
 fn mend_syntax(text: Str) -> Text {
   opening = `"moves":[`
   parts = text.split_text(opening)

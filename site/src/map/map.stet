@@ -18,7 +18,12 @@ pub view IslandMap() {
   <section class="map">
     <Coach/>
     <Zoomable class="chart" label="Map of the Lesser Perhaps" fills most={3.0}>
-      <svg id="islands" viewBox="20 0 970 600" role="img" aria-label="The islands and their mail services">
+      <svg
+        id="islands"
+        viewBox="20 0 970 600"
+        role="img"
+        aria-label="The islands and their mail services"
+      >
         <Islands/>
         if session.in_hand is some(card) { <TravelerTrail card={card}/> }
         <Lines/>
