@@ -52,6 +52,10 @@ test "a save that's cut short starts afresh, with a notice that can be dismissed
   expect notices(tab) == []
 }
 
+test "damaged saved text starts a new game" with test_tabs {
+  expect open_with_saved("[oops").is_visible("Monday 1 Thaw")
+}
+
 // A move of each kind, which each of these games has: two ordinary ones and a rush.
 const sound_moves: List<Text> = [
   `{"order":[0,{"book":{"line":"upland","from":"farthing","to":"marram","leaves":1,"arrives":2}}]}`,

@@ -18,6 +18,16 @@ pub fn send(tab: BrowserTab, number: Int, towns: [Str]) {
   for town in towns { tab.click("Bag to {town}") }
 }
 
+// Does as the clerk says for each open card, in a season that has this many.
+pub fn take_all_advice(tab: BrowserTab, card_count: Int) {
+  for number in 0..card_count {
+    if tab.count(card(number)) == 0 { continue }
+    pick(tab, number)
+    if tab.is_visible("Ask the clerk") { tab.press_in("Ask the clerk", "enter") }
+    if tab.is_visible("Do that") and tab.is_enabled("Do that") { tab.press_in("Do that", "enter") }
+  }
+}
+
 // Ends the day, and leaves the morning's news open.
 pub fn sleep_once(tab: BrowserTab) {
   tab.set_frame_rate(2)
@@ -35,6 +45,28 @@ pub fn sleep_nights(tab: BrowserTab, nights: Int) {
 pub fn go_to_season(tab: BrowserTab, title: Str) {
   tab.click("Seasons")
   tab.click(title)
+}
+
+// Leaves the question unanswered.
+pub fn ask_to_start_again(tab: BrowserTab) {
+  tab.click("Seasons")
+  tab.click("Start this season again")
+}
+
+pub fn start_season_again(tab: BrowserTab) {
+  ask_to_start_again(tab)
+  tab.click("Start again")
+}
+
+// The towns that the diary has the card in hand going by, from today on.
+pub fn route(tab: BrowserTab) -> List<Text> { tab.texts(css(".mail .bar span:first-child")) }
+
+// The stays in the diary's "traveler" or "mail" lane, with their dates.
+pub fn lane(tab: BrowserTab, name: Str) -> List<Text> { tab.texts(css(".lane.{name} p")) }
+
+// The letters of a round postmark are drawn one by one.
+pub fn inked(tab: BrowserTab, part: Str) -> List<Text> {
+  tab.texts(css("dialog .postmark .{part}")).map(text => text.replace(" ", ""))
 }
 
 // When the bag that the rack shows for this town leaves.

@@ -1,6 +1,9 @@
 import json
 import test_tabs { BrowserTab, css, open_tab, wait }
-import ./helpers { card, go_to_season, open_with_saved, pick, send, sleep_nights, sleep_once }
+import ./helpers {
+  ask_to_start_again, card, go_to_season, open_with_saved, pick, send, sleep_nights, sleep_once,
+  start_season_again,
+}
 import ./progress { ordinary, rush }
 
 with test_tabs
@@ -63,24 +66,19 @@ test "changing season in the middle of the night ends no day in either" {
 test "starting again asks first" {
   tab = open_tab("/")
   sleep_nights(tab, 1)
-  go_to_season(tab, "Start this season again")
+  ask_to_start_again(tab)
   tab.click("Cancel")
   tab.click("Back to the desk")
   expect tab.is_visible("Tuesday 2 Thaw")
-  go_to_season(tab, "Start this season again")
-  tab.click("Start again")
+  start_season_again(tab)
   expect tab.is_visible("Monday 1 Thaw") and not tab.is_visible("Back to the desk")
 }
 
 test "the question names the season that will be cleared" {
   (number, title) = each((1, "Thaw 1903"), (2, "Blossom 1903"), (8, "Blossom 1904"))
   tab = open_with_saved("\{\"season\":{number}\}")
-  go_to_season(tab, "Start this season again")
+  ask_to_start_again(tab)
   expect tab.is_visible("Start {title} again?")
-}
-
-test "damaged saved text starts a new game" {
-  expect open_with_saved("[oops").is_visible("Monday 1 Thaw")
 }
 
 test "a saved move can't put a card in a bag that leaves from another town" {
@@ -154,7 +152,7 @@ test "starting again clears the season that was asked about, though another tab 
   sleep_nights(tab, 2)
   go_to_season(tab, "Thaw 1903")
   sleep_nights(tab, 1)
-  go_to_season(tab, "Start this season again")
+  ask_to_start_again(tab)
   go_to_season(other, "Blossom 1903")
   expect tab.is_visible("Start Thaw 1903 again?")
   tab.click("Start again")
@@ -257,7 +255,7 @@ test "a rush is played, left and started again, and an old ordinary game stays a
   expect tab.is_visible("Monday 1 Blossom") and is_rush(tab)
 
   go_to_season(tab, "Thaw 1903 rush")
-  go_to_season(tab, "Start this season again")
+  ask_to_start_again(tab)
   expect tab.is_visible("Start Thaw 1903 rush again?")
   tab.click("Start again")
   expect tab.is_visible("Monday 1 Thaw") and is_rush(tab)
@@ -277,8 +275,7 @@ test "a rush keeps its own unread news, and outlasts a fresh start of the ordina
   tab.store(:local, "please-forward", json.encode(newer))
   expect tab.count(css("dialog")) == 0
   sleep_nights(tab, 1)
-  go_to_season(tab, "Start this season again")
-  tab.click("Start again")
+  start_season_again(tab)
   go_to_season(tab, "Thaw 1903 rush")
   expect tab.is_visible("Tuesday 2 Thaw") and tab.is_visible("from Professor Pim Okoro")
 }

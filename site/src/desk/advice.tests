@@ -1,6 +1,6 @@
 import test_tabs { css, open_tab }
 import ../helpers {
-  crowd_the_inkle_bag, frozen_copy, go_to_season, pick, room, send, share_save, sleep_nights,
+  crowd_the_inkle_bag, frozen_copy, go_to_season, pick, room, route, send, share_save, sleep_nights,
   sleep_once,
 }
 
@@ -60,7 +60,7 @@ test "in a rush, his advice keeps up as bags fill and empty, and counts the card
   pick(tab, 2)
   expect room(tab, "inkle") == "Full: Odile, Pim"
   pick(tab, 0)
-  expect tab.texts(css(".mail .bar span:first-child")) == ["Farthing", "Inkle", "Jetsam"]
+  expect route(tab) == ["Farthing", "Inkle", "Jetsam"]
 }
 
 test "he says for free when there's no room, and a tab that missed the last place can't take it" {

@@ -1,5 +1,5 @@
 import test_tabs { BoundingBox, BrowserTab, css, open_blank_tab, open_tab, wait }
-import ../helpers { card, open_on_touch_screen, sleep_nights }
+import ../helpers { card, open_on_touch_screen, route, sleep_nights }
 
 with test_tabs
 
@@ -8,8 +8,6 @@ fn open_wide() -> BrowserTab {
   tab.resize(1366, 768)
   tab
 }
-
-fn route(tab: BrowserTab) -> List<Text> { tab.texts(css(".mail .bar span:first-child")) }
 
 fn carry(tab: BrowserTab, number: Int, target: Str) {
   tab.point_at(card(number), 40.0, 40.0)

@@ -1,5 +1,5 @@
 import test_tabs { BrowserTab, css, open_tab }
-import ../helpers { pick, sleep_nights }
+import ../helpers { go_to_season, pick, sleep_nights }
 
 with test_tabs
 
@@ -36,7 +36,6 @@ test "the coach explains Bruno's hint while there's time to act on it, and says 
 
 test "there's no coach after the first season, or in a rush" {
   tab = open_tab("/")
-  tab.click("Seasons")
-  tab.click(each("Haze 1903", "Thaw 1903 rush"))
+  go_to_season(tab, each("Haze 1903", "Thaw 1903 rush"))
   expect tab.count(css(".coach")) == 0
 }

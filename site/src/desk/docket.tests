@@ -1,9 +1,7 @@
 import test_tabs { BrowserTab, css, open_tab }
-import ../helpers { go_to_season, pick, send, sleep_nights }
+import ../helpers { go_to_season, lane, pick, send, sleep_nights }
 
 with test_tabs
-
-fn lane(tab: BrowserTab, name: Str) -> List<Text> { tab.texts(css(".lane.{name} p")) }
 
 test "the diary sets the traveler's plans beside the card's, and marks where they meet" {
   tab = open_tab("/")

@@ -1,6 +1,6 @@
 import test_tabs { BrowserTab, css, open_blank_tab, open_tab, wait }
 import ../helpers {
-  card, crowd_the_inkle_bag, frozen_copy, go_to_season, leaves, pick, room, send, share_save,
+  card, crowd_the_inkle_bag, frozen_copy, go_to_season, leaves, pick, room, route, send, share_save,
   sleep_nights,
 }
 
@@ -58,7 +58,7 @@ test "a card that's taken out of an onward bag still travels by its earlier ones
   send(tab, 2, ["Brine", "Eider"])
   take_out(tab, "Odile")
   pick(tab, 0)
-  expect tab.texts(css(".mail .bar span:first-child")) == ["Farthing", "Brine"]
+  expect route(tab) == ["Farthing", "Brine"]
   sleep_nights(tab, 3)
   expect tab.is_visible("Saturday 6 Thaw")
   expect tab.texts(css(".where"))[..3] == ["In Brine", "In Eider", "In Eider"]

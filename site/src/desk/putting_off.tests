@@ -1,13 +1,12 @@
 import test_tabs { BrowserTab, css, open_tab, wait }
 import ../helpers {
-  card, frozen_copy, go_to_season, leaves, pick, room, send, share_save, sleep_nights, sleep_once,
+  card, frozen_copy, go_to_season, lane, leaves, pick, room, send, share_save, sleep_nights,
+  sleep_once,
 }
 
 with test_tabs
 
 fn outlook(tab: BrowserTab) -> Text { tab.texts(css(".docket .outlook")).join("") }
-
-fn stays(tab: BrowserTab) -> Text { tab.texts(css(".lane.mail p")).join(", ") }
 
 fn where_is(tab: BrowserTab, number: Int) -> Text {
   tab.texts(css("[data-card='{number}'] .where")).join("")
@@ -33,10 +32,10 @@ test "each press is one bag later until the line's last, which is saved and can 
   expect tab.is_disabled("Put it off")
   send(tab, 0, ["Inkle"])
   tab.double_click("Put it off")
-  expect stays(tab) == "Farthing (Mon 1 to Wed 3), Inkle (Thu 4 to Fri 12)"
+  expect lane(tab, "mail") == ["Farthing (Mon 1 to Wed 3)", "Inkle (Thu 4 to Fri 12)"]
   for (left, came) in [("Fri 5", "Sat 6"), ("Mon 8", "Tue 9"), ("Wed 10", "Thu 11")] {
     tab.click("Put it off")
-    expect stays(tab) == "Farthing (Mon 1 to {left}), Inkle ({came} to Fri 12)"
+    expect lane(tab, "mail") == ["Farthing (Mon 1 to {left})", "Inkle ({came} to Fri 12)"]
   }
 
   expect tab.is_disabled("Put it off")
@@ -75,7 +74,7 @@ test "in a rush, a card that's put off gives up one place and takes another" {
   tab.click("Earlier bag to Inkle")
   tab.click("Bag to Inkle")
   expect tab.count(css("dialog")) == 0
-  expect stays(tab) == "Farthing (Wed 3), Inkle (Thu 4 to Fri 12)"
+  expect lane(tab, "mail") == ["Farthing (Wed 3)", "Inkle (Thu 4 to Fri 12)"]
 }
 
 test "in a rush, a full bag is passed over with no question, and keeps its cards" {
@@ -88,10 +87,12 @@ test "in a rush, a full bag is passed over with no question, and keeps its cards
   }
 
   expect tab.count(css("dialog")) == 0
-  expect stays(tab) == "Farthing (Wed 3 to Mon 8), Inkle (Tue 9), Jetsam (Wed 10 to Fri 12)"
+  expect lane(tab, "mail")
+    == ["Farthing (Wed 3 to Mon 8)", "Inkle (Tue 9)", "Jetsam (Wed 10 to Fri 12)"]
   for number in [0, 2] {
     pick(tab, number)
-    expect stays(tab) == "Farthing (Wed 3 to Fri 5), Inkle (Sat 6), Jetsam (Sun 7 to Fri 12)"
+    expect lane(tab, "mail")
+      == ["Farthing (Wed 3 to Fri 5)", "Inkle (Sat 6)", "Jetsam (Sun 7 to Fri 12)"]
   }
 }
 
@@ -100,10 +101,11 @@ test "it's disabled once an onward bag would outlast the season, though the firs
   send(tab, 0, ["Inkle", "Eider"])
   for _ in 0..3 { tab.click("Put it off") }
 
-  expect stays(tab) == "Farthing (Mon 1 to Mon 8), Inkle (Tue 9), Eider (Wed 10 to Fri 12)"
+  expect lane(tab, "mail")
+    == ["Farthing (Mon 1 to Mon 8)", "Inkle (Tue 9)", "Eider (Wed 10 to Fri 12)"]
   expect tab.is_disabled("Put it off")
   tab.click("Undo a bag")
-  expect stays(tab) == "Farthing (Mon 1 to Mon 8), Inkle (Tue 9 to Fri 12)"
+  expect lane(tab, "mail") == ["Farthing (Mon 1 to Mon 8)", "Inkle (Tue 9 to Fri 12)"]
   expect tab.is_enabled("Put it off")
 }
 
@@ -153,6 +155,6 @@ test "the keyboard keeps its place at the last bag, and an extra press does noth
   tab.press("tab")
   for _ in 0..5 { tab.press(key) }
 
-  expect stays(tab) == "Farthing (Mon 1 to Wed 10), Inkle (Thu 11 to Fri 12)"
+  expect lane(tab, "mail") == ["Farthing (Mon 1 to Wed 10)", "Inkle (Thu 11 to Fri 12)"]
   expect tab.is_focused(css(".orders"))
 }

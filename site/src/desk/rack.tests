@@ -1,6 +1,7 @@
 import test_tabs { BrowserTab, css, open_tab }
 import ../helpers {
   card, crowd_the_inkle_bag, go_to_season, leaves, pick, room, send, sleep_nights, sleep_once,
+  start_season_again,
 }
 
 with test_tabs
@@ -34,20 +35,6 @@ test "a bag lights up under the pointer, and is out when it comes back to the ra
   tab.click("Bag to Dimity")
   tab.press_in("Undo a bag", "enter")
   expect tab.count(css("[data-bag=dimity]")) == 1 and tab.count(css(".aimed, .aim")) == 0
-}
-
-test "the pile says where each card is, and how its chances look" {
-  tab = open_tab("/")
-  expect tab.is_visible("3 more cards still to come in")
-  send(tab, 0, ["Marram", "Amble"])
-  expect tab.texts(css(".pile .outlook")) == ["Meets Odile in Amble, Wed 3", "Needs a bag"]
-  send(tab, 1, ["Brine", "Eider"])
-  sleep_nights(tab, 1)
-  expect tab.texts(css(".where")) == ["In Marram", "In Brine"]
-  sleep_nights(tab, 1)
-  expect tab.texts(css(".where")) == ["At sea, bound for Eider", "At the office"]
-  expect tab.texts(css(".pile .due")) == ["Due by Sat 6", "Due by Sat 6"]
-  expect tab.texts(css(".today > *")) == ["Wednesday 3 Thaw", "1 of 5 delivered · 9 nights left"]
 }
 
 test "no bag is offered that would arrive after the season" {
@@ -102,10 +89,7 @@ test "the rack goes back to its first bags after a change, even one that's then 
     :day => sleep_nights(tab, 1)
     :season => go_to_season(tab, "Blossom 1903")
     :other_game => go_to_season(tab, "Thaw 1903 rush")
-    :fresh_start => {
-      go_to_season(tab, "Start this season again")
-      tab.click("Start again")
-    }
+    :fresh_start => start_season_again(tab)
   }
 
   expect tab.attribute(card(0), "aria-pressed") == "true" and leaves(tab, "brine") == "tonight"

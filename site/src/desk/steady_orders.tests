@@ -1,6 +1,6 @@
 // An order stays under the finger that gave it.
 import test_tabs { BoundingBox, BrowserTab, css, wait }
-import ../helpers { idle_until, open_on_touch_screen, send, sleep_nights, sleep_once }
+import ../helpers { idle_until, lane, open_on_touch_screen, send, sleep_nights, sleep_once }
 
 with test_tabs
 
@@ -24,8 +24,6 @@ fn tap_spot(tab: BrowserTab, box: BoundingBox, across: F64 = 0.5) {
   wait(700ms)
 }
 
-fn stays(tab: BrowserTab) -> Text { tab.texts(css(".lane.mail p")).join(", ") }
-
 test "on a phone, one tap too many on Put it off costs no star" {
   tab = open_on_touch_screen(360, 740, saved: idle_until(10))
   send(tab, 2, ["Brine"])
@@ -33,7 +31,7 @@ test "on a phone, one tap too many on Put it off costs no star" {
   spot = tab.bounding_box("Put it off")
   for _ in 0..2 { tap_spot(tab, spot, across: 0.25) }
 
-  expect stays(tab) == "Farthing (Wed 10 to Thu 11), Brine (Fri 12)"
+  expect lane(tab, "mail") == ["Farthing (Wed 10 to Thu 11)", "Brine (Fri 12)"]
   expect tab.is_visible("Ask the clerk") and tab.is_disabled("Put it off")
   sleep_nights(tab, 2)
   expect tab.has_text(css(".verdict"), "★ 2 of 15.")
@@ -46,7 +44,7 @@ test "on a phone, two taps on Undo a bag take off two bags" {
   spot = tab.bounding_box("Undo a bag")
   for _ in 0..2 { tap_spot(tab, spot) }
 
-  expect stays(tab) == "Farthing (Wed 10 to Fri 12)"
+  expect lane(tab, "mail") == ["Farthing (Wed 10 to Fri 12)"]
 }
 
 fn is_same_place(one: BoundingBox, other: BoundingBox) -> Bool {

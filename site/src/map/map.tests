@@ -1,5 +1,5 @@
 import test_tabs { BoundingBox, BrowserTab, css, open_tab }
-import ../helpers { pick, send, sleep_nights }
+import ../helpers { go_to_season, pick, send, sleep_nights }
 import ../rules/towns { Town }
 import ./geography { spot }
 
@@ -109,8 +109,7 @@ test "in any window, the whole map fits its frame, and the zoom buttons cover no
   set_time_limit(120s)
   season = each("Thaw 1903", "Blossom 1903")
   tab = open_tab("/")
-  tab.click("Seasons")
-  tab.click(season)
+  go_to_season(tab, season)
   for width in [320, 360, 560, 760, 761, 844, 1024, 1100, 1101, 1366, 1920] {
     for height in [360, 768, 1200] {
       tab.resize(width, height)

@@ -1,5 +1,6 @@
 // What the masthead, the pile, the rack and the docket should show.
 import test_tabs { BrowserTab, css }
+import ../helpers { lane }
 import ../rules/card { Card }
 import ../rules/clerk { suggest }
 import ../rules/office { Office }
@@ -165,13 +166,13 @@ fn check_diary(tab: BrowserTab, model: Model, card: Card) {
     == days.filter(day => meeting?.day == day).map(short_date)
 
   plans = model.plans_ahead(card.postcard.to)
-  expect tab.texts(css(".lane.traveler p"))
+  expect lane(tab, "traveler")
     == plans.map(bar) + only_if(not plans.any(stay => stay.covers(last_day)), "no word yet")
   expect tab.texts(css(".bar.hint")) == plans.filter(it => it.place is not :named(_)).map(bar)
   expect tab.count(css(".traveler .at-sea"))
     == days.count(day => not plans.any(it => it.covers(day)) and plans.any(it => it.from > day))
 
-  expect tab.texts(css(".lane.mail p")) == stays_of(model, card).map(bar)
+  expect lane(tab, "mail") == stays_of(model, card).map(bar)
   expect tab.count(css(".mail .at-sea")) == days.count(day => card.journey.town_on(day) is none)
 }
 

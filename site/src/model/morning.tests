@@ -2,7 +2,7 @@
 import json
 import random { Rng }
 import test_tabs { BrowserTab, css }
-import ../helpers { go_to_season }
+import ../helpers { go_to_season, inked }
 import ../progress { Progress }
 import ../rules/card { Card }
 import ../rules/plans { Stay, Telegram }
@@ -61,11 +61,6 @@ pub fn read_news(
 
   interrupt(tab, edit model, interruption)
   expect tab.count(css("dialog[open]")) == 0
-}
-
-// The letters of a round postmark are drawn one by one.
-fn inked(tab: BrowserTab, part: Str) -> List<Text> {
-  tab.texts(css("dialog .postmark .{part}")).map(text => text.replace(" ", ""))
 }
 
 fn check_delivery(tab: BrowserTab, model: Model, card: Card) {

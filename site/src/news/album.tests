@@ -1,5 +1,5 @@
 import test_tabs { BrowserTab, css, open_tab }
-import ../helpers { pick, send, sleep_nights }
+import ../helpers { go_to_season, send, sleep_nights, take_all_advice }
 
 with test_tabs
 
@@ -65,16 +65,9 @@ test "cards that are left when time runs out are dead letters" {
 test "taking the clerk's advice each day delivers every card of a made-up season" {
   set_time_limit(120s)
   tab = open_tab("/")
-  tab.click("Seasons")
-  tab.click("Blossom 1903")
+  go_to_season(tab, "Blossom 1903")
   while not tab.is_visible("The end of Blossom 1903") {
-    for number in 0..7 {
-      if tab.count(helpers.card(number)) == 0 { continue }
-      pick(tab, number)
-      if tab.is_visible("Ask the clerk") { tab.click("Ask the clerk") }
-      if tab.is_visible("Do that") and tab.is_enabled("Do that") { tab.click("Do that") }
-    }
-
+    take_all_advice(tab, 7)
     sleep_nights(tab, 1)
   }
 

@@ -1,12 +1,7 @@
 import test_tabs { BrowserTab, css, open_tab }
-import ../helpers { send, sleep_nights, sleep_once }
+import ../helpers { inked, send, sleep_nights, sleep_once }
 
 with test_tabs
-
-// The letters of a round postmark are drawn one by one.
-fn inked(tab: BrowserTab, part: Str) -> List<Text> {
-  tab.texts(css("dialog .postmark .{part}")).map(text => text.replace(" ", ""))
-}
 
 test "a delivered card has a postmark for each stop, and none for a stop that it never made" {
   tab = open_tab("/")

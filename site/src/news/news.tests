@@ -1,5 +1,7 @@
 import test_tabs { BrowserTab, css, open_blank_tab, open_tab, wait }
-import ../helpers { card, frozen_copy, go_to_season, send, share_save, sleep_nights, sleep_once }
+import ../helpers {
+  card, frozen_copy, go_to_season, send, share_save, sleep_nights, sleep_once, start_season_again,
+}
 
 with test_tabs
 
@@ -71,8 +73,7 @@ test "the album outlasts a reload, and a season that's started again brings its 
   expect tab.has_text(css(".verdict"), "★ 3 of 15.")
   tab.click("Back to the desk")
   expect news_after_reload(tab) == ""
-  go_to_season(tab, "Start this season again")
-  tab.click("Start again")
+  start_season_again(tab)
   sleep_once(tab)
   expect news(tab) == pims_telegram and news_after_reload(tab) == pims_telegram
 }
@@ -120,8 +121,7 @@ test "a card that's opened by hand stays up through another tab's moves, until i
   tab.click("Carry on")
 
   tab.click(css(".keepsakes button"))
-  go_to_season(other, if is_started_again { "Start this season again" } else { "Blossom 1903" })
-  if is_started_again { other.click("Start again") }
+  if is_started_again { start_season_again(other) } else { go_to_season(other, "Blossom 1903") }
   expect tab.count(css("dialog")) == 0
 }
 
@@ -151,8 +151,7 @@ fn close_by(tab: BrowserTab, way: Str) {
 
 // It has the same moves and the same news as `on_tuesday`.
 fn replay_to_tuesday(tab: BrowserTab) {
-  go_to_season(tab, "Start this season again")
-  tab.click("Start again")
+  start_season_again(tab)
   send(tab, 1, ["Inkle", "Eider", "Gannet"])
   sleep_once(tab)
 }
@@ -208,8 +207,7 @@ test "starting again forgets unread news too" {
   frozen = frozen_copy(tab)
   sleep_once(tab)
   share_save(tab, frozen)
-  go_to_season(frozen, "Start this season again")
-  frozen.click("Start again")
+  start_season_again(frozen)
   expect news_after_reload(frozen) == "" and frozen.is_visible("Monday 1 Thaw")
 }
 

@@ -1,6 +1,6 @@
 // A dialog that's taller than the window opens at its top.
 import test_tabs { BrowserTab, css, wait }
-import ../helpers { card, crowd_the_inkle_bag, open_on_touch_screen, pick, sleep_once }
+import ../helpers { crowd_the_inkle_bag, open_on_touch_screen, sleep_once, take_all_advice }
 
 with test_tabs
 
@@ -10,20 +10,11 @@ fn is_in_view(tab: BrowserTab, target: Str) -> Bool {
   box.y >= frame.y and box.y + box.height <= frame.y + frame.height
 }
 
-fn take_all_advice(tab: BrowserTab) {
-  for number in 0..5 {
-    if tab.count(card(number)) == 0 { continue }
-    pick(tab, number)
-    if tab.is_visible("Ask the clerk") { tab.press_in("Ask the clerk", "enter") }
-    if tab.is_visible("Do that") and tab.is_enabled("Do that") { tab.press_in("Do that", "enter") }
-  }
-}
-
 test "on a phone, the album opens with the season's result in view" {
   set_time_limit(120s)
   tab = open_on_touch_screen(360, 740)
   while not tab.is_visible("The end of Thaw 1903") {
-    take_all_advice(tab)
+    take_all_advice(tab, 5)
     sleep_once(tab)
     while tab.is_visible("Carry on") { tab.press("enter") }
   }
@@ -62,7 +53,7 @@ test "every piece of a season's news opens at its top, and closes in each way" {
   tab = open_on_touch_screen(740, 360)
   var pieces = 0
   while tab.is_enabled("Send the night mail") {
-    take_all_advice(tab)
+    take_all_advice(tab, 5)
     sleep_once(tab)
     if closing == :escape { tab.reload() }
     while tab.count(css("dialog")) > 0 {

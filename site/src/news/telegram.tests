@@ -1,5 +1,5 @@
 import test_tabs { BrowserTab, css, open_tab }
-import ../helpers { card, pick, send, sleep_nights, sleep_once }
+import ../helpers { card, go_to_season, pick, route, send, sleep_nights, sleep_once }
 
 with test_tabs
 
@@ -10,8 +10,6 @@ fn after_pims_telegram() -> BrowserTab {
   sleep_once(tab)
   tab
 }
-
-fn route(tab: BrowserTab) -> List<Text> { tab.texts(css(".mail .bar span:first-child")) }
 
 test "a telegram shows the old plans beside the new, and the card that it upsets" {
   tab = after_pims_telegram()
@@ -52,8 +50,7 @@ test "holding a card from the telegram lets its traveler come to it" {
 
 fn open_blossom() -> BrowserTab {
   tab = open_tab("/")
-  tab.click("Seasons")
-  tab.click("Blossom 1903")
+  go_to_season(tab, "Blossom 1903")
   tab
 }
 
