@@ -1,5 +1,6 @@
-import test_tabs { BrowserTab, css, open_blank_tab, open_tab, wait }
-import ./helpers { crowd_the_inkle_bag }
+import test_tabs { BrowserTab, css, open_tab, wait }
+import ./helpers { crowd_the_inkle_bag, open_with_saved }
+import ./saves { idle_until, saved_text }
 
 with test_tabs
 
@@ -60,10 +61,7 @@ test "clicking about at random breaks nothing" {
 // It's a day whose night brings no news, and the card in hand has a slip that the clerk would
 // change.
 fn open_on_wednesday(browser: Str, is_motion_reduced: Bool) -> BrowserTab {
-  tab = open_blank_tab(browser: browser)
-  tab.store(:local, "please-forward", `{"sittings":[[1,{"moves":[{"end_day":1},{"end_day":2}]}]]}`)
-  tab.set_reduced_motion(is_motion_reduced)
-  tab.visit("/")
+  tab = open_with_saved(idle_until(3), browser: browser, is_motion_reduced: is_motion_reduced)
   tab.set_frame_rate(2)
   tab.click("Bag to Inkle")
   tab
@@ -88,10 +86,10 @@ test "a double click makes the same moves as one click, with or without motion" 
     for tab in [once, twice] { tab.click("Ask the clerk") }
   }
 
-  before = once.stored(:local, "please-forward")
+  before = saved_text(once)
   once.click(control)
   twice.double_click(control)
   wait(3s)
-  expect once.stored(:local, "please-forward") != before
-  expect twice.stored(:local, "please-forward") == once.stored(:local, "please-forward")
+  expect saved_text(once) != before
+  expect saved_text(twice) == saved_text(once)
 }

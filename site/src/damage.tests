@@ -3,6 +3,7 @@ import test_tabs { BrowserTab, css, open_tab }
 import ./helpers { open_with_saved, sleep_once }
 import ./progress { Progress }
 import ./salvage { is_sound, read_save }
+import ./saves { put_save, saved_text }
 
 const some_lost = "Some of your save couldn't be read."
 const all_lost = "Your save couldn't be read."
@@ -12,16 +13,17 @@ fn notices(tab: BrowserTab) -> List<Text> {
 }
 
 // Ordinary Thaw is on Wednesday. In its rush, Odile's card was booked before Monday night.
-fn two_games(line: Str, arrives: Int) -> Text {
+const two_games =
   `{"season":1,"is_rush":true,"sittings":[[1,{"moves":[{"end_day":1},{"end_day":2}],"best":9}]],`
-    + `"rushes":[[1,{"moves":[{"order":[0,{"book":{"line":`
-    + "\"{line}\",\"from\":\"farthing\",\"to\":\"marram\",\"leaves\":1,\"arrives\":{arrives}"
-    + `}}]},{"end_day":1}]}]]}`
-}
+    + `"rushes":[[1,{"moves":[{"order":[0,{"book":`
+    + `{"line":"upland","from":"farthing","to":"marram","leaves":1,"arrives":2}`
+    + `}]},{"end_day":1}]}]]}`
+
+const with_wrong_day = two_games.replace(`"arrives":2`, `"arrives":3`)
 
 test "a bag that isn't in the timetable is passed over with a notice, and the rest is kept"
     with test_tabs {
-  tab = open_with_saved(each(two_games("upland", 3), two_games("uplnd", 2)))
+  tab = open_with_saved(each(with_wrong_day, two_games.replace("upland", "uplnd")))
   expect tab.is_visible("Tuesday 2 Thaw") and tab.is_visible("Rush")
   expect tab.texts(css(".where"))[0] == "At the office" and notices(tab) == [some_lost]
   tab.click("Bag to Brine")
@@ -35,14 +37,14 @@ test "a bag that isn't in the timetable is passed over with a notice, and the re
 }
 
 test "a sound save, or none, gets no notice" with test_tabs {
-  tab = open_with_saved(two_games("upland", 2))
+  tab = open_with_saved(two_games)
   expect tab.is_visible("Tuesday 2 Thaw") and tab.is_visible("Rush")
   expect tab.texts(css(".where"))[0] == "In Marram" and notices(tab) == []
   expect notices(open_tab("/", browser: "new")) == []
 }
 
 test "a save that's cut short starts afresh, with a notice that can be dismissed" with test_tabs {
-  tab = open_with_saved(two_games("upland", 2)[..100])
+  tab = open_with_saved(two_games[..100])
   expect tab.is_visible("Monday 1 Thaw") and tab.count(css(".masthead .rush")) == 0
   expect notices(tab) == [all_lost]
   tab.click("Dismiss")
@@ -65,7 +67,7 @@ const sound_moves: List<Text> = [
 ]
 
 // Each game's moves are followed by something different, as they are in one release or another.
-fn save_of(games: [List<Text>]) -> Text {
+fn three_games(games: [List<Text>]) -> Text {
   `{"season":1,"is_rush":true,"sittings":[[1,{"moves":[`
     + games[0].join(",")
     + `],"best":9,"unread":[],"restarts":1}],[2,{"moves":[`
@@ -79,12 +81,12 @@ fn save_of(games: [List<Text>]) -> Text {
 fn save_with(game: Int, place: Int, text: Str?) -> Text {
   var games = List.filled(3, sound_moves)
   if text is some(it) { games[game][place] = it } else { games[game].remove(place) }
-  save_of(games)
+  three_games(games)
 }
 
 fn saved_after_a_move(tab: BrowserTab) -> Text? {
   tab.click(css(".hook:first-child .sack"))
-  tab.stored(:local, "please-forward")
+  saved_text(tab)
 }
 
 test "whatever has become of a move, the page goes on as if it had never been made, and says so"
@@ -110,7 +112,7 @@ test "whatever has become of a move, the page goes on as if it had never been ma
 type Discovery = on_opening | from_another_tab | on_the_next_move
 
 test "wherever a save is damaged, and whenever the page finds out, it says so once" with test_tabs {
-  sound = save_of(List.filled(3, sound_moves))
+  sound = three_games(List.filled(3, sound_moves))
   (damaged, notice) = each(
     (sound.replace("penny", "pony"), some_lost),
     (sound.replace("best", "bets"), some_lost),
@@ -122,7 +124,7 @@ test "wherever a save is damaged, and whenever the page finds out, it says so on
   discovery = each(Discovery.all)
   tab = open_with_saved(if discovery == :on_opening { damaged } else { sound })
   if discovery != :on_opening {
-    tab.store(:local, "please-forward", damaged, is_heard: discovery == :from_another_tab)
+    put_save(tab, damaged, is_heard: discovery == :from_another_tab)
   }
 
   if discovery != :on_the_next_move { expect notices(tab) == [notice] }
@@ -143,7 +145,7 @@ test "a slip in any one character of a move costs that move and nothing else" {
 }
 
 test "a save that's cut short is never taken for a whole one" {
-  text = save_of(List.filled(3, sound_moves))
+  text = three_games(List.filled(3, sound_moves))
   expect is_sound(text)
   for size in 0..text.size {
     expect not is_sound(text[..size]) and read_save(text[..size]) is none
@@ -151,15 +153,15 @@ test "a save that's cut short is never taken for a whole one" {
 }
 
 test "damaged moves in several games are all passed over, however the text is spaced" {
-  damaged = save_of([["7", sound_moves[1], "[]"], ["null"], [sound_moves[3], `{"end_day":[]}`]])
+  damaged = three_games([["7", sound_moves[1], "[]"], ["null"], [sound_moves[3], `{"end_day":[]}`]])
   expect read_save(each(damaged, json.pretty(damaged), damaged.replace("null", "nul")))
-    == json.decode<Progress>(save_of([[sound_moves[1]], [], [sound_moves[3]]]))
+    == json.decode<Progress>(three_games([[sound_moves[1]], [], [sound_moves[3]]]))
 }
 
 test "unread news is kept, and it and the notice are each closed alone" with test_tabs {
   played = open_tab("/", browser: "played")
   sleep_once(played)
-  text = played.stored(:local, "please-forward") else panic("nothing is saved")
+  text = saved_text(played) else panic("nothing is saved")
   tab = open_with_saved(text.replace(`"moves":[`, `"moves":["lost",`))
   button = each("Carry on", "Dismiss")
   tab.click(button)
@@ -169,7 +171,7 @@ test "unread news is kept, and it and the notice are each closed alone" with tes
 
 test "the notice is in view and hides no control, on a phone and a laptop" with test_tabs {
   (width, height) = each((360, 640), (740, 360), (1366, 768))
-  tab = open_with_saved(two_games("upland", 3))
+  tab = open_with_saved(with_wrong_day)
   tab.resize(width, height)
   notice = tab.bounding_box(css(".toast"))
   expect notice.x >= 0.0 and notice.x + notice.width <= F64(width)

@@ -1,10 +1,31 @@
-// Steps that the page tests share.
-import test_tabs { BrowserTab, css, open_blank_tab, wait }
+// Steps that the page tests share. Those that make or read a save are in saves.tests.
+import test_tabs { BrowserTab, css, open_blank_tab, open_tab, wait }
+import ./saves { put_save, saved_text }
 
-pub fn open_with_saved(text: Str, browser: Str = "tab") -> BrowserTab {
+pub fn open_with_saved(
+  text: Str?,
+  browser: Str = "tab",
+  is_motion_reduced: Bool = false,
+) -> BrowserTab {
   tab = open_blank_tab(browser: browser)
-  tab.store(:local, "please-forward", text)
+  if is_motion_reduced { tab.set_reduced_motion(true) }
+  put_save(tab, text)
   tab.visit("/")
+  tab
+}
+
+pub fn open_on_touch_screen(width: Int, height: Int, saved: Str? = none) -> BrowserTab {
+  tab = open_blank_tab()
+  tab.add_touch_screen()
+  tab.resize(width, height)
+  put_save(tab, saved)
+  tab.visit("/")
+  tab
+}
+
+pub fn open_on_laptop() -> BrowserTab {
+  tab = open_tab("/")
+  tab.resize(1366, 768)
   tab
 }
 
@@ -90,27 +111,5 @@ pub fn crowd_the_inkle_bag(tab: BrowserTab, title: Str = "Thaw 1903 rush") {
 
 // A tab that shows what `tab` shows now, and hears nothing more from it.
 pub fn frozen_copy(tab: BrowserTab) -> BrowserTab {
-  frozen = open_blank_tab(browser: "frozen")
-  share_save(tab, frozen)
-  frozen.visit("/")
-  frozen
-}
-
-pub fn share_save(from: BrowserTab, to: BrowserTab) {
-  to.store(:local, "please-forward", from.stored(:local, "please-forward"), is_heard: false)
-}
-
-pub fn open_on_touch_screen(width: Int, height: Int, saved: Str? = none) -> BrowserTab {
-  tab = open_blank_tab()
-  tab.add_touch_screen()
-  tab.resize(width, height)
-  tab.store(:local, "please-forward", saved)
-  tab.visit("/")
-  tab
-}
-
-// A save of ordinary Thaw in which nothing has been booked before this day.
-pub fn idle_until(day: Int) -> Text {
-  nights = List.filled_by(day - 1, i => "\{\"end_day\":{i + 1}\}")
-  `{"sittings":[[1,{"moves":[` + nights.join(",") + "]}]]}"
+  open_with_saved(saved_text(tab), browser: "frozen")
 }

@@ -5,6 +5,7 @@ import ./helpers {
   start_season_again,
 }
 import ./progress { ordinary, rush }
+import ./saves { put_save, save_of, saved_progress }
 
 with test_tabs
 
@@ -76,27 +77,22 @@ test "starting again asks first" {
 
 test "the question names the season that will be cleared" {
   (number, title) = each((1, "Thaw 1903"), (2, "Blossom 1903"), (8, "Blossom 1904"))
-  tab = open_with_saved("\{\"season\":{number}\}")
+  tab = open_with_saved(save_of(ordinary(number)))
   ask_to_start_again(tab)
   expect tab.is_visible("Start {title} again?")
 }
 
 test "a saved move can't put a card in a bag that leaves from another town" {
-  bag = `{"line":"puffin","from":"eider","to":"gannet","leaves":1,"arrives":2}`
-  tab = open_with_saved(
-    `{"sittings":[[1,{"moves":[{"order":[0,{"book":` + bag + `}]},{"end_day":1}]}]]}`
-  )
+  bag = Bag { line: :puffin, from: :eider, to: :gannet, leaves: 1, arrives: 2 }
+  tab = open_with_saved(save_of(ordinary(1), moves: [:order(0, :book(bag)), :end_day(1)]))
   expect tab.is_visible("Tuesday 2 Thaw")
   expect tab.texts(css(".where")) == ["At the office", "At the office"]
 }
 
 test "a saved move can't put a card in a bag that arrives after the season" {
   leaves = each(12, Int.max_value() - 6)
-  bag = `{"line":"night_owl","from":"farthing","to":"brine",`
-    + "\"leaves\":{leaves},\"arrives\":{leaves + 1}\}"
-  tab = open_with_saved(
-    `{"sittings":[[1,{"moves":[{"order":[0,{"book":` + bag + `}]},{"end_day":1}]}]]}`
-  )
+  bag = Bag { line: :night_owl, from: :farthing, to: :brine, leaves, arrives: leaves + 1 }
+  tab = open_with_saved(save_of(ordinary(1), moves: [:order(0, :book(bag)), :end_day(1)]))
   expect tab.is_visible("Tuesday 2 Thaw") and tab.is_visible("Bags leaving Farthing")
 }
 
@@ -163,7 +159,7 @@ test "starting again clears the season that was asked about, though another tab 
 
 test "a tab that missed a change of season books no card of the new one" {
   tab = open_tab("/")
-  tab.store(:local, "please-forward", `{"season":2}`, is_heard: false)
+  put_save(tab, save_of(ordinary(2)), is_heard: false)
   tab.click("Bag to Marram")
   expect tab.is_visible("Monday 1 Blossom") and tab.is_visible("Bags leaving Farthing")
 }
@@ -171,13 +167,9 @@ test "a tab that missed a change of season books no card of the new one" {
 test "a tab that catches up with a change of season has the new one's first card in hand" {
   tab = open_tab("/")
   pick(tab, 1)
-  tab.store(:local, "please-forward", `{"season":2}`, is_heard: false)
+  put_save(tab, save_of(ordinary(2)), is_heard: false)
   tab.click("Bag to Marram")
   expect tab.is_visible("Monday 1 Blossom") and tab.attribute(card(0), "aria-pressed") == "true"
-}
-
-fn saved_in(tab: BrowserTab) -> Progress {
-  json.decode<Progress>(tab.stored(:local, "please-forward") else panic("nothing is saved"))
 }
 
 fn in_blossom(take progress: Progress) -> Progress {
@@ -212,7 +204,7 @@ test "whatever a tab has missed, its move goes to the game that it shows or to n
   )
   missed = each(Missed.all)
   (tab, alone) = (open_with_slip("laptop"), open_with_slip("phone"))
-  var newer = saved_in(tab)
+  var newer = saved_progress(tab)
   seen = copy newer.sitting(ordinary(1)).moves
   match missed {
     :change_of_season => newer.season = 2
@@ -221,11 +213,11 @@ test "whatever a tab has missed, its move goes to the game that it shows or to n
     :fresh_start => newer.start_again(ordinary(1))
   }
 
-  tab.store(:local, "please-forward", json.encode(newer), is_heard: false)
+  put_save(tab, json.encode(newer), is_heard: false)
   use_control(tab, control)
   use_control(alone, control)
-  expect saved_in(tab)
-    == if missed == :change_of_season { in_blossom(saved_in(alone)) } else { newer }
+  expect saved_progress(tab)
+    == if missed == :change_of_season { in_blossom(saved_progress(alone)) } else { newer }
   expect tab.count(css("dialog")) == 0
 }
 
@@ -233,8 +225,8 @@ test "a tab that missed a change of season still gets its score when its own sea
   tab = open_tab("/")
   send(tab, 0, ["Marram", "Amble"])
   sleep_nights(tab, 10)
-  newer = in_blossom(saved_in(tab))
-  tab.store(:local, "please-forward", json.encode(newer), is_heard: false)
+  newer = in_blossom(saved_progress(tab))
+  put_save(tab, json.encode(newer), is_heard: false)
   sleep_nights(tab, 1)
   tab.click("Seasons")
   expect tab.texts(css(".seasons .ordinary span"))[..2] == ["★ 3 of 15", "7 cards"]
@@ -268,11 +260,11 @@ test "a rush is played, left and started again, and an old ordinary game stays a
 }
 
 test "a rush keeps its own unread news, and outlasts a fresh start of the ordinary game" {
-  tab = open_with_saved(`{"is_rush":true}`)
+  tab = open_with_saved(save_of(rush(1)))
   sleep_once(tab)
-  var newer = saved_in(tab)
+  var newer = saved_progress(tab)
   newer.open(ordinary(1))
-  tab.store(:local, "please-forward", json.encode(newer))
+  put_save(tab, json.encode(newer))
   expect tab.count(css("dialog")) == 0
   sleep_nights(tab, 1)
   start_season_again(tab)
@@ -282,9 +274,9 @@ test "a rush keeps its own unread news, and outlasts a fresh start of the ordina
 
 test "a tab that missed a change to the season's other game moves in the one that it shows" {
   (shown, missed) = each((ordinary(1), rush(1)), (rush(1), ordinary(1)))
-  tab = open_with_saved("\{\"is_rush\":{shown.is_rush}\}")
-  tab.store(:local, "please-forward", "\{\"is_rush\":{missed.is_rush}\}", is_heard: false)
+  tab = open_with_saved(save_of(shown))
+  put_save(tab, save_of(missed), is_heard: false)
   tab.click("Bag to Marram")
-  expect [shown, missed].map(name => saved_in(tab).sitting(name).moves.size) == [1, 0]
+  expect [shown, missed].map(name => saved_progress(tab).sitting(name).moves.size) == [1, 0]
   expect is_rush(tab) == missed.is_rush and tab.is_visible("Bags leaving Farthing")
 }

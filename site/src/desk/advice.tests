@@ -1,8 +1,8 @@
 import test_tabs { css, open_tab }
 import ../helpers {
-  crowd_the_inkle_bag, frozen_copy, go_to_season, pick, room, route, send, share_save, sleep_nights,
-  sleep_once,
+  crowd_the_inkle_bag, frozen_copy, go_to_season, pick, room, route, send, sleep_nights, sleep_once,
 }
+import ../saves { share_save }
 
 with test_tabs
 

@@ -1,13 +1,7 @@
-import test_tabs { BoundingBox, BrowserTab, css, open_blank_tab, open_tab, wait }
-import ../helpers { card, open_on_touch_screen, route, sleep_nights }
+import test_tabs { BoundingBox, BrowserTab, css, open_tab, wait }
+import ../helpers { card, open_on_laptop, open_on_touch_screen, route, sleep_nights }
 
 with test_tabs
-
-fn open_wide() -> BrowserTab {
-  tab = open_tab("/")
-  tab.resize(1366, 768)
-  tab
-}
 
 fn carry(tab: BrowserTab, number: Int, target: Str) {
   tab.point_at(card(number), 40.0, 40.0)
@@ -17,7 +11,7 @@ fn carry(tab: BrowserTab, number: Int, target: Str) {
 }
 
 test "the card that's dragged is the one that's booked, to a bag or to a town" {
-  tab = open_wide()
+  tab = open_on_laptop()
   tab.drag(card(1), "Bag to Inkle")
   tab.drag(card(1), css("[data-town=eider]"))
   expect route(tab) == ["Farthing", "Inkle", "Eider"]
@@ -26,21 +20,21 @@ test "the card that's dragged is the one that's booked, to a bag or to a town" {
 }
 
 test "a card that's dragged goes in the later bag that's shown" {
-  tab = open_wide()
+  tab = open_on_laptop()
   tab.click("Later bag to Inkle")
   tab.drag(card(0), each("Bag to Inkle", css("[data-town=inkle]")))
   expect tab.is_visible("Onward bags from Inkle, which the card reaches on Thu 4")
 }
 
 test "a card that's dropped anywhere else stays as it was" {
-  tab = open_wide()
+  tab = open_on_laptop()
   tab.drag(card(0), css("[data-town=lull]"))
   tab.drag(card(0), css(".docket"))
   expect route(tab) == ["Farthing"] and tab.count(css(".carried")) == 0
 }
 
 test "a card can't be dropped on a town that has been zoomed out of sight" {
-  tab = open_wide()
+  tab = open_on_laptop()
   tab.click("Zoom in")
   tab.click("Zoom in")
   wait(1s)
@@ -54,7 +48,7 @@ test "a card can't be dropped on a town that has been zoomed out of sight" {
 }
 
 test "a bag lights up under a card, and Escape puts the card back" {
-  tab = open_wide()
+  tab = open_on_laptop()
   carry(tab, 0, "Bag to Marram")
   expect tab.count(css(".carried")) == 1 and tab.count(css(".aim")) == 1
   expect tab.texts(css(".sack.aimed strong")) == ["Marram"]
@@ -64,10 +58,7 @@ test "a bag lights up under a card, and Escape puts the card back" {
 }
 
 test "a finger rests on a card to lift it" {
-  tab = open_blank_tab()
-  tab.add_touch_screen()
-  tab.resize(1180, 800)
-  tab.visit("/")
+  tab = open_on_touch_screen(1180, 800)
   tab.finger_down(card(1), 40.0, 40.0)
   wait(1s)
   tab.finger_move("Bag to Brine", 50.0, 50.0)
@@ -77,7 +68,7 @@ test "a finger rests on a card to lift it" {
 
 // The morning puts the first card that needs attention in hand, and that's Odile's.
 test "a card that's lifted in the night isn't swapped for another at dawn" {
-  tab = open_wide()
+  tab = open_on_laptop()
   sleep_nights(tab, 2)
   tab.click("Send the night mail")
   carry(tab, 1, css(".map"))
@@ -104,7 +95,7 @@ type Interruption = quiet_dawn | dawn_with_news | other_tab
 test "whatever happens during a drag, the drop books the card that was lifted or none" {
   set_time_limit(120s)
   (number, interruption) = (each(0, 1), each(Interruption.all))
-  (tab, other) = (open_wide(), open_tab("/"))
+  (tab, other) = (open_on_laptop(), open_tab("/"))
   if interruption == :quiet_dawn { sleep_nights(tab, 2) }
   if interruption != :other_tab { tab.click("Send the night mail") }
   carry(tab, number, "Bag to Brine")
@@ -168,7 +159,7 @@ fn pan_to(tab: BrowserTab, town: Str, spot: (F64, F64)) {
 }
 
 test "a card that's dropped on the coach's words isn't booked to the town behind them" {
-  tab = open_wide()
+  tab = open_on_laptop()
   spot = middle(tab.bounding_box(css(".coach")))
   pan_to(tab, "brine", spot)
   carry(tab, 0, css(".map"))
@@ -199,7 +190,7 @@ fn spots_in_view(tab: BrowserTab, kind: Str, town: Str, frame: Str) -> Int {
 test "a town is a target just where it's in view, whatever the map has moved it behind" {
   set_time_limit(120s)
   (town, cover) = each(("brine", css(".coach")), ("inkle", "Zoom in"), ("inkle", "Show all"))
-  tab = open_wide()
+  tab = open_on_laptop()
   pan_to(tab, town, middle(tab.bounding_box(cover)))
   expect 0 < spots_in_view(tab, "town", town, ".chart") < 25
 }
@@ -211,7 +202,7 @@ test "a bag is a target just where it's in view" {
 }
 
 test "all of a town is a target, even where the map draws a traveler, a card or a tag" {
-  tab = open_wide()
+  tab = open_on_laptop()
   tab.click("Bag to Brine")
   town = each("farthing", "amble", "eider")
   expect spots_in_view(tab, "town", town, ".chart") == 25

@@ -1,5 +1,5 @@
 import test_tabs { BrowserTab, css, open_tab }
-import ../helpers { go_to_season, lane, pick, send, sleep_nights }
+import ../helpers { go_to_season, lane, open_on_laptop, pick, send, sleep_nights }
 
 with test_tabs
 
@@ -56,8 +56,7 @@ fn days_in_sight(tab: BrowserTab) -> Int {
 }
 
 test "a laptop shows every day of the longest diary, with or without the clerk's advice" {
-  tab = open_tab("/")
-  tab.resize(1366, 768)
+  tab = open_on_laptop()
   go_to_season(tab, "Gale 1903")
   for number in 0..3 {
     pick(tab, number)
@@ -69,8 +68,7 @@ test "a laptop shows every day of the longest diary, with or without the clerk's
 }
 
 test "a laptop shows Put it off below the longest diary, without scrolling" {
-  tab = open_tab("/")
-  tab.resize(1366, 768)
+  tab = open_on_laptop()
   go_to_season(tab, each("Gale 1903", "Gale 1903 rush"))
   for control in ["Ask the clerk", "Do that", "Put it off"] {
     (button, diary) = (tab.bounding_box("Put it off"), tab.bounding_box(css(".diary")))

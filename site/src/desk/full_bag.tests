@@ -1,8 +1,12 @@
-import test_tabs { BrowserTab, css, open_blank_tab, open_tab, wait }
+import test_tabs { BrowserTab, css, open_tab, wait }
 import ../helpers {
-  card, crowd_the_inkle_bag, frozen_copy, go_to_season, leaves, pick, room, route, send, share_save,
-  sleep_nights,
+  card, crowd_the_inkle_bag, frozen_copy, go_to_season, leaves, open_on_touch_screen,
+  open_with_saved, pick, room, route, send, sleep_nights,
 }
+import ../progress { rush }
+import ../rules/game { Move }
+import ../rules/timetable { Bag }
+import ../saves { nights_until, save_of, saved_text, share_save }
 
 with test_tabs
 
@@ -12,8 +16,6 @@ fn crowded() -> BrowserTab {
   tab
 }
 
-fn saved(tab: BrowserTab) -> Text? { tab.stored(:local, "please-forward") }
-
 fn is_asking(tab: BrowserTab) -> Bool { tab.is_visible("Neither") }
 
 fn take_out(tab: BrowserTab, name: Str) { tab.click(css(".rival", showing: name)) }
@@ -21,7 +23,7 @@ fn take_out(tab: BrowserTab, name: Str) { tab.click(css(".rival", showing: name)
 test "choosing a full bag in any way asks about its two cards, and Escape changes nothing" {
   set_time_limit(120s)
   tab = crowded()
-  before = saved(tab)
+  before = saved_text(tab)
   (target, is_dragged) = (each("Bag to Inkle", css("[data-town=inkle]")), each(false, true))
   if is_dragged { tab.drag(card(1), target) } else { tab.click(target) }
   expect tab.texts(css(".particulars > *")) == [
@@ -30,7 +32,9 @@ test "choosing a full bag in any way asks about its two cards, and Escape change
   ]
 
   tab.press("escape")
-  expect not is_asking(tab) and saved(tab) == before and room(tab, "inkle") == "Full: Odile, Bruno"
+  expect not is_asking(tab)
+    and saved_text(tab) == before
+    and room(tab, "inkle") == "Full: Odile, Bruno"
   expect tab.attribute(card(1), "aria-pressed") == "true"
 }
 
@@ -79,17 +83,14 @@ test "by keyboard, a second Enter means neither, and the focus comes back to the
 test "a double click on a full bag or its town leaves the question unanswered" {
   tab = crowded()
   tab.resize(1366, 768)
-  before = saved(tab)
+  before = saved_text(tab)
   tab.double_click(each("Bag to Inkle", css("[data-town=inkle] .dot")))
   wait(1s)
-  expect is_asking(tab) and saved(tab) == before
+  expect is_asking(tab) and saved_text(tab) == before
 }
 
 test "a finger that drops a card in a full bag leaves the question up" {
-  tab = open_blank_tab()
-  tab.add_touch_screen()
-  tab.resize(360, 740)
-  tab.visit("/")
+  tab = open_on_touch_screen(360, 740)
   crowd_the_inkle_bag(tab)
   tab.finger_down(card(1), 40.0, 40.0)
   wait(1s)
@@ -123,7 +124,7 @@ test "another tab's changing the game means neither" {
   for control in controls.split(',') { other.click(control) }
 
   wait(3s)
-  expect not is_asking(tab) and saved(tab)?.contains("take_place") == false
+  expect not is_asking(tab) and saved_text(tab)?.contains("take_place") == false
 }
 
 test "an answer from a tab that has missed a save takes nothing out" {
@@ -132,20 +133,18 @@ test "an answer from a tab that has missed a save takes nothing out" {
   for it in [tab, frozen] { send(it, 1, ["Inkle"]) }
 
   take_out(tab, "Odile")
-  expect saved(tab)?.contains("take_place") == true
+  expect saved_text(tab)?.contains("take_place") == true
   share_save(tab, frozen)
   take_out(frozen, "Bruno")
-  expect saved(frozen) == saved(tab) and not is_asking(frozen)
+  expect saved_text(frozen) == saved_text(tab) and not is_asking(frozen)
   expect room(frozen, "inkle") == "Full: Pim, Bruno"
 }
 
 test "saved moves can't put a third card in a bag" {
-  bag = `{"line":"penny","from":"farthing","to":"inkle","leaves":3,"arrives":4}`
-  books = ["0", "2", "1"].map(number => `{"order":[` + number + `,{"book":` + bag + `}]}`)
-  moves = `[{"end_day":1},{"end_day":2},` + books.join(",") + `,{"take_place":[1,` + bag + `,1]}]`
-  tab = open_blank_tab()
-  tab.store(:local, "please-forward", `{"is_rush":true,"rushes":[[1,{"moves":` + moves + `}]]}`)
-  tab.visit("/")
+  bag = Bag { line: :penny, from: :farthing, to: :inkle, leaves: 3, arrives: 4 }
+  bookings = [0, 2, 1].map(number => Move.order(number, :book(bag)))
+  moves = nights_until(3) + bookings + [Move.take_place(1, bag, 1)]
+  tab = open_with_saved(save_of(rush(1), moves: moves))
   pick(tab, 1)
   expect room(tab, "inkle") == "Full: Odile, Bruno"
 }

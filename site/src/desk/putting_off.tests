@@ -1,8 +1,8 @@
 import test_tabs { BrowserTab, css, open_tab, wait }
 import ../helpers {
-  card, frozen_copy, go_to_season, lane, leaves, pick, room, send, share_save, sleep_nights,
-  sleep_once,
+  card, frozen_copy, go_to_season, lane, leaves, pick, room, send, sleep_nights, sleep_once,
 }
+import ../saves { share_save }
 
 with test_tabs
 

@@ -3,6 +3,7 @@ import ../helpers {
   card, crowd_the_inkle_bag, go_to_season, leaves, pick, room, send, sleep_nights, sleep_once,
   start_season_again,
 }
+import ../saves { saved_text }
 
 with test_tabs
 
@@ -59,7 +60,7 @@ test "Later and Earlier step through a line's bags, stop at each end, and book n
     expect leaves(tab, "inkle") == day
   }
 
-  expect tab.is_disabled("Earlier bag to Inkle") and tab.stored(:local, "please-forward") is none
+  expect tab.is_disabled("Earlier bag to Inkle") and saved_text(tab) is none
 }
 
 test "choosing a town takes the later bag that's shown for it" {

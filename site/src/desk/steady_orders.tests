@@ -1,6 +1,7 @@
 // An order stays under the finger that gave it.
 import test_tabs { BoundingBox, BrowserTab, css, wait }
-import ../helpers { idle_until, lane, open_on_touch_screen, send, sleep_nights, sleep_once }
+import ../helpers { lane, open_on_touch_screen, send, sleep_nights, sleep_once }
+import ../saves { idle_until }
 
 with test_tabs
 

@@ -1,5 +1,5 @@
 import test_tabs { BoundingBox, BrowserTab, css, open_tab }
-import ../helpers { go_to_season, pick, send, sleep_nights }
+import ../helpers { go_to_season, open_on_laptop, pick, send, sleep_nights }
 import ../rules/towns { Town }
 import ./geography { spot }
 
@@ -60,8 +60,7 @@ test "clicking a town books the bag that goes there, if there is one" {
 }
 
 test "panning the map from a town doesn't book its bag" {
-  tab = open_tab("/")
-  tab.resize(1366, 768)
+  tab = open_on_laptop()
   tab.click("Zoom in")
   test_tabs.wait(1s)
   tab.drag(css("[data-town=inkle]"), css("[data-town=farthing]"))
@@ -132,8 +131,7 @@ test "rides that are over fade, and only arrivals that are still to come have da
 }
 
 test "cards in the same town don't hide each other" {
-  tab = open_tab("/")
-  tab.resize(1366, 768)
+  tab = open_on_laptop()
   [first, second] = tab.bounding_boxes(css(".letter .paper")) else panic("there aren't two cards")
   expect second.x + second.width > first.x + first.width + 3.0
 }

@@ -3,9 +3,9 @@ import json
 import random { Rng }
 import test_tabs { BrowserTab, css }
 import ../helpers { go_to_season, inked }
-import ../progress { Progress }
 import ../rules/card { Card }
 import ../rules/plans { Stay, Telegram }
+import ../saves { put_save, saved_progress }
 import ../seasons/seasons { title_of }
 import ./model { Model, as_wired, days_of, name_of, only_if, short_date }
 
@@ -17,7 +17,7 @@ fn interrupt(tab: BrowserTab, edit model: Model, interruption: Interruption?) {
   model.chosen = none
   if kind == :reload { return tab.reload() }
 
-  var saved = json.decode<Progress>(tab.stored(:local, "please-forward") else panic("no save"))
+  var saved = saved_progress(tab)
   if kind == :move_in_another_tab {
     // There's no day 0, so the game stays as the model has it.
     expect saved.add_moves(saved.game_name(), saved.sitting(saved.game_name()).moves, [:end_day(0)])
@@ -25,7 +25,7 @@ fn interrupt(tab: BrowserTab, edit model: Model, interruption: Interruption?) {
     saved.season = if model.number == 1 { 2 } else { 1 }
   }
 
-  tab.store(:local, "please-forward", json.encode(saved))
+  put_save(tab, json.encode(saved))
   if kind == :visit_to_another_season { go_to_season(tab, title_of(model.number)) }
 }
 

@@ -1,11 +1,12 @@
 // Plays whole seasons through the page at random, and compares it with the model after every step.
-import json
 import random { Rng }
-import test_tabs { BrowserTab, css, open_blank_tab }
-import ../helpers { pick, sleep_once }
+import test_tabs { BrowserTab, css }
+import ../helpers { open_with_saved, pick, sleep_once }
+import ../progress { GameName, ordinary }
 import ../rules/clerk { suggest }
 import ../rules/putting_off { put_off }
 import ../rules/timetable { Bag }
+import ../saves { save_of, saved_text }
 import ../seasons/seasons { SeasonNumber }
 import ./chart { check_map }
 import ./desk { check_desk }
@@ -135,15 +136,8 @@ fn check_page(tab: BrowserTab, model: Model) {
   check_map(tab, model)
 }
 
-fn open_in_season(number: SeasonNumber, is_rush: Bool = false) -> BrowserTab {
-  tab = open_blank_tab()
-  tab.store(:local, "please-forward", json.fill(`{"season":?,"is_rush":?}`, number, is_rush))
-  tab.visit("/")
-  tab
-}
-
 fn play_at_random(number: SeasonNumber, seed: Int, is_rush: Bool = false) -> BrowserTab {
-  tab = open_in_season(number, is_rush: is_rush)
+  tab = open_with_saved(save_of(GameName { season: number, is_rush }))
   var model = Model(number, is_rush: is_rush), rng = random.new(seed)
   weights = Step.all.map(step => step.weight)
   check_page(tab, model)
@@ -172,7 +166,7 @@ test "the page agrees with the model all through a season" {
 test "the page agrees with the model all through a rush, in which places are taken" {
   set_time_limit(4m)
   tab = play_at_random(5, 4, is_rush: true)
-  expect tab.stored(:local, "please-forward")?.contains("take_place") == true
+  expect saved_text(tab)?.contains("take_place") == true
 }
 
 // Without the page, there's time to put off many more cards, by longer ways and among fuller bags.
@@ -202,7 +196,7 @@ test "a card is put off as the model says, all through a busy season" {
 test "every piece of news comes up in its turn until it's closed, whatever interrupts it" {
   set_time_limit(4m)
   (number, interruption) = (each(1, 2), each(Interruption.all))
-  tab = open_in_season(number)
+  tab = open_with_saved(save_of(ordinary(number)))
   var model = Model(number), rng = random.new(number)
   while not model.game.is_over() {
     for step in [Step.ask, :advised, :next, :ask, :advised] {

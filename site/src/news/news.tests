@@ -1,7 +1,11 @@
-import test_tabs { BrowserTab, css, open_blank_tab, open_tab, wait }
+import json
+import test_tabs { BrowserTab, css, open_tab, wait }
 import ../helpers {
-  card, frozen_copy, go_to_season, send, share_save, sleep_nights, sleep_once, start_season_again,
+  card, frozen_copy, go_to_season, open_with_saved, send, sleep_nights, sleep_once,
+  start_season_again,
 }
+import ../progress { ordinary }
+import ../saves { put_save, save_of, saved_progress, share_save }
 
 with test_tabs
 
@@ -79,10 +83,7 @@ test "the album outlasts a reload, and a season that's started again brings its 
 }
 
 test "a game that was saved before its news was has read all of it so far" {
-  tab = open_blank_tab()
-  saved = `{"season":1,"sittings":[[1,{"moves":[{"end_day":1}],"best":9}]]}`
-  tab.store(:local, "please-forward", saved)
-  tab.visit("/")
+  tab = open_with_saved(`{"season":1,"sittings":[[1,{"moves":[{"end_day":1}],"best":9}]]}`)
   expect tab.is_visible("Tuesday 2 Thaw") and news(tab) == ""
   tab.click("Seasons")
   expect tab.texts(css(".seasons .ordinary span"))[0] == "★ 9 of 15"
@@ -158,8 +159,9 @@ fn replay_to_tuesday(tab: BrowserTab) {
 
 // The dialog covers the list of seasons, so this is done as by a tab that hasn't heard the news.
 fn change_to_blossom(tab: BrowserTab) {
-  saved = tab.stored(:local, "please-forward") else panic("nothing is saved")
-  tab.store(:local, "please-forward", saved.replace(`"season":1`, `"season":2`))
+  var newer = saved_progress(tab)
+  newer.open(ordinary(2))
+  put_save(tab, json.encode(newer))
   expect tab.is_visible("Monday 1 Blossom") and news(tab) == ""
 }
 
@@ -245,10 +247,8 @@ test "a double click on a season doesn't close the news that it brings up" {
 }
 
 test "saved news about a card or a telegram that the office doesn't have shows nothing" {
-  piece = each(`{"delivery":0}`, `{"delivery":-1}`, `{"telegram":4}`, `{"telegram":-1}`)
-  tab = open_blank_tab()
-  tab.store(:local, "please-forward", `{"sittings":[[1,{"unread":[` + piece + `]}]]}`)
-  tab.visit("/")
+  piece = each(News.delivery(0), News.delivery(-1), News.telegram(4), News.telegram(-1))
+  tab = open_with_saved(save_of(ordinary(1), unread: [piece]))
   expect tab.texts(css("dialog")) == ["Carry on"]
   tab.click("Carry on")
   expect tab.count(css("dialog")) == 0

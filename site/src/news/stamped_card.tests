@@ -1,9 +1,10 @@
-import json
 import random { Rng }
-import test_tabs { BrowserTab, css, open_blank_tab, open_tab }
-import ../helpers { send, sleep_nights, sleep_once }
+import test_tabs { BrowserTab, css, open_tab }
+import ../helpers { open_with_saved, send, sleep_nights, sleep_once }
+import ../progress { ordinary }
 import ../rules/game { Game, Move }
 import ../rules/journey { Stop, arrival }
+import ../saves { save_of }
 import ../seasons/seasons { season_numbered }
 
 with test_tabs
@@ -56,15 +57,7 @@ test "no postmark runs over the edge, on a card that has one for every day of a 
   var rng = random.new(number), tried = List<Stop>()
   moves = longest_chase(Game(season_numbered(number)), edit tried, edit rng)
     else panic("no chase is that long")
-  tab = open_blank_tab()
-  tab.set_reduced_motion(true)
-  saved = json.fill(
-    `{"season":?,"sittings":[[?,{"unread":[{"delivery":0}],"moves":?}]]}`,
-    number,
-    number,
-    moves,
-  )
-  tab.store(:local, "please-forward", saved)
-  tab.visit("/")
+  saved = save_of(ordinary(number), moves: moves, unread: [:delivery(0)])
+  tab = open_with_saved(saved, is_motion_reduced: true)
   expect postmarks_inside(tab) == 18
 }
