@@ -1,9 +1,9 @@
 import json
 import test_tabs { BrowserTab, css, open_tab }
-import ./helpers { open_with_saved, sleep_once }
-import ./progress { Progress }
+import ./helpers { lane, open_with_saved, pick, sleep_nights, sleep_once }
+import ./progress { Progress, ordinary }
 import ./salvage { is_sound, read_save }
-import ./saves { put_save, saved_text }
+import ./saves { nights_until, put_save, save_of, saved_text }
 
 const some_lost = "Some of your save couldn't be read."
 const all_lost = "Your save couldn't be read."
@@ -34,6 +34,28 @@ test "a bag that isn't in the timetable is passed over with a notice, and the re
   expect tab.texts(css(".seasons .ordinary span"))[0] == "★ 9 of 15"
   tab.click("Thaw 1903")
   expect tab.is_visible("Wednesday 3 Thaw")
+}
+
+test "a night that can't be read takes its game back a day, with the bookings that still apply"
+    with test_tabs {
+  tab = open_with_saved(
+    `{"sittings":[[1,{"moves":[{"end_day":1},{"end_dy":2},{"order":[0,{"book":{"line":"upland","from":"farthing","to":"marram","leaves":3,"arrives":4}}]},{"order":[2,"ask_clerk"]},{"end_day":3}],"best":9}]]}`
+  )
+  expect tab.is_visible("Tuesday 2 Thaw") and notices(tab) == [some_lost]
+  pick(tab, 0)
+  expect lane(tab, "mail") == ["Farthing (Tue 2 to Wed 3)", "Marram (Thu 4 to Fri 12)"]
+  sleep_nights(tab, 1)
+  expect tab.is_visible("Wednesday 3 Thaw")
+  pick(tab, 2)
+  expect tab.texts(css(".docket h3"))[0] == "Captain Bruno Salt" and tab.is_enabled("Ask the clerk")
+}
+
+// README.md gives this among the limits of a damaged save.
+test "an unread album comes up early if one of its game's nights can't be read" with test_tabs {
+  finished = save_of(ordinary(1), moves: nights_until(12), unread: [:album])
+  tab = open_with_saved(finished.replace(`{"end_day":2}`, `{"end_dy":2}`))
+  expect tab.texts(css(".today strong")) == ["Tuesday 2 Thaw"]
+  expect tab.texts(css("dialog h2")) == ["The end of Thaw 1903"]
 }
 
 test "a sound save, or none, gets no notice" with test_tabs {

@@ -5,7 +5,7 @@ import ./helpers {
   start_season_again,
 }
 import ./progress { ordinary, rush }
-import ./saves { put_save, save_of, saved_progress }
+import ./saves { put_save, save_of, saved_progress, saved_text }
 
 with test_tabs
 
@@ -279,4 +279,16 @@ test "a tab that missed a change to the season's other game moves in the one tha
   tab.click("Bag to Marram")
   expect [shown, missed].map(name => saved_progress(tab).sitting(name).moves.size) == [1, 0]
   expect is_rush(tab) == missed.is_rush and tab.is_visible("Bags leaving Farthing")
+}
+
+test "the saved text has a rush's moves, its unread news and its count of fresh starts" {
+  tab = open_tab("/")
+  go_to_season(tab, "Thaw 1903 rush")
+  send(tab, 0, ["Inkle"])
+  start_season_again(tab)
+  send(tab, 0, ["Marram"])
+  sleep_once(tab)
+  expect tab.is_visible("from Professor Pim Okoro")
+  expect saved_text(tab)
+    == `{"season":1,"is_rush":true,"sittings":[],"rushes":[[1,{"moves":[{"order":[0,{"book":{"line":"upland","from":"farthing","to":"marram","leaves":1,"arrives":2}}]},{"end_day":1}],"unread":[{"telegram":4}],"restarts":1}]]}`
 }

@@ -1,5 +1,5 @@
 import test_tabs { BrowserTab, css, open_tab }
-import ../helpers { go_to_season, lane, open_on_laptop, pick, send, sleep_nights }
+import ../helpers { go_to_season, lane, open_on_laptop, pick, route, send, sleep_nights }
 
 with test_tabs
 
@@ -107,6 +107,13 @@ test "bags can be undone one at a time, but not once they've left" {
   tab.click("Undo a bag")
   expect lane(tab, "mail") == ["Inkle (Tue 2 to Fri 12)"]
   expect tab.is_disabled("Undo a bag") and tab.is_disabled("Hold in Inkle")
+}
+
+test "a double click on Undo a bag takes off two bags" {
+  tab = open_on_laptop()
+  send(tab, 0, ["Marram", "Amble", "Cinder"])
+  tab.double_click("Undo a bag")
+  expect route(tab) == ["Farthing", "Marram"]
 }
 
 test "a card at sea is held at its next port, and can be redirected from there" {

@@ -121,6 +121,31 @@ test "the clerk's advice stands, and brings back a card that was put off" {
   expect outlook(tab) == "Meets Odile in Marram, Tue 9"
 }
 
+test "putting off the clerk's route in a rush moves each onward bag as far as it must" {
+  tab = open_tab("/")
+  go_to_season(tab, "Gale 1903 rush")
+  expect tab.is_visible("Monday 1 Gale")
+  tab.press_in(css("[data-card]", showing: "Pim"), "enter")
+  for control in ["Ask the clerk", "Do that"] { tab.press_in(control, "enter") }
+
+  expect lane(tab, "mail") == [
+    "Farthing (Mon 1)",
+    "Inkle (Tue 2)",
+    "Eider (Wed 3)",
+    "Gannet (Thu 4)",
+    "Hush (Fri 5 to Thu 18)",
+  ]
+
+  tab.click("Put it off")
+  expect lane(tab, "mail") == [
+    "Farthing (Mon 1 to Wed 3)",
+    "Inkle (Thu 4 to Fri 5)",
+    "Eider (Sat 6)",
+    "Gannet (Sun 7 to Tue 9)",
+    "Hush (Wed 10 to Thu 18)",
+  ]
+}
+
 test "another tab sees it, and one that missed it doesn't put the card off twice" {
   tab = open_tab("/")
   send(tab, 0, ["Brine"])

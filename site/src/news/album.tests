@@ -1,5 +1,7 @@
 import test_tabs { BrowserTab, css, open_tab }
-import ../helpers { go_to_season, send, sleep_nights, take_all_advice }
+import ../helpers {
+  go_to_season, open_on_laptop, open_with_saved, send, sleep_nights, take_all_advice,
+}
 
 with test_tabs
 
@@ -72,4 +74,32 @@ test "taking the clerk's advice each day delivers every card of a made-up season
   }
 
   expect tab.count(css(".album li")) == 7
+}
+
+test "a double click on the desk goes on by one season, though the next is finished too" {
+  set_time_limit(120s)
+  tab = open_on_laptop()
+  for (title, nights) in [("Thaw 1903", 11), ("Blossom 1903", 14)] {
+    go_to_season(tab, title)
+    sleep_nights(tab, nights)
+    tab.click("Back to the desk")
+  }
+
+  go_to_season(tab, "Thaw 1903")
+  pressed = tab.bounding_box("On to Blossom")
+  tab.double_click("On to Blossom")
+  expect tab.is_visible("Monday 15 Blossom")
+  expect tab.texts(css(".docket button")) == ["Open the album", "On to Haze"]
+  expect tab.bounding_box("On to Haze").overlaps(pressed)
+}
+
+test "the last season has no other to go on to" {
+  set_time_limit(120s)
+  tab = open_with_saved(`{"season":9999}`)
+  sleep_nights(tab, 17)
+  expect tab.texts(css("dialog h2, .verdict"))
+    == ["The end of Haze 3569", "★ 0 of 36. You are appointed Licker of Stamps."]
+  expect tab.texts(css("dialog button")) == ["Back to the desk"]
+  tab.click("Back to the desk")
+  expect tab.texts(css(".docket button")) == ["Open the album"]
 }
