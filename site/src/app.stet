@@ -13,13 +13,14 @@ import ./news/news { NewsDialog }
 import ./news/stamped_card { WornInk }
 import ./progress { Progress }
 import ./screens/season_list { agrees_to_start_again }
-import ./session
+import ./session/save
+import ./session/session
 
 // No handler, on any screen, starts a game again until the player has said yes to that game.
 claim before Progress.start_again(name: cleared) { agrees_to_start_again(cleared) returned true }
 
 // Nor can one erase the games by saving a blank Progress over them.
-claim never uses Progress.new except [session.saved]
+claim never uses Progress.new except [save.slot]
 
 // Only the dialog that shows a piece of news can mark it as read.
 claim never uses Progress.mark_read except [NewsDialog]

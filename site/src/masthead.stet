@@ -5,7 +5,7 @@ import ./screens/help { Help }
 import ./screens/season_list { SeasonList }
 import ./screens/services { TimetableScreen }
 import ./seasons/seasons { month_of }
-import ./session
+import ./session/session
 
 type Screen = timetable | seasons | help
 

@@ -5,6 +5,8 @@ import ./rules/game { Move }
 import ./rules/morning { News }
 import ./seasons/seasons { SeasonNumber, title_of }
 
+pub const save_key = "please-forward"
+
 // `best` is the most stars with which this game has been finished. `unread` is the news that the
 // player hasn't closed yet, oldest first.
 pub data Sitting is Json {

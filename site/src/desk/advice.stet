@@ -3,7 +3,7 @@ import icons { Icon }
 import ../rules/calendar { Day, date }
 import ../rules/card { Card }
 import ../rules/clerk { Route, is_crowded_out }
-import ../session
+import ../session/session
 
 pub view Advice(card: Card) {
   <div class="advice">

@@ -4,7 +4,7 @@ import page
 import extra/sortable/dragging
 import ../art/portraits { Stamp }
 import ../rules/timetable { Bag }
-import ../session
+import ../session/session
 
 var hovered: Bag? = none
 var under_card: Bag? = none

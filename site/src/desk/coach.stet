@@ -2,7 +2,7 @@
 import ../progress { ordinary }
 import ../rules/card { Card }
 import ../rules/office { Office }
-import ../session
+import ../session/session
 
 pub view Coach() {
   if session.game_name == ordinary(1) {

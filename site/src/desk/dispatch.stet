@@ -1,6 +1,6 @@
 // The buttons for moving on, to another card or to the next day.
 import icons { Icon }
-import ../session
+import ../session/session
 
 pub view Dispatch() {
   // With reduced motion the morning comes at once, so a double click would end two days.

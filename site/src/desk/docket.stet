@@ -7,7 +7,7 @@ import ../art/portraits { Medallion }
 import ../news/album { NextSeasonButton }
 import ../rules/calendar { date }
 import ../rules/card { Card, Order }
-import ../session
+import ../session/session
 import ../wording { introduction, outlook, telegraphese }
 import ./advice { Advice }
 import ./diary { Diary }

@@ -3,7 +3,7 @@ import widgets/dialog { Dialog }
 import ../art/portraits { Stamp }
 import ../rules/calendar { date }
 import ../rules/card { Postcard }
-import ../session
+import ../session/session
 import ../wording { evening }
 
 pub view FullBagQuestion() {

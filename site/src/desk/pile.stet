@@ -3,7 +3,7 @@ import ../art/portraits { Stamp }
 import ../news/album { DeliveredCards }
 import ../rules/calendar { date }
 import ../rules/card { Card }
-import ../session
+import ../session/session
 import ./carrying
 import ../wording { outlook, whereabouts }
 

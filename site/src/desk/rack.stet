@@ -4,7 +4,7 @@ import ../rules/calendar { date }
 import ../rules/card { Card }
 import ../rules/office { places_in_a_bag }
 import ../rules/timetable { Bag }
-import ../session
+import ../session/session
 import ./carrying
 import ../wording { evening }
 

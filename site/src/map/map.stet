@@ -7,7 +7,7 @@ import ../rules/card { Card }
 import ../rules/clerk { Route }
 import ../rules/plans { layovers, remaining }
 import ../rules/towns { Town }
-import ../session
+import ../session/session
 import ./geography { course, spot }
 import ./night { Night }
 import ./scenery { Islands, Landmarks, Lines }

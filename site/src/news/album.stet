@@ -2,7 +2,7 @@
 import ../progress { GameName }
 import ../rules/card { Card, stars_a_card }
 import ../seasons/seasons { SeasonNumber, month_of }
-import ../session
+import ../session/session
 import ./stamped_card { StampedCard }
 
 // Each one opens at full size.

@@ -2,7 +2,7 @@
 import widgets/dialog { Dialog }
 import ../rules/morning { News }
 import ../seasons/seasons { month_of }
-import ../session { Showing }
+import ../session/session { Showing }
 import ./album { Album, NextSeasonButton }
 import ./delivery { Delivery }
 import ./telegram { TelegramForm }

@@ -2,7 +2,7 @@
 import ../art/portraits { Medallion }
 import ../rules/card { Card }
 import ../rules/plans { Stay, Telegram, remaining }
-import ../session
+import ../session/session
 import ../wording { dates, outlook, place_name, telegraphese, whereabouts }
 
 pub view TelegramForm(telegram: Telegram, earlier: [Stay], on.redirect) {

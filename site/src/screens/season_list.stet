@@ -4,7 +4,8 @@ import widgets/dialog { Dialog }
 import ../progress { GameName, ordinary, rush }
 import ../seasons/seasons { card_count_of }
 import ../rules/card { stars_a_card }
-import ../session
+import ../session/save
+import ../session/session
 
 pub view SeasonList(on.close) {
   action start_again() {
@@ -21,7 +22,7 @@ pub view SeasonList(on.close) {
   <Dialog class="baize" aria-label="Seasons" on.close={on.close()}>
     <h2>"Seasons"</h2>
     <div class="seasons">
-      for number in session.progress.seasons_on_offer() {
+      for number in save.progress.seasons_on_offer() {
         for name in [ordinary(number), rush(number)] key name {
           <button
             class={if name.is_rush { "rush" } else { "ordinary" }}
@@ -58,7 +59,7 @@ pub fn agrees_to_start_again(name: GameName) -> Bool {
 }
 
 fn standing(name: GameName) -> Text {
-  sitting = session.progress.sitting(name)
+  sitting = save.progress.sitting(name)
   cards = card_count_of(name.season)
   if sitting.best is some(best) { return "★ {best} of {cards * stars_a_card}" }
   if sitting.moves.is_empty() { "{cards} cards" } else { "{cards} cards, begun" }

@@ -1,11 +1,11 @@
 import json
 import test_tabs { BrowserTab, css, open_tab, wait }
-import ./helpers {
+import ../helpers {
   ask_to_start_again, card, go_to_season, open_with_saved, pick, send, sleep_nights, sleep_once,
   start_season_again,
 }
-import ./progress { ordinary, rush }
-import ./saves { put_save, save_of, saved_progress, saved_text }
+import ../progress { ordinary, rush }
+import ../saves { put_save, save_of, saved_progress, saved_text }
 
 with test_tabs
 

@@ -1,33 +1,17 @@
 // The game that's being played, and the card that the player is working on.
-import storage
-import widgets/toasts
-import ./progress { GameId, GameName, Progress }
-import ./rules/card { Card, Order, orders_for }
-import ./rules/clerk { Route, suggest }
-import ./rules/game { Move, replay }
-import ./rules/journey { Journey }
-import ./rules/morning { News, morning_news }
-import ./rules/putting_off { put_off }
-import ./rules/timetable { Bag, Line }
-import ./salvage { is_sound, read_save }
-import ./seasons/seasons { SeasonNumber, season_numbered }
+import ../progress { GameId, GameName, Progress }
+import ../rules/card { Card, Order, orders_for }
+import ../rules/clerk { Route, suggest }
+import ../rules/game { Move, replay }
+import ../rules/journey { Journey }
+import ../rules/morning { News, morning_news }
+import ../rules/putting_off { put_off }
+import ../rules/timetable { Bag, Line }
+import ../seasons/seasons { SeasonNumber, season_numbered }
+import ./save
 
 const night_length = 1500.0  // In milliseconds.
 
-const save_key = "please-forward"
-
-live saved = storage.slot(save_key, Progress(), from_text: read_save, on.outside_change: catch_up())
-
-// The slot doesn't tell of another tab's text if it can't read it.
-live other_tabs = storage.watch(save_key, on.outside_change: tell_of_damage())
-
-task check_save_on_opening { tell_of_damage() }
-
-// The saved text that this tab last wrote or looked over, so that it tells of any damage once.
-var checked_text: Text? = none
-
-// What this tab last saved or caught up with, to tell what another tab has changed.
-var known = @saved.value
 var chosen: Int? = none
 
 // The bags that "Later" and "Earlier" have put on the rack, in place of their lines' first.
@@ -49,19 +33,21 @@ var opened: List<News> = []
 // hand.
 pub data Showing { piece: News, unread_in: GameId? }
 
-pub live progress = @saved.value
-pub live game_name = @progress.game_name()
-pub live season_number: SeasonNumber = @progress.season
+pub live game_name = save.progress.game_name()
+pub live season_number: SeasonNumber = save.progress.season
 live season = season_numbered(@season_number)
-pub live game = replay(@season, @progress.sitting(@game_name).moves, is_rush: @game_name.is_rush)
+
+pub live game =
+  replay(@season, save.progress.sitting(@game_name).moves, is_rush: @game_name.is_rush)
+
 pub live office = @game.office
 
 pub live showing: Showing? = if @opened.first() is some(piece) {
   Showing { piece, unread_in: none }
 } else {
   Showing {
-    piece: try @progress.sitting(@game_name).unread.first(),
-    unread_in: @progress.game_id(),
+    piece: try save.progress.sitting(@game_name).unread.first(),
+    unread_in: save.progress.game_id(),
   }
 }
 
@@ -72,7 +58,7 @@ live first_bags: List<Bag> = if @in_hand is some(card) { @office.bags_for(card) 
 pub live bags = @first_bags.map(first => @stepped_to.get(first.line) else first)
 
 task go_back_to_first_bags {
-  restart on @progress.game_id(), @number_in_hand, @in_hand?.journey, @office.today
+  restart on save.progress.game_id(), @number_in_hand, @in_hand?.journey, @office.today
 
   @stepped_to = Map()
 }
@@ -110,10 +96,10 @@ fn first_astray() -> Int? { @office.cards.find_where(card => @office.is_astray(c
 fn play(moves: [Move]) -> Bool {
   if @game.is_over() { return false }
   name = @game_name
-  seen = copy @progress.sitting(name).moves
+  seen = copy save.progress.sitting(name).moves
   after = replay(@season, seen + moves, is_rush: name.is_rush)
   news: List<News> = if after.office.today > @office.today { morning_news(after) } else { [] }
-  save(it => {
+  save.change(it => {
     is_played = it.add_moves(name, seen, moves, news: news)
     if is_played and after.is_over() { it.record_stars(name, after.office.stars()) }
     is_played and it.game_name() == name
@@ -122,45 +108,22 @@ fn play(moves: [Move]) -> Bool {
 
 pub fn open_game(name: GameName) {
   clear_desk()
-  save(it => it.open(name))
+  save.change(it => it.open(name))
 }
 
 pub fn start_again(name: GameName) {
   clear_desk()
-  save(it => it.start_again(name))
-}
-
-fn save<R: Owned>(change: pure fn(edit Progress) -> R) -> R {
-  tell_of_damage()  // This tab may have missed the text that it's about to replace.
-  answer = @saved.change(change)
-  @known = @progress
-  @checked_text = Storage.get(:local, save_key)
-  answer
-}
-
-fn tell_of_damage() {
-  text = Storage.get(:local, save_key) else return
-  if text == @checked_text { return }
-  @checked_text = text
-  if is_sound(text) { return }
-  notice = if read_save(text) is none {
-    "Your save couldn't be read."
-  } else {
-    "Some of your save couldn't be read."
-  }
-
-  toasts.show(notice, kind: :warning, duration: 0s)
+  save.change(it => it.start_again(name))
 }
 
 // If the other tab has only read some news, this one carries on as it was.
-fn catch_up() {
-  if @known.game_id() != @progress.game_id() {
+pub fn follow_other_tab(before: Progress, now: Progress) {
+  name = now.game_name()
+  if before.game_id() != now.game_id() {
     clear_desk()
-  } else if @known.sitting(@game_name).moves != @progress.sitting(@game_name).moves {
+  } else if before.sitting(name).moves != now.sitting(name).moves {
     stop_work()
   }
-
-  @known = @progress
 }
 
 // Forgets whatever was going on, since it's about a game that's no longer the one on the desk.
@@ -234,7 +197,7 @@ pub fn show(piece: News) { @opened.insert(0, piece) }
 // It's given what the player saw, since by now the desk may have caught up with another tab.
 pub fn close(seen: Showing) {
   if seen.unread_in is some(id) {
-    save(it => it.mark_read(id, seen.piece))
+    save.change(it => it.mark_read(id, seen.piece))
   } else {
     @opened.retain(piece => piece != seen.piece)
   }
