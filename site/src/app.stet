@@ -13,6 +13,9 @@ import ./news/news { NewsDialog }
 import ./news/stamped_card { WornInk }
 import ./progress { Progress }
 import ./screens/season_list { agrees_to_start_again }
+import ./session/booking
+import ./session/night_mail
+import ./session/orders
 import ./session/save
 import ./session/session
 
@@ -26,7 +29,11 @@ claim never uses Progress.new except [save.slot]
 claim never uses Progress.mark_read except [NewsDialog]
 
 // Only an answer to the question about a full bag takes a card out of it.
-claim never uses session.take_out except [FullBagQuestion]
+claim never uses booking.take_out except [FullBagQuestion]
+
+// No view can go round that, or round the night, by making a move of its own.
+claim never uses Progress.add_moves except [session.play]
+claim never uses session.play except [booking.take_out, night_mail.send, orders.give_all]
 
 view Page() {
   <main class="office light" on.keydown.escape={carrying.put_back()}>

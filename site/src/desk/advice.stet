@@ -3,24 +3,26 @@ import icons { Icon }
 import ../rules/calendar { Day, date }
 import ../rules/card { Card }
 import ../rules/clerk { Route, is_crowded_out }
+import ../session/night_mail
+import ../session/orders
 import ../session/session
 
 pub view Advice(card: Card) {
   <div class="advice">
-    if session.is_clerk_stumped and is_crowded_out(session.office, card) {
+    if orders.is_clerk_stumped and is_crowded_out(session.office, card) {
       <p>"The clerk finds no room in the bags that would get there."</p>
-    } else if session.is_clerk_stumped {
+    } else if orders.is_clerk_stumped {
       <p>"The clerk finds no way to meet the plans that we've been told. He doesn't guess."</p>
-    } else if session.advice is some(route) {
+    } else if orders.advice is some(route) {
       <p>{in_words(route, session.office.today)}</p>
       <button
-        disabled={not session.takes_orders or route.journey == card.journey}
-        on.click={session.take_advice()}
+        disabled={night_mail.has_gone or route.journey == card.journey}
+        on.click={orders.take_advice()}
       >
         "Do that"
       </button>
     } else {
-      <button disabled={not session.takes_orders} on.click={session.give(:ask_clerk)}>
+      <button disabled={night_mail.has_gone} on.click={orders.give(:ask_clerk)}>
         <Icon name={icons.glasses}/>"Ask the clerk"
       </button>
       <small>"It costs this card a star."</small>

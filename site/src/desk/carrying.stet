@@ -4,7 +4,10 @@ import page
 import extra/sortable/dragging
 import ../art/portraits { Stamp }
 import ../rules/timetable { Bag }
-import ../session/session
+import ../session/booking
+import ../session/departures
+import ../session/hand
+import ../session/reading
 
 var hovered: Bag? = none
 var under_card: Bag? = none
@@ -18,12 +21,12 @@ live drag = dragging.drag<Int>(
 )
 
 // During a drag, the morning or another tab may put a different card in hand, or news on top of it.
-live can_drop = @lifted == session.number_in_hand and session.showing is none
+live can_drop = @lifted == hand.number and reading.showing is none
 pub live is_carrying = @drag.is_lifted and @can_drop
 
 // The bag that the player is about to choose, if it's still on the rack.
 pub live aimed: Bag? =
-  session.bags.first_where(bag => bag == if @is_carrying { @under_card } else { @hovered })
+  departures.bags.first_where(bag => bag == if @is_carrying { @under_card } else { @hovered })
 
 pub fn press(number: Int, event: PointerEvent) { @drag.begin(number, event.handle) }
 
@@ -36,7 +39,7 @@ pub fn hover(bag: Bag?) { @hovered = bag }
 
 fn lift(number: Int) {
   @lifted = number
-  session.pick_up(number)
+  hand.pick_up(number)
 }
 
 // What's under a pointer that keeps still can change too, at dawn or as the page scrolls.
@@ -53,7 +56,7 @@ task keep_following {
 fn follow() {
   front = document.element_from_point(@drag.pointer.x, @drag.pointer.y)
   is_on_map = front?.closest("#islands") is not none
-  @under_card = session.bags.first_where(
+  @under_card = departures.bags.first_where(
     bag => front?.closest("[data-bag={bag.to.name}]") is not none
       or (is_on_map and is_over("[data-town={bag.to.name}]"))
   )
@@ -61,7 +64,7 @@ fn follow() {
 
 fn drop() {
   follow()
-  if @under_card.take() is some(bag) and @can_drop { session.choose(bag) }
+  if @under_card.take() is some(bag) and @can_drop { booking.choose(bag) }
 }
 
 fn is_over(selector: Str) -> Bool {
@@ -71,7 +74,7 @@ fn is_over(selector: Str) -> Bool {
 
 // The card as it follows the pointer.
 pub view CarriedCard() {
-  if @is_carrying and session.in_hand is some(card) {
+  if @is_carrying and hand.card is some(card) {
     <div
       class="carried"
       class.over-bag={@aimed is not none}

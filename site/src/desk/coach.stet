@@ -2,6 +2,7 @@
 import ../progress { ordinary }
 import ../rules/card { Card }
 import ../rules/office { Office }
+import ../session/hand
 import ../session/session
 
 pub view Coach() {
@@ -15,8 +16,8 @@ fn next_step() -> Text {
     return "That was the quiet season. The later ones have more cards."
   }
 
-  if session.in_hand is some(card) and tip_for(card, session.office) is some(tip) { return tip }
-  if session.next_astray is not none {
+  if hand.card is some(card) and tip_for(card, session.office) is some(tip) { return tip }
+  if hand.next_astray is not none {
     return "That one is set. Another needs you, so press Next card."
   }
 

@@ -1,17 +1,19 @@
 // The buttons for moving on, to another card or to the next day.
 import icons { Icon }
+import ../session/hand
+import ../session/night_mail
 import ../session/session
 
 pub view Dispatch() {
   // With reduced motion the morning comes at once, so a double click would end two days.
   fn send(event: PointerEvent) {
-    if event.click_count <= 1 { session.send_night_mail() }
+    if event.click_count <= 1 { night_mail.send() }
   }
 
   <div class="dispatch">
     <button
-      disabled={session.next_astray is none}
-      on.click={session.pick_up(session.next_astray else return)}
+      disabled={hand.next_astray is none}
+      on.click={hand.pick_up(hand.next_astray else return)}
     >
       "Next card"
     </button>

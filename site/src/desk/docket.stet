@@ -7,6 +7,10 @@ import ../art/portraits { Medallion }
 import ../news/album { NextSeasonButton }
 import ../rules/calendar { date }
 import ../rules/card { Card, Order }
+import ../session/hand
+import ../session/night_mail
+import ../session/orders
+import ../session/reading
 import ../session/session
 import ../wording { introduction, outlook, telegraphese }
 import ./advice { Advice }
@@ -14,7 +18,7 @@ import ./diary { Diary }
 
 pub view Docket() {
   <section class="docket" aria-label="The card in hand" tabindex="-1">
-    if session.in_hand is some(card) {
+    if hand.card is some(card) {
       traveler = card.postcard.to
       prospects = outlook(session.office, card)
       <header>
@@ -34,7 +38,7 @@ pub view Docket() {
     } else if session.game.is_over() {
       <div class="idle">
         <p>"The season is over, and the travelers have gone home."</p>
-        <button on.click={session.show(:album)}>"Open the album"</button>
+        <button on.click={reading.show(:album)}>"Open the album"</button>
         <NextSeasonButton/>
       </div>
     } else {
@@ -45,7 +49,7 @@ pub view Docket() {
 
 view Orders(card: Card) {
   live today = session.office.today
-  live can_change_slip = session.takes_orders and not card.journey.slip(@today).is_empty()
+  live can_change_slip = not night_mail.has_gone and not card.journey.slip(@today).is_empty()
 
   // On a phone or a tablet, an order can change the height of what's above these. The page scrolls
   // to make up for that, so that one more tap finds the same button.
@@ -61,7 +65,7 @@ view Orders(card: Card) {
 
   fn give(order: Order) {
     keep_in_place()
-    session.give(order)
+    orders.give(order)
   }
 
   // A button that's disabled drops the focus. The group takes it, where one more Enter does
@@ -69,8 +73,8 @@ view Orders(card: Card) {
   fn put_off(event: PointerEvent) {
     if event.click_count > 1 { return }
     keep_in_place()
-    session.put_it_off()
-    if not session.can_put_off { Window.focus("orders") }
+    orders.put_it_off()
+    if not orders.can_put_off { Window.focus("orders") }
   }
 
   <div class="orders" id="orders" role="group" aria-label="Orders" tabindex="-1">
@@ -82,7 +86,7 @@ view Orders(card: Card) {
       <Icon name={icons.undo_2}/>
       "Undo a bag"
     </button>
-    <button class="put-off" disabled={not session.can_put_off} on.click={put_off(event)}>
+    <button class="put-off" disabled={not orders.can_put_off} on.click={put_off(event)}>
       <Icon name={icons.calendar_clock}/>
       "Put it off"
     </button>

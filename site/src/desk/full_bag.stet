@@ -3,16 +3,18 @@ import widgets/dialog { Dialog }
 import ../art/portraits { Stamp }
 import ../rules/calendar { date }
 import ../rules/card { Postcard }
+import ../session/booking
+import ../session/hand
 import ../session/session
 import ../wording { evening }
 
 pub view FullBagQuestion() {
-  if session.full_bag is some(bag) and session.in_hand is some(in_hand) {
+  if booking.full_bag is some(bag) and hand.card is some(in_hand) {
     <Dialog
       id="full-bag-question"
       class="baize"
       aria-labelledby="full-bag"
-      on.close={session.take_neither_out()}
+      on.close={booking.take_neither_out()}
     >
       <h2 id="full-bag">"The bag to {bag.to.title} is full"</h2>
       <p class="question">
@@ -22,14 +24,14 @@ pub view FullBagQuestion() {
       <div class="rivals">
         for number, card in session.office.cards key number {
           if card.journey.bags.has(bag) {
-            <Rival postcard={card.postcard} on.choose={session.take_out(number)}/>
+            <Rival postcard={card.postcard} on.choose={booking.take_out(number)}/>
           }
         }
       </div>
       <p class="cost">"That card loses this bag, and any that it has booked after it."</p>
       // The focus starts here, and the browser would scroll to it.
       <footer on.mount={Window.scroll("full-bag-question", 0, 0)}>
-        <button autofocus on.click={session.take_neither_out()}>"Neither"</button>
+        <button autofocus on.click={booking.take_neither_out()}>"Neither"</button>
       </footer>
     </Dialog>
   }

@@ -3,6 +3,7 @@ import ../art/portraits { Stamp }
 import ../news/album { DeliveredCards }
 import ../rules/calendar { date }
 import ../rules/card { Card }
+import ../session/hand
 import ../session/session
 import ./carrying
 import ../wording { outlook, whereabouts }
@@ -12,7 +13,7 @@ pub view Pile() {
   live to_come = session.game.card_count() - session.office.cards.size
 
   task reveal_card_in_hand {
-    restart on session.number_in_hand
+    restart on hand.number
 
     await next_draw()
     Window.scroll_into_view("in-hand")
@@ -44,12 +45,12 @@ view OpenCard(number: Int, card: Card) {
 
   <button
     class="plain postcard"
-    id={if session.number_in_hand == number { "in-hand" } else { none }}
+    id={if hand.number == number { "in-hand" } else { none }}
     data-card={number}
     disabled={session.game.is_over()}
-    aria-pressed={session.number_in_hand == number}
-    class.lifted={carrying.is_carrying and session.number_in_hand == number}
-    on.click={session.pick_up(number)}
+    aria-pressed={hand.number == number}
+    class.lifted={carrying.is_carrying and hand.number == number}
+    on.click={hand.pick_up(number)}
     on.pointerdown={carrying.press(number, event)}
   >
     <span class="address">

@@ -4,17 +4,21 @@ import ../rules/calendar { date }
 import ../rules/card { Card }
 import ../rules/office { places_in_a_bag }
 import ../rules/timetable { Bag }
+import ../session/booking
+import ../session/departures
+import ../session/hand
+import ../session/night_mail
 import ../session/session
 import ./carrying
 import ../wording { evening }
 
 pub view Rack() {
   <section class="rack" class.rush={session.office.is_rush} aria-label="Bags" tabindex="-1">
-    if session.in_hand is some(card) {
+    if hand.card is some(card) {
       <h2>{heading(card)}</h2>
-      <div class="hooks" class.gone={session.night > 0.0}>
-        for bag in session.bags key (bag.from, bag.to) { <Hook card={card} bag={bag}/> }
-        if session.bags.is_empty() { <p>"No bag from there arrives before the season ends."</p> }
+      <div class="hooks" class.gone={night_mail.is_dark}>
+        for bag in departures.bags key (bag.from, bag.to) { <Hook card={card} bag={bag}/> }
+        if departures.bags.is_empty() { <p>"No bag from there arrives before the season ends."</p> }
       </div>
     } else {
       <h2>"Bags"</h2>
@@ -37,7 +41,7 @@ view Hook(card: Card, bag: Bag) {
   // A button that's disabled drops the focus. The hook takes it, where one more Enter books
   // nothing.
   fn step(next: Bag, beyond: Bag?) {
-    session.step_to(next)
+    departures.step_to(next)
     if beyond is none { Window.focus("hook-{bag.to.name}") }
   }
 
@@ -90,7 +94,7 @@ view Sack(bag: Bag) {
   fn choose(event: PointerEvent) {
     if event.click_count > 1 { return }
     carrying.hover(none)
-    session.choose(bag)
+    booking.choose(bag)
   }
 
   <button

@@ -7,6 +7,11 @@ import ../rules/card { Card }
 import ../rules/clerk { Route }
 import ../rules/plans { layovers, remaining }
 import ../rules/towns { Town }
+import ../session/booking
+import ../session/departures
+import ../session/hand
+import ../session/night_mail
+import ../session/orders
 import ../session/session
 import ./geography { course, spot }
 import ./night { Night }
@@ -25,23 +30,23 @@ pub view IslandMap() {
         aria-label="The islands and their mail services"
       >
         <Islands/>
-        if session.in_hand is some(card) { <TravelerTrail card={card}/> }
+        if hand.card is some(card) { <TravelerTrail card={card}/> }
         <Lines/>
-        if session.in_hand is some(card) { <CardTrail card={card}/> }
-        if session.advice is some(route) and route.journey != session.in_hand?.journey {
+        if hand.card is some(card) { <CardTrail card={card}/> }
+        if orders.advice is some(route) and route.journey != hand.card?.journey {
           <AdvisedTrail route={route}/>
         }
         if carrying.aimed is some(bag) { <path class="aim" d={course(bag.line, bag.from).path()}/> }
         <Landmarks/>
         for town in Town.all { <TownMarker town={town}/> }
-        if session.in_hand is some(card) { <Dates card={card}/> }
-        if session.night > 0.0 {
-          <Night day={session.office.today} progress={session.night}/>
+        if hand.card is some(card) { <Dates card={card}/> }
+        if night_mail.is_dark {
+          <Night day={session.office.today} progress={night_mail.elapsed}/>
         }
         <Tokens
           office={session.office}
-          time={F64(session.office.today) + session.night}
-          in_hand={session.number_in_hand}
+          time={F64(session.office.today) + night_mail.elapsed}
+          in_hand={hand.number}
         />
       </svg>
     </Zoomable>
@@ -50,7 +55,7 @@ pub view IslandMap() {
 
 // Clicking a town is the same as clicking the bag that goes there, which the keyboard can reach.
 view TownMarker(town: Town) {
-  live bag = session.bags.first_where(it => it.to == town)
+  live bag = departures.bags.first_where(it => it.to == town)
 
   <g
     class="town"
@@ -58,7 +63,7 @@ view TownMarker(town: Town) {
     class.reachable={@bag is not none}
     data-town={town.name}
     transform="translate({spot(town).text()})"
-    on.click={if @bag is some(bag) and event.click_count <= 1 { session.choose(bag) }}
+    on.click={if @bag is some(bag) and event.click_count <= 1 { booking.choose(bag) }}
   >
     <circle class="target" cy="4" r="38"/>
     <circle class="halo" r="15"/>

@@ -2,7 +2,9 @@
 import ../progress { GameName }
 import ../rules/card { Card, stars_a_card }
 import ../seasons/seasons { SeasonNumber, month_of }
+import ../session/reading
 import ../session/session
+import ../session/switching
 import ./stamped_card { StampedCard }
 
 // Each one opens at full size.
@@ -14,7 +16,7 @@ pub view DeliveredCards() {
         <button
           class="plain"
           aria-label="Card from {card.postcard.note.signed} to {card.postcard.to.short}"
-          on.click={session.show(:delivery(number))}
+          on.click={reading.show(:delivery(number))}
         >
           <StampedCard card={card} today={stop.day} month={month_of(session.season_number)}/>
         </button>
@@ -56,7 +58,7 @@ fn lost_cards(cards: [Card]) -> Text {
 pub view NextSeasonButton(on.leave) {
   fn go_on(next: GameName) {
     on.leave()
-    session.open_game(next)
+    switching.open_game(next)
   }
 
   if SeasonNumber.of(session.season_number + 1) is some(next) {

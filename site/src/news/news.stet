@@ -2,7 +2,8 @@
 import widgets/dialog { Dialog }
 import ../rules/morning { News }
 import ../seasons/seasons { month_of }
-import ../session/session { Showing }
+import ../session/reading { Showing }
+import ../session/session
 import ./album { Album, NextSeasonButton }
 import ./delivery { Delivery }
 import ./telegram { TelegramForm }
@@ -10,23 +11,23 @@ import ./telegram { TelegramForm }
 pub view NewsDialog() {
   // The next piece of news takes this one's place, so a double click would skip it.
   fn dismiss(showing: Showing, event: PointerEvent) {
-    if event.click_count <= 1 { session.close(showing) }
+    if event.click_count <= 1 { reading.close(showing) }
   }
 
-  if session.showing is some(showing) {
+  if reading.showing is some(showing) {
     <Dialog
       key={showing}
       id="news"
       class="baize"
       aria-label="News"
-      on.close={session.close(showing)}
+      on.close={reading.close(showing)}
     >
-      <Story item={showing.piece} on.close={session.close(showing)}/>
+      <Story item={showing.piece} on.close={reading.close(showing)}/>
       // The focus starts here, so that Enter closes the news, and the browser would scroll to it.
       <footer on.mount={Window.scroll("news", 0, 0)}>
         if showing.piece == :album {
           <button autofocus on.click={dismiss(showing, event)}>"Back to the desk"</button>
-          <NextSeasonButton on.leave={session.close(showing)}/>
+          <NextSeasonButton on.leave={reading.close(showing)}/>
         } else {
           <button class="primary" autofocus on.click={dismiss(showing, event)}>"Carry on"</button>
         }

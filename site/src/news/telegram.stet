@@ -2,6 +2,8 @@
 import ../art/portraits { Medallion }
 import ../rules/card { Card }
 import ../rules/plans { Stay, Telegram, remaining }
+import ../session/hand
+import ../session/orders
 import ../session/session
 import ../wording { dates, outlook, place_name, telegraphese, whereabouts }
 
@@ -48,8 +50,8 @@ view AffectedCard(number: Int, card: Card, on.redirect) {
   live port = card.journey.next_port(@today).title
 
   fn hold() {
-    session.pick_up(number)
-    session.give(:hold)
+    hand.pick_up(number)
+    orders.give(:hold)
   }
 
   <div class="affected" data-affected={number}>

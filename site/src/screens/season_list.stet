@@ -6,6 +6,7 @@ import ../seasons/seasons { card_count_of }
 import ../rules/card { stars_a_card }
 import ../session/save
 import ../session/session
+import ../session/switching
 
 pub view SeasonList(on.close) {
   action start_again() {
@@ -14,7 +15,7 @@ pub view SeasonList(on.close) {
     // Another tab may open a different game while the question is up.
     name = session.game_name
     if await agrees_to_start_again(name) {
-      session.start_again(name)
+      switching.start_again(name)
       await on.close()
     }
   }
@@ -30,7 +31,7 @@ pub view SeasonList(on.close) {
             aria-description={standing(name)}
             aria-pressed={name == session.game_name}
             on.click={
-              session.open_game(name)
+              switching.open_game(name)
               on.close()
             }
           >

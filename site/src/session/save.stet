@@ -3,7 +3,7 @@ import storage
 import ../progress { Progress, save_key }
 import ../salvage { read_save }
 import ./damage_notice
-import ./session
+import ./switching
 
 live slot = storage.slot(save_key, Progress(), from_text: read_save, on.outside_change: catch_up())
 
@@ -23,6 +23,6 @@ pub fn change<R: Owned>(make_change: pure fn(edit Progress) -> R) -> R {
 }
 
 fn catch_up() {
-  session.follow_other_tab(@before_outside_change, @progress)
+  switching.follow_other_tab(@before_outside_change, @progress)
   @before_outside_change = @progress
 }

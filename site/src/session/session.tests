@@ -4,7 +4,8 @@ import ../helpers {
   ask_to_start_again, card, go_to_season, open_with_saved, pick, send, sleep_nights, sleep_once,
   start_season_again,
 }
-import ../progress { ordinary, rush }
+import ../progress { Progress, ordinary, rush }
+import ../rules/timetable { Bag }
 import ../saves { put_save, save_of, saved_progress, saved_text }
 
 with test_tabs
