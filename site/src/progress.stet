@@ -30,39 +30,52 @@ pub fn GameName.title(self) -> Text {
 // A season that's started again is another game, even if it has the same moves and the same news.
 pub data GameId { name: GameName, restarts: Int }
 
-// Other files can't write `sittings` or `rushes`, or build a Progress, so the methods here are all
-// that can change a game. `sittings` has the ordinary ones.
+// `season` and `is_rush` name the game that's on the desk. Other files can't reach the games, or
+// build a Progress, so the methods here are all that can change one.
 pub type Progress {
-  pub season: SeasonNumber = 1,
-  pub is_rush: Bool = false,
-  pub readonly sittings: Map<Int, Sitting> = Map(),
-  pub readonly rushes: Map<Int, Sitting> = Map(),
+  pub readonly season: SeasonNumber = 1,
+  pub readonly is_rush: Bool = false,
+  ordinary_games: Map<Int, Sitting> = Map(),
+  rush_games: Map<Int, Sitting> = Map(),
 }
-  // Short of starting again, every season's game keeps each move that has been made in it.
-  claim every method except [start_again] {
-    every number: Int {
-      sitting_in(@sittings, number).moves.starts_with(sitting_in(old @sittings, number).moves)
-        and sitting_in(@rushes, number).moves.starts_with(sitting_in(old @rushes, number).moves)
+  // Short of starting again, every game keeps each move that has been made in it.
+  claim every method except [start_again, games_like] {
+    every key: GameKey {
+      game_at(self, key).moves.starts_with(game_at(old self, key).moves)
     }
   }
   // Short of that or being read, every piece of news keeps its place in the line.
-  claim every method except [start_again, mark_read] {
-    every number: Int {
-      sitting_in(@sittings, number).unread.starts_with(sitting_in(old @sittings, number).unread)
-        and sitting_in(@rushes, number).unread.starts_with(sitting_in(old @rushes, number).unread)
+  claim every method except [start_again, mark_read, games_like] {
+    every key: GameKey {
+      game_at(self, key).unread.starts_with(game_at(old self, key).unread)
     }
   }
 
-pub Progress is Json
+// These are the names in people's saves. The first is from before there were rushes.
+pub Progress is Json {
+  ordinary_games as "sittings"
+  rush_games as "rushes"
+}
 
-spec fn sitting_in(sittings: Map<Int, Sitting>, season: Int) -> Sitting {
-  sittings.get(season) else Sitting {}
+// Unlike a GameName, this covers any number that a save may have a game under.
+data GameKey { season: Int, is_rush: Bool }
+
+spec fn game_at(progress: Progress, key: GameKey) -> Sitting {
+  (if key.is_rush { progress.rush_games } else { progress.ordinary_games }).get(key.season)
+    else Sitting {}
 }
 
 pub fn Progress.new() -> Progress { Progress {} }
 
+// The ordinary games or the rushes, whichever this game is among. It changes nothing itself, but
+// lends a place, so the type's claims have to leave it out. They cover its callers, as long as it
+// stays private.
+fn Progress.games_like(self, name: GameName) -> edit Map<Int, Sitting> {
+  if name.is_rush { @rush_games } else { @ordinary_games }
+}
+
 pub fn Progress.sitting(self, name: GameName) -> Sitting {
-  (if name.is_rush { @rushes.get(name.season) } else { @sittings.get(name.season) }) else Sitting {}
+  @games_like(name).get(name.season) else Sitting {}
 }
 
 // The game that's on the desk.
@@ -97,8 +110,7 @@ pub fn Progress.add_moves(
   claim keeps_other_games(old self, self, name)
 
   if @sitting(name).moves != seen { return false }
-  edit games = if name.is_rush { @rushes } else { @sittings }
-  edit sitting = games.get_or_insert(name.season, Sitting {})
+  edit sitting = @games_like(name).get_or_insert(name.season, Sitting {})
   sitting.moves.extend(moves)
   sitting.unread.extend(news)
   true
@@ -114,8 +126,8 @@ pub fn Progress.mark_read(edit self, game: GameId, piece: News) {
   claim @sitting(game.name) == Sitting { ..was, unread: @sitting(game.name).unread }
   claim keeps_other_games(old self, self, game.name)
 
-  edit games = if game.name.is_rush { @rushes } else { @sittings }
-  if edit games.get(game.name.season) is some(sitting) and sitting.restarts == game.restarts {
+  if edit @games_like(game.name).get(game.name.season) is some(sitting)
+      and sitting.restarts == game.restarts {
     sitting.unread.retain(it => it != piece)
   }
 }
@@ -125,8 +137,7 @@ pub fn Progress.record_stars(edit self, name: GameName, stars: Int) {
   claim @sitting(name) == Sitting { ..was, best: max(was.best else 0, stars) }
   claim keeps_other_games(old self, self, name)
 
-  edit games = if name.is_rush { @rushes } else { @sittings }
-  edit sitting = games.get_or_insert(name.season, Sitting {})
+  edit sitting = @games_like(name).get_or_insert(name.season, Sitting {})
   sitting.best = max(sitting.best else 0, stars)
 }
 
@@ -136,19 +147,16 @@ pub fn Progress.start_again(edit self, name: GameName) {
   claim @sitting(name).best == was.best and @sitting(name).restarts > was.restarts
   claim keeps_other_games(old self, self, name)
 
-  edit games = if name.is_rush { @rushes } else { @sittings }
-  edit sitting = games.get_or_insert(name.season, Sitting {})
+  edit sitting = @games_like(name).get_or_insert(name.season, Sitting {})
   sitting.moves.clear()
   sitting.unread.clear()
   sitting.restarts += 1
 }
 
 spec fn keeps_other_games(before: Progress, after: Progress, name: GameName) -> Bool {
-  after.game_name() == before.game_name() and every number: Int {
-    ((number == name.season and not name.is_rush)
-        or sitting_in(after.sittings, number) == sitting_in(before.sittings, number))
-      and ((number == name.season and name.is_rush)
-        or sitting_in(after.rushes, number) == sitting_in(before.rushes, number))
+  after.game_name() == before.game_name() and every key: GameKey {
+    (key.season == name.season and key.is_rush == name.is_rush)
+      or game_at(after, key) == game_at(before, key)
   }
 }
 
@@ -156,7 +164,7 @@ const seasons_at_first = 6
 
 // The list always goes one further than the player has.
 pub fn Progress.seasons_on_offer(self) -> List<SeasonNumber> {
-  begun = @sittings.keys() + @rushes.keys()
+  begun = @ordinary_games.keys() + @rush_games.keys()
   furthest: Int = max(begun.filter_map(it => SeasonNumber.of(it)).max() else 1, @season)
   var numbers = List<SeasonNumber>()
   for number in 1..=max(furthest + 1, seasons_at_first) {
@@ -179,7 +187,7 @@ expect Progress { season: 6 }.seasons_on_offer() == [1, 2, 3, 4, 5, 6, 7]
 test "going back to an early season keeps the later ones on the list" {
   var progress = Progress { season: 7 }
   expect progress.add_moves(each(ordinary(7), rush(7)), [], [:end_day(1)])
-  progress.season = 1
+  progress.open(ordinary(1))
   expect progress.seasons_on_offer() == [1, 2, 3, 4, 5, 6, 7, 8]
 }
 

@@ -3,6 +3,7 @@ import json
 import random { Rng }
 import test_tabs { BrowserTab, css }
 import ../helpers { go_to_season, inked }
+import ../progress { ordinary }
 import ../rules/card { Card }
 import ../rules/plans { Stay, Telegram }
 import ../saves { put_save, saved_progress }
@@ -22,7 +23,7 @@ fn interrupt(tab: BrowserTab, edit model: Model, interruption: Interruption?) {
     // There's no day 0, so the game stays as the model has it.
     expect saved.add_moves(saved.game_name(), saved.sitting(saved.game_name()).moves, [:end_day(0)])
   } else {
-    saved.season = if model.number == 1 { 2 } else { 1 }
+    saved.open(ordinary(if model.number == 1 { 2 } else { 1 }))
   }
 
   put_save(tab, json.encode(saved))

@@ -174,7 +174,7 @@ test "a tab that catches up with a change of season has the new one's first card
 }
 
 fn in_blossom(take progress: Progress) -> Progress {
-  progress.season = 2
+  progress.open(ordinary(2))
   progress
 }
 
@@ -208,7 +208,7 @@ test "whatever a tab has missed, its move goes to the game that it shows or to n
   var newer = saved_progress(tab)
   seen = copy newer.sitting(ordinary(1)).moves
   match missed {
-    :change_of_season => newer.season = 2
+    :change_of_season => newer.open(ordinary(2))
     :night => expect newer.add_moves(ordinary(1), seen, [:end_day(1)])
     :order => expect newer.add_moves(ordinary(1), seen, [:order(0, :take_back)])
     :fresh_start => newer.start_again(ordinary(1))
