@@ -1,7 +1,7 @@
 import json
 import test_tabs { BrowserTab, css, open_tab }
 import ./helpers { lane, open_with_saved, pick, sleep_nights, sleep_once }
-import ./progress { Progress, ordinary }
+import ./progress { Progress, ordinary, rush }
 import ./salvage { is_sound, read_save }
 import ./saves { nights_until, put_save, save_of, saved_text }
 
@@ -164,6 +164,17 @@ test "a slip in any one character of a move costs that move and nothing else" {
       expect not is_sound(damaged) and read_save(damaged) == expected
     }
   }
+}
+
+// This fails if a change to the saved layout has left salvage.stet behind.
+test "a damaged move is found in what the page saves today, in either kind of game" {
+  (name, is_finished) = (each(ordinary(1), rush(1)), each(false, true))
+  var progress = Progress()
+  expect progress.add_moves(name, [], [:end_day(1)], news: [:album])
+  if is_finished { progress.record_stars(name, 9) }
+  slip = each("null,", "nul,")
+  damaged = json.encode(progress).replace(`{"end_day"`, slip + `{"end_day"`)
+  expect not is_sound(damaged) and read_save(damaged) == progress
 }
 
 test "a save that's cut short is never taken for a whole one" {

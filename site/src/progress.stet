@@ -8,7 +8,8 @@ import ./seasons/seasons { SeasonNumber, title_of }
 pub const save_key = "please-forward"
 
 // `best` is the most stars with which this game has been finished. `unread` is the news that the
-// player hasn't closed yet, oldest first.
+// player hasn't closed yet, oldest first. To mend a damaged save, salvage.stet finds `moves` by its
+// name and by the fields that follow it.
 pub data Sitting is Json {
   moves: List<Move> = [],
   best: Int? = none,

@@ -15,15 +15,25 @@ pub fn read_save(text: Str) -> Progress? {
   if json.try_decode<Progress>(text) is some(progress) { return progress }
 
   var save = Tree.read_json(text) else try Tree.read_json(mend_syntax(text))
-  for games in ["sittings", "rushes"] {
-    for i in 0..(save.list_at(games) else []).size {
-      _ = save.edit_at([games, "{i}", "1", "moves"], moves => {
+  if edit save is :object(fields) {
+    fields.edit_each((_, field) => drop_unreadable_moves(edit field))
+  }
+
+  json.try_decode<Progress>(save.json())
+}
+
+// A Map of games is saved as a list of pairs, each [season, game], and a path counts from "0".
+const game_in_pair = "1"
+
+// This is tried on every field of the save, so it needn't know which of them hold games.
+fn drop_unreadable_moves(edit field: Tree) {
+  if edit field is :list(pairs) {
+    for edit pair in pairs {
+      _ = pair.edit_at([game_in_pair, "moves"], moves => {
         if edit moves is :list(items) { items.retain(item => is_move(item.json())) }
       })
     }
   }
-
-  json.try_decode<Progress>(save.json())
 }
 
 fn is_move(text: Str) -> Bool { json.try_decode<Move>(text) is not none }
@@ -35,14 +45,20 @@ fn mend_syntax(text: Str) -> Text {
   parts = text.split_text(opening)
   var mended: Text = parts[0]
   for part in parts[1..] {
-    end = part.bytes.find_bytes(`],"best":`)
-      else part.bytes.find_bytes(`],"unread":`)
-      else part.bytes.find_last_bytes("]}]")
-      else return text
+    end = end_of_moves(part) else return text
     mended.add(opening + whole_moves(part[..end]).join(",") + part[end..])
   }
 
   mended
+}
+
+// `rest` runs from a game's first move to the next game's. A game that has been finished has its
+// best score next. One that hasn't leaves that out, and goes on to its unread news. One that was
+// saved before news was kept may have neither, so its moves close the game and its pair.
+fn end_of_moves(rest: Str) -> Int? {
+  rest.bytes.find_bytes(`],"best":`)
+    else rest.bytes.find_bytes(`],"unread":`)
+    else try rest.bytes.find_last_bytes("]}]")
 }
 
 // A whole move's braces match each other, whatever has become of its neighbors'.
