@@ -86,7 +86,7 @@ button:not(.primary, .danger, .plain, .ghost, th *) {
 
 button:not(.primary, .danger, .plain, .ghost, th *):enabled:hover { background: #f5e6bd; }
 
-/* On a tablet, the cards lie in a row along the top. */
+/* On a tablet, the cards lie in a row along the top. src/browser_fixes.stet has this width too. */
 @media (max-width: 1100px) {
   .office {
     grid-template:

@@ -1,5 +1,6 @@
 // The buttons for moving on, to another card or to the next day.
 import icons { Icon }
+import ../browser_fixes { is_first_click }
 import ../session/hand
 import ../session/night_mail
 import ../session/session
@@ -7,7 +8,7 @@ import ../session/session
 pub view Dispatch() {
   // With reduced motion the morning comes at once, so a double click would end two days.
   fn send(event: PointerEvent) {
-    if event.click_count <= 1 { night_mail.send() }
+    if is_first_click(event) { night_mail.send() }
   }
 
   <div class="dispatch">

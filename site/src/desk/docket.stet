@@ -1,9 +1,8 @@
 // All about the card in hand: who it's for, how its route compares with their plans, and the orders
 // that can be given for it.
-import browser
 import icons { Icon }
-import page
 import ../art/portraits { Medallion }
+import ../browser_fixes { hand_focus_to_group, is_first_click }
 import ../news/album { NextSeasonButton }
 import ../rules/calendar { date }
 import ../rules/card { Card, Order }
@@ -47,37 +46,28 @@ pub view Docket() {
   </section>
 }
 
+const orders_id = "orders"
+
 view Orders(card: Card) {
   live today = session.office.today
   live can_change_slip = not night_mail.has_gone and not card.journey.slip(@today).is_empty()
 
-  // On a phone or a tablet, an order can change the height of what's above these. The page scrolls
-  // to make up for that, so that one more tap finds the same button.
-  action keep_in_place() {
-    skip if running
-
-    if not Window.matches_media("(max-width: 1100px)") { return }
-    before = page.rect("#orders") else return
-    await next_draw()
-    after = page.rect("#orders") else return
-    window.scroll_by(0, after.y - before.y)
-  }
-
   fn give(order: Order) {
-    keep_in_place()
+    browser_fixes.keep_under_finger(orders_id)
     orders.give(order)
   }
 
-  // A button that's disabled drops the focus. The group takes it, where one more Enter does
-  // nothing.
+  // "Undo a bag" doesn't bring an earlier bag back, so a double click puts the card off only once.
+  // On the other orders every click counts.
   fn put_off(event: PointerEvent) {
-    if event.click_count > 1 { return }
-    keep_in_place()
-    orders.put_it_off()
-    if not orders.can_put_off { Window.focus("orders") }
+    if is_first_click(event) {
+      browser_fixes.keep_under_finger(orders_id)
+      orders.put_it_off()
+      if not orders.can_put_off { hand_focus_to_group(orders_id) }
+    }
   }
 
-  <div class="orders" id="orders" role="group" aria-label="Orders" tabindex="-1">
+  <div class="orders" id={orders_id} role="group" aria-label="Orders" tabindex="-1">
     <button disabled={not @can_change_slip} on.click={give(:hold)}>
       <Icon name={icons.hand}/>
       "Hold in {card.journey.next_port(@today).title}"

@@ -1,6 +1,6 @@
 // The question that a full bag asks: which of its two cards to take out, or neither.
-import widgets/dialog { Dialog }
 import ../art/portraits { Stamp }
+import ../browser_fixes { DialogFromTop, is_first_click }
 import ../rules/calendar { date }
 import ../rules/card { Postcard }
 import ../session/booking
@@ -10,7 +10,7 @@ import ../wording { evening }
 
 pub view FullBagQuestion() {
   if booking.full_bag is some(bag) and hand.card is some(in_hand) {
-    <Dialog
+    <DialogFromTop
       id="full-bag-question"
       class="baize"
       aria-labelledby="full-bag"
@@ -29,17 +29,16 @@ pub view FullBagQuestion() {
         }
       </div>
       <p class="cost">"That card loses this bag, and any that it has booked after it."</p>
-      // The focus starts here, and the browser would scroll to it.
-      <footer on.mount={Window.scroll("full-bag-question", 0, 0)}>
+      <footer>
         <button autofocus on.click={booking.take_neither_out()}>"Neither"</button>
       </footer>
-    </Dialog>
+    </DialogFromTop>
   }
 }
 
 view Rival(postcard: Postcard, on.choose) {
   // The question comes up under the pointer, so a double click on the bag would answer it unread.
-  <button class="plain rival" on.click={if event.click_count <= 1 { on.choose() }}>
+  <button class="plain rival" on.click={if is_first_click(event) { on.choose() }}>
     <span class="particulars">
       <strong>"Take out {postcard.to.short}'s card"</strong>
       <span>"To {postcard.to.name_in_full}"</span>

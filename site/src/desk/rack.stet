@@ -1,5 +1,6 @@
 // The bags that the card in hand could go into next.
 import ../art/sights { VehicleDrawing }
+import ../browser_fixes { hand_focus_to_group, is_first_click }
 import ../rules/calendar { date }
 import ../rules/card { Card }
 import ../rules/office { places_in_a_bag }
@@ -38,11 +39,9 @@ view Hook(card: Card, bag: Bag) {
   live earlier = session.office.earlier_bag(card, bag)
   live later = session.office.later_bag(card, bag)
 
-  // A button that's disabled drops the focus. The hook takes it, where one more Enter books
-  // nothing.
   fn step(next: Bag, beyond: Bag?) {
     departures.step_to(next)
-    if beyond is none { Window.focus("hook-{bag.to.name}") }
+    if beyond is none { hand_focus_to_group("hook-{bag.to.name}") }
   }
 
   <div
@@ -92,9 +91,10 @@ view Sack(bag: Bag) {
   // The next town's bags take the place of these. So a double click would book two, and this one
   // never hears the pointer leave.
   fn choose(event: PointerEvent) {
-    if event.click_count > 1 { return }
-    carrying.hover(none)
-    booking.choose(bag)
+    if is_first_click(event) {
+      carrying.hover(none)
+      booking.choose(bag)
+    }
   }
 
   <button

@@ -1,6 +1,7 @@
 // The map of the islands, marked with the plans of the card in hand and of its traveler.
 import extra/zoomable { Zoomable }
 import ../art/portraits { color_of }
+import ../browser_fixes { is_first_click }
 import ../desk/carrying
 import ../desk/coach { Coach }
 import ../rules/card { Card }
@@ -57,13 +58,15 @@ pub view IslandMap() {
 view TownMarker(town: Town) {
   live bag = departures.bags.first_where(it => it.to == town)
 
+  // A double click's first click may have closed a dialog over this town, or shifted the map. The
+  // second would then book a bag that the player never aimed at.
   <g
     class="town"
     role="presentation"
     class.reachable={@bag is not none}
     data-town={town.name}
     transform="translate({spot(town).text()})"
-    on.click={if @bag is some(bag) and event.click_count <= 1 { booking.choose(bag) }}
+    on.click={if @bag is some(bag) and is_first_click(event) { booking.choose(bag) }}
   >
     <circle class="target" cy="4" r="38"/>
     <circle class="halo" r="15"/>

@@ -1,4 +1,5 @@
 // The delivered cards in small, and the reckoning at the end of a season.
+import ../browser_fixes { is_first_click }
 import ../progress { GameName }
 import ../rules/card { Card, stars_a_card }
 import ../seasons/seasons { SeasonNumber, month_of }
@@ -61,10 +62,12 @@ pub view NextSeasonButton(on.leave) {
     switching.open_game(next)
   }
 
+  // If the next season is finished too, its own button takes this one's place, so a double click
+  // would skip a season.
   if SeasonNumber.of(session.season_number + 1) is some(next) {
     <button
       class="primary"
-      on.click={if event.click_count <= 1 { go_on(GameName { ..session.game_name, season: next }) }}
+      on.click={if is_first_click(event) { go_on(GameName { ..session.game_name, season: next }) }}
     >
       "On to {month_of(next)}"
     </button>

@@ -1,5 +1,5 @@
 // The dialog that brings the morning's news, one piece at a time.
-import widgets/dialog { Dialog }
+import ../browser_fixes { DialogFromTop, is_first_click }
 import ../rules/morning { News }
 import ../seasons/seasons { month_of }
 import ../session/reading { Showing }
@@ -11,11 +11,11 @@ import ./telegram { TelegramForm }
 pub view NewsDialog() {
   // The next piece of news takes this one's place, so a double click would skip it.
   fn dismiss(showing: Showing, event: PointerEvent) {
-    if event.click_count <= 1 { reading.close(showing) }
+    if is_first_click(event) { reading.close(showing) }
   }
 
   if reading.showing is some(showing) {
-    <Dialog
+    <DialogFromTop
       key={showing}
       id="news"
       class="baize"
@@ -23,8 +23,8 @@ pub view NewsDialog() {
       on.close={reading.close(showing)}
     >
       <Story item={showing.piece} on.close={reading.close(showing)}/>
-      // The focus starts here, so that Enter closes the news, and the browser would scroll to it.
-      <footer on.mount={Window.scroll("news", 0, 0)}>
+      // The focus starts here, so that Enter closes the news.
+      <footer>
         if showing.piece == :album {
           <button autofocus on.click={dismiss(showing, event)}>"Back to the desk"</button>
           <NextSeasonButton on.leave={reading.close(showing)}/>
@@ -32,7 +32,7 @@ pub view NewsDialog() {
           <button class="primary" autofocus on.click={dismiss(showing, event)}>"Carry on"</button>
         }
       </footer>
-    </Dialog>
+    </DialogFromTop>
   }
 }
 

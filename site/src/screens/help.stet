@@ -1,9 +1,15 @@
 // How to play.
-import widgets/dialog { Dialog }
+import ../browser_fixes { DialogFromTop }
 
 pub view Help(on.close) {
-  <Dialog class="baize instructions" aria-label="How to play" on.close={on.close()}>
-    // The focus would otherwise start on the button, and scroll past the first instructions.
+  <DialogFromTop
+    id="instructions"
+    class="baize instructions"
+    aria-label="How to play"
+    on.close={on.close()}
+  >
+    // The focus starts here, so that a screen reader does too, and Enter doesn't close these
+    // unread.
     <h2 tabindex="-1" autofocus>"Instructions to new staff"</h2>
     <dl>
       <dt>"Aim ahead."</dt>
@@ -48,5 +54,5 @@ pub view Help(on.close) {
       </dd>
     </dl>
     <footer><button class="primary" on.click={on.close()}>"Back to the desk"</button></footer>
-  </Dialog>
+  </DialogFromTop>
 }
