@@ -3,6 +3,7 @@ import random { Rng }
 import test_tabs { BrowserTab, css }
 import ../helpers { open_with_saved, pick, sleep_once }
 import ../progress { GameName, ordinary }
+import ../rules/card { orders_for }
 import ../rules/clerk { suggest }
 import ../rules/putting_off { put_off }
 import ../rules/timetable { Bag }
@@ -102,7 +103,7 @@ fn give_order(tab: BrowserTab, edit model: Model, step: Step, edit rng: Rng) -> 
     }
     :advised if card.is_advised and route is some(it) and it.journey != card.journey => {
       tab.click("Do that")
-      for order in it.orders(model.today()) { model.give(order) }
+      for order in orders_for(it.journey, model.today()) { model.give(order) }
     }
     else => return false
   }

@@ -1,7 +1,7 @@
 // The clerk suggests routes. He's given only an Office, so he can't know more than it was told, and
 // he never guesses at a hint.
 import ./calendar { Day }
-import ./card { Card, Order, orders_for }
+import ./card { Card }
 import ./journey { Journey, Stop, carries_on }
 import ./office { Office, has_room }
 import ./plans { Stay }
@@ -119,24 +119,4 @@ pub proof fn advice_is_only_from_plans(office: Office, card: Card, elsewhere: Of
   require office.full_for(card) == elsewhere.full_for(twin)
 
   claim suggest(office, card) == suggest(elsewhere, twin)
-}
-
-// The orders that put a card on this route.
-pub fn Route.orders(self, today: Day) -> List<Order> { orders_for(@journey, today) }
-
-// "Do that" gives the route's orders one by one, and that leaves the card on just that route. This
-// is here for its claim, and the page doesn't call it.
-pub fn can_follow_advice(office: Office, take card: Card) -> Bool {
-  claim result
-
-  route = suggest(office, card) else return true
-  spec gone = route.journey.departed(office.today)
-  for given, order in route.orders(office.today) {
-    invariant card.is_open() and carries_on(route.journey, card.journey, office.today)
-    invariant given == 0 or card.journey.bags == route.journey.bags[..gone + given - 1]
-
-    card.obey(order, office.today)
-  }
-
-  card.journey == route.journey
 }

@@ -1,7 +1,7 @@
 import random
 import ../seasons/seasons { season_numbered }
 import ../seasons/thaw { thaw }
-import ./card { Note, Postcard }
+import ./card { Note, Postcard, orders_for }
 import ./game { Game }
 import ./plans { Place, Telegram }
 import ./season { Season }
@@ -85,7 +85,7 @@ test "no route meets the plans sooner than the clerk's, and a card can follow hi
   expect found?.meeting.day == soonest_meeting(Stop { town: :farthing, day: posted }, posted, stays)
 
   route = found else return
-  for order in route.orders(posted) { card.obey(order, posted) }
+  for order in orders_for(route.journey, posted) { card.obey(order, posted) }
 
   expect card.journey == route.journey
 }
@@ -112,7 +112,7 @@ fn check_advice(office: Office, take card: Card, stays: [Stay]) {
 
   route = found else return
   expect route.journey.bags.filter(bag => bag.leaves < today) == gone
-  for order in route.orders(today) { card.obey(order, today) }
+  for order in orders_for(route.journey, today) { card.obey(order, today) }
 
   expect card.journey == route.journey
   expect card.journey.town_on(route.meeting.day) == route.meeting.town
@@ -192,7 +192,7 @@ fn check_and_follow(edit game: Game, number: Int) {
   expect is_crowded_out(office, card) == (soonest is none and unhindered is not none)
 
   route = found else return
-  for order in route.orders(today) { game.play(:order(number, order)) }
+  for order in orders_for(route.journey, today) { game.play(:order(number, order)) }
 
   var after = copy game.office.cards
   expect after.remove(number).journey == route.journey and after == others

@@ -1,7 +1,7 @@
 // Every season has a number. After the first, that's the seed from which it's made up.
 import random { Rng }
 import ../rules/calendar { Day }
-import ../rules/card { Card, Postcard }
+import ../rules/card { Card, Postcard, orders_for }
 import ../rules/clerk { suggest }
 import ../rules/game { Game }
 import ../rules/season { Season }
@@ -104,7 +104,7 @@ fn left_to_clerk(season: Season, postcard: Postcard) -> Card {
   while not game.is_over() {
     today = game.office.today
     if game.office.cards.first() is some(card) and suggest(game.office, card) is some(route) {
-      for order in route.orders(today) { game.play(:order(0, order)) }
+      for order in orders_for(route.journey, today) { game.play(:order(0, order)) }
     }
 
     game.play(:end_day(today))

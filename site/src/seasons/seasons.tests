@@ -63,7 +63,7 @@ fn played_well(season: Season) -> Office {
 
     for number, card in office.cards {
       route = suggest(office, card) else continue
-      for order in route.orders(office.today) { game.play(:order(number, order)) }
+      for order in orders_for(route.journey, office.today) { game.play(:order(number, order)) }
     }
 
     game.play(:end_day(office.today))

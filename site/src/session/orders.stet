@@ -20,7 +20,7 @@ pub live can_put_off = not night_mail.has_gone and @later_journey is not none
 pub fn give(order: Order) { give_all([order]) }
 
 pub fn take_advice() {
-  if @advice is some(route) { give_all(route.orders(session.office.today)) }
+  if @advice is some(route) { give_all(orders_for(route.journey, session.office.today)) }
 }
 
 pub fn put_it_off() {
