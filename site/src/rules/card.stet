@@ -91,6 +91,7 @@ pub fn Card.take_out_of(edit self, bag: Bag, today: Day) {
     if day <= today { @journey.town_on(day) == old @journey.town_on(day) }
   }
 
+  // Holding it from today would cost it the earlier bags that are still to leave, too.
   @journey.hold(bag.leaves)
 }
 

@@ -3,7 +3,7 @@ import json { Json }
 import ./calendar { Day }
 import ./card { Card, Order, Postcard, is_cut_short }
 import ./journey { Stop }
-import ./office { Office, can_take, load }
+import ./office { Office, is_catchable, load }
 import ./plans { Telegram }
 import ./season { Season }
 import ./timetable { Bag }
@@ -83,7 +83,7 @@ fn open_office(season: Season, today: Day, cards: [Card], is_rush: Bool) -> Offi
 
   fresh = season.postcards.filter(postcard => postcard.posted == today).map(it => Card(it))
   before = cards + fresh
-  after = before.map(card => offered(card, season, today))
+  after = before.map(card => delivered_if_met(card, season, today))
   prove every bag: Bag { load(after, bag) <= load(cards, bag) } by {
     prove load(before, bag) == load(cards, bag)
     is_no_fuller(before, after, bag)
@@ -110,7 +110,7 @@ proof fn is_no_fuller(before: [Card], after: [Card], bag: Bag) {
 }
 
 // The card, once its traveler has called at the post office of the town that they're in.
-fn offered(take card: Card, season: Season, today: Day) -> Card {
+fn delivered_if_met(take card: Card, season: Season, today: Day) -> Card {
   claim every bag in result.journey.bags { (old card).journey.bags.has(bag) }
 
   if season.town_of(card.postcard.to, today) is some(town) { card.meet(Stop { town, day: today }) }
@@ -172,7 +172,7 @@ pub fn Game.play(edit self, move: Move) {
         and 0 <= other < cards.size
         and @office.is_rush
         and load(cards, bag) == 2
-        and can_take(old @office, cards[named], bag)
+        and is_catchable(old @office, cards[named], bag)
         and cards[other].journey.bags.has(bag) {
       @office.today == today
         and @office.cards.size == cards.size

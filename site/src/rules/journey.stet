@@ -60,12 +60,13 @@ pub fn Journey.slip(self, today: Day) -> [Bag] {
   @bags[@departed(today)..]
 }
 
-// Tears up the slip. A card that's under way carries on to its next port, and waits there.
-pub fn Journey.hold(edit self, today: Day) {
+// Gives up the bags that leave on this day or later. From today, that's the whole slip, and a card
+// that's under way carries on to its next port and waits there.
+pub fn Journey.hold(edit self, from: Day) {
   claim @start == old @start
-  claim @bags == (old @bags)[..old @departed(today)]
+  claim @bags == (old @bags)[..old @departed(from)]
 
-  @bags.truncate(@departed(today))
+  @bags.truncate(@departed(from))
 }
 
 // The town that the card is in, or else the one that it's bound for.

@@ -50,9 +50,9 @@ pub fn Office.forecast_for(self, card: Card) -> Forecast {
 // The next bag on each line from where the card's slip ends, if it arrives before the season does.
 pub fn Office.bags_for(self, card: Card) -> List<Bag> {
   // The card can catch every bag that's offered, and no line that it could catch is left out.
-  claim every bag in result { can_take(self, card, bag) }
+  claim every bag in result { is_catchable(self, card, bag) }
   claim every bag: Bag {
-    if can_take(self, card, bag) { has_bag_by(result, bag.line, bag.leaves) }
+    if is_catchable(self, card, bag) { has_bag_by(result, bag.line, bag.leaves) }
   }
 
   if not card.is_open() { return [] }
@@ -63,11 +63,13 @@ pub fn Office.bags_for(self, card: Card) -> List<Bag> {
 // The next bag after this one that goes the same way, of those that the card can catch.
 pub fn Office.later_bag(self, card: Card, shown: Bag) -> Bag? {
   claim if result is some(bag) {
-    can_take(self, card, bag) and go_same_way(bag, shown) and bag.leaves > shown.leaves
+    is_catchable(self, card, bag) and go_same_way(bag, shown) and bag.leaves > shown.leaves
   }
 
   claim every other: Bag {
-    if can_take(self, card, other) and go_same_way(other, shown) and other.leaves > shown.leaves {
+    if is_catchable(self, card, other)
+        and go_same_way(other, shown)
+        and other.leaves > shown.leaves {
       result is some(bag) and bag.leaves <= other.leaves
     }
   }
@@ -82,11 +84,13 @@ pub fn Office.later_bag(self, card: Card, shown: Bag) -> Bag? {
 // The last bag before this one that goes the same way, of those that the card can catch.
 pub fn Office.earlier_bag(self, card: Card, shown: Bag) -> Bag? {
   claim if result is some(bag) {
-    can_take(self, card, bag) and go_same_way(bag, shown) and bag.leaves < shown.leaves
+    is_catchable(self, card, bag) and go_same_way(bag, shown) and bag.leaves < shown.leaves
   }
 
   claim every other: Bag {
-    if can_take(self, card, other) and go_same_way(other, shown) and other.leaves < shown.leaves {
+    if is_catchable(self, card, other)
+        and go_same_way(other, shown)
+        and other.leaves < shown.leaves {
       result is some(bag) and bag.leaves >= other.leaves
     }
   }
@@ -99,14 +103,14 @@ pub fn Office.earlier_bag(self, card: Card, shown: Bag) -> Bag? {
 }
 
 pub fn Office.can_catch(self, card: Card, bag: Bag) -> Bool {
-  claim result == can_take(self, card, bag)
+  claim result == is_catchable(self, card, bag)
 
   end = card.journey.end()
   if not card.is_open() or bag.from != end.town { return false }
   end.day <= bag.leaves and @today <= bag.leaves and bag.arrives <= @last_day
 }
 
-pub spec fn can_take(office: Office, card: Card, bag: Bag) -> Bool {
+pub spec fn is_catchable(office: Office, card: Card, bag: Bag) -> Bool {
   end = card.journey.end()
   card.is_open()
     and bag.from == end.town
