@@ -1,8 +1,22 @@
 import test_tabs { BrowserTab, css, open_tab, wait }
-import ./helpers { crowd_the_inkle_bag, open_with_saved }
+import ./helpers { card, crowd_the_inkle_bag, inked, lane, open_with_saved, sleep_once }
 import ./saves { idle_until, saved_text }
 
 with test_tabs
+
+test "README.md's example delivers Odile's first card" {
+  tab = open_tab("/")
+  expect tab.is_visible("Monday 1 Thaw") and lane(tab, "traveler").has("Amble (Tue 2 to Thu 4)")
+  for town in ["Marram", "Amble"] { tab.click("Bag to {town}") }
+
+  expect tab.has_text(card(0), "Meets Odile in Amble, Wed 3")
+  sleep_once(tab)
+  expect tab.is_visible("from Professor Pim Okoro")
+  tab.click("Carry on")
+  sleep_once(tab)
+  expect tab.is_visible("Delivered in Amble, Wed 3") and tab.texts(css(".score")) == ["★ 3"]
+  expect inked(tab, "name") == ["FARTHING", "MARRAM", "AMBLE"]
+}
 
 test "the page fits a phone, a tablet and a laptop" {
   tab = open_tab("/")
